@@ -1,0 +1,124 @@
+// How the wagons roll between two frames without colliding.
+//
+// They all roll together, a square to a beat, each toward its own goal. One whose way is blocked
+// stops, and goes on if the way clears. The roll is over when none of them can move.
+import ./town { Spot, Square, Town }
+
+// What keeps a wagon out of its next square. The numbers are the other wagon's.
+pub type Obstacle = street_end | wagon(Int) | standoff(Int)
+
+// The place that a wagon wants to be after one more beat.
+fn next_place(place: Int, goal: Int) -> Int {
+  if place < goal { place + 1 } else if place > goal { place - 1 } else { place }
+}
+
+fn next_square(spot: Spot, goal: Int) -> Square { spot.street.square(next_place(spot.place, goal)) }
+
+// Two wagons that want the same free square both stay out of it, so that neither has priority.
+// A wagon that has reached its goal has no obstacle.
+pub fn obstacle(town: Town, goals: [Int], wagon: Int) -> Obstacle? {
+  require goals.size == town.spots.size and 0 <= wagon < goals.size
+
+  spot = town.spots[wagon]
+  if spot.place == goals[wagon] { return none }
+  if not spot.street.has(next_place(spot.place, goals[wagon])) { return :street_end }
+
+  wanted = next_square(spot, goals[wagon])
+  for other, standing in town.spots {
+    if standing.square() == wanted { return :wagon(other) }
+  }
+
+  for other, rival in town.spots {
+    if other != wagon and next_square(rival, goals[other]) == wanted { return :standoff(other) }
+  }
+
+  none
+}
+
+// Whether a wagon has a good reason not to roll another square toward its goal.
+spec fn is_held_up(town: Town, goals: [Int], wagon: Int) -> Bool {
+  spot = town.spots[wagon]
+  place = spot.place + (if goals[wagon] > spot.place { 1 } else { -1 })
+  ahead = spot.street.square(place)
+  not spot.street.has(place) or any other in 0..town.spots.size {
+    other != wagon
+      and (town.spots[other].square() == ahead
+        or next_square(town.spots[other], goals[other]) == ahead)
+  }
+}
+
+// Whether each wagon has stayed put, or has rolled one square toward its goal into a square that
+// was empty. So no wagon jumps over another, swaps places with it or clips it at a crossing.
+pub spec fn is_safe_beat(before: Town, after: Town, goals: [Int]) -> Bool {
+  after.spots.size == before.spots.size and every i in 0..before.spots.size {
+    (from, to) = (before.spots[i], after.spots[i])
+    to.street == from.street
+      and (to.place == from.place
+        or (to.place - from.place).abs() == 1
+          and (goals[i] - to.place).abs() < (goals[i] - from.place).abs()
+          and every other in before.spots { other.square() != to.square() })
+  }
+}
+
+// Whether every wagon has reached its goal or is held up.
+pub spec fn is_at_rest(town: Town, goals: [Int]) -> Bool {
+  every i in 0..town.spots.size {
+    town.spots[i].place == goals[i] or is_held_up(town, goals, i)
+  }
+}
+
+// Whether each wagon is still on the same street, and has neither gone the wrong way nor overshot.
+pub spec fn is_on_the_way(start: Town, now: Town, goals: [Int]) -> Bool {
+  now.spots.size == start.spots.size and every i in 0..start.spots.size {
+    (from, to) = (start.spots[i], now.spots[i])
+    to.street == from.street and min(from.place, goals[i]) <= to.place <= max(from.place, goals[i])
+  }
+}
+
+fn spot_after_beat(town: Town, goals: [Int], wagon: Int) -> Spot {
+  spot = town.spots[wagon]
+  if obstacle(town, goals, wagon) is not none { return spot }
+  Spot { ..spot, place: next_place(spot.place, goals[wagon]) }
+}
+
+fn beat(town: Town, goals: [Int]) -> Town {
+  require goals.size == town.spots.size
+  claim is_safe_beat(town, result, goals)
+  claim if result == town { is_at_rest(town, goals) }
+
+  Town(List.filled_by(goals.size, wagon => spot_after_beat(town, goals, wagon)))
+}
+
+// The town at each beat, from before anything has moved until everything has stopped.
+pub type Roll { pub readonly goals: List<Int>, pub readonly beats: List<Town> }
+  claim @beats.size > 0
+  claim every town in @beats { town.spots.size == @goals.size }
+  claim every i in 1..@beats.size { is_safe_beat(@beats[i - 1], @beats[i], @goals) }
+  claim is_at_rest(@beats[@beats.size - 1], @goals)
+
+pub fn Roll.new(town: Town, take goals: List<Int>) -> Roll {
+  require goals.size == town.spots.size
+  claim result.start() == town and result.goals == goals
+  claim is_on_the_way(town, result.end(), goals)
+
+  var beats: List<Town> = [town]
+  loop {
+    invariant is_on_the_way(town, beats[beats.size - 1], goals)
+
+    next = beat(beats[beats.size - 1], goals)
+    if next == beats[beats.size - 1] { return Roll { goals, beats } }
+    beats.push(next)
+  }
+}
+
+pub fn Roll.start(self) -> read Town { @beats[0] }
+
+pub fn Roll.end(self) -> read Town { @beats[@beats.size - 1] }
+
+// The squares that a wagon rolled, which are negative if it went backward.
+pub fn Roll.distance(self, wagon: Int) -> Int {
+  @end().spots[wagon].place - @start().spots[wagon].place
+}
+
+// Why a wagon stopped short of its goal, or none if it got there.
+pub fn Roll.stopped_by(self, wagon: Int) -> Obstacle? { obstacle(@end(), @goals, wagon) }
