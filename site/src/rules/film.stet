@@ -1,0 +1,68 @@
+// The film that a player has shot of a scene.
+import ./scene { Scene }
+import ./town { Town }
+import ./traffic { Roll }
+import ./wheel { Gap }
+
+pub data Frame { gap: Gap, roll: Roll }
+
+pub type Film { pub readonly scene: Scene, pub readonly frames: List<Frame> }
+  claim @frames.size <= @scene.par + 1
+  // Each frame takes up where the one before it left off, and follows its own gap.
+  claim every i in 0..@frames.size {
+    before = if i == 0 { @scene.opening } else { @frames[i - 1].roll.end() }
+    @scene.is_filmed(before, @frames[i].gap, @frames[i].roll)
+  }
+
+pub fn Film.new(take scene: Scene) -> Film { Film { scene, frames: [] } }
+
+// Returns none if there are more gaps than can be shot.
+pub fn Film.replay(scene: Scene, gaps: [Gap]) -> Film? {
+  var film = Film(scene)
+  for gap in gaps {
+    if not film.shoot(gap) { return none }
+  }
+
+  film
+}
+
+// Where the wagons are now.
+pub fn Film.town(self) -> read Town {
+  if @frames.is_empty() { @scene.opening } else { @frames[@frames.size - 1].roll.end() }
+}
+
+pub fn Film.gaps(self) -> List<Gap> { @frames.map(frame => frame.gap) }
+
+pub fn Film.frames_left(self) -> Int { @scene.frames() - @frames.size }
+
+pub fn Film.is_finished(self) -> Bool {
+  claim result
+    == every i in 0..@scene.wagons.size { @town().spots[i].place == @scene.wagons[i].mark }
+
+  @town().places() == @scene.marks()
+}
+
+pub fn Film.can_shoot(self) -> Bool { @frames_left() > 0 and not @is_finished() }
+
+pub fn Film.preview(self, gap: Gap) -> Roll { @scene.roll(@town(), gap) }
+
+// Returns false if the film has run out, or the scene is finished.
+pub fn Film.shoot(edit self, gap: Gap) -> Bool {
+  claim result == (old @frames.size <= @scene.par and not old @is_finished())
+  claim @scene == old @scene
+  claim if result { @town() == (old @preview(gap)).end() } else { identical(self, old self) }
+  claim if result {
+    @frames.size == old @frames.size + 1 and @frames[..@frames.size - 1] == old @frames
+  }
+
+  if not @can_shoot() { return false }
+  @frames.push(Frame { gap, roll: @preview(gap) })
+  true
+}
+
+// Throws away every frame but the first `kept`.
+pub fn Film.cut_to(edit self, kept: Size) {
+  claim @scene == old @scene and @frames == (old @frames)[..min(kept, old @frames.size)]
+
+  @frames.truncate(kept)
+}

@@ -1,0 +1,74 @@
+// A puzzle: some wagons, their marks, and a few frames in which to park them.
+import ./town { Spot, Street, Town }
+import ./traffic { Roll }
+import ./wheel { Gap, Wheel }
+
+// A scene's wagons play these parts, in this order.
+pub table Role | title: Str | initial: Str {
+  ada          | "Ada"      | "A"
+  bess         | "Bess"     | "B"
+  clem         | "Clem"     | "C"
+  dot          | "Dot"      | "D"
+}
+
+pub fn role_of(wagon: Int) -> Role { Role.all[wagon] }
+
+pub data Wagon { wheel: Wheel, street: Street, start: Int, mark: Int }
+
+// The fewest frames in which a scene can be finished.
+pub type Par = Int where 1 <= it <= 4
+
+pub type Scene {
+  pub readonly title: Text,
+  pub readonly tip: Text,
+  pub readonly par: Par,
+  pub readonly wagons: List<Wagon>,
+  pub readonly streets: List<Street>,
+  pub readonly opening: Town,
+}
+  claim @opening.spots.size == @wagons.size
+
+// `empty_streets` are only scenery.
+pub fn Scene.new(
+  title: Str,
+  tip: Str,
+  par: Par,
+  wagons: [Wagon],
+  empty_streets: [Street] = [],
+) -> Scene {
+  spots = wagons.map(wagon => Spot { street: wagon.street, place: wagon.start })
+  opening = Town.checked(spots) else panic("a wagon starts off its street, or on another")
+  var streets: List<Street> = empty_streets
+  for wagon in wagons {
+    if not streets.has(wagon.street) { streets.push(wagon.street) }
+  }
+
+  Scene { title, tip, par, wagons, streets, opening }
+}
+
+// The camera is loaded with one frame to spare.
+pub fn Scene.frames(self) -> Int { @par + 1 }
+
+pub fn Scene.marks(self) -> List<Int> { @wagons.map(wagon => wagon.mark) }
+
+// Whether each wagon sets out from this town to roll a square for each step of its apparent turn.
+pub spec fn Scene.is_filmed(self, town: Town, gap: Gap, roll: Roll) -> Bool {
+  roll.start() == town and roll.goals.size == @wagons.size and every i in 0..@wagons.size {
+    roll.goals[i] - town.spots[i].place == @wagons[i].wheel.apparent_turn(gap)
+  }
+}
+
+// What the wagons do when the next frame comes after this gap.
+pub fn Scene.roll(self, town: Town, gap: Gap) -> Roll {
+  require town.spots.size == @wagons.size
+  claim @is_filmed(town, gap, result)
+
+  // A tie leaves a wagon where it is, whatever the others do.
+  claim every i in 0..@wagons.size {
+    if @wagons[i].wheel.is_tie(gap) { result.end().spots[i] == town.spots[i] }
+  }
+
+  goals =
+    List.filled_by(@wagons.size, i => town.spots[i].place + @wagons[i].wheel.apparent_turn(gap))
+  Roll(town, goals)
+}
