@@ -1,24 +1,24 @@
-import browser
-import ./paint/lens
-import ./paint/picture
-import ./rules/scenes { scenes }
-
-fn paint(canvas: HTMLCanvasElement) {
-  pen = canvas.get_context("2d") else return
-  lens.start_picture(pen)
-  picture.draw_scene(pen, scenes[11], picture.still_poses(scenes[11].opening))
-}
+// Wagons on Film: a puzzle in which wagons roll whichever way their spokes appear to turn.
+import ./studio
+import ./views/camera { Camera }
+import ./views/stage { Stage }
 
 view Page() {
-  <main>
-    <h1>"Wagons on Film"</h1>
-    <canvas
-      width="1600"
-      height="1000"
-      style.width="800px"
-      role="img"
-      aria-label="The town"
-      on.mount={paint(element)}
-    ></canvas>
-  </main>
+  <div class="studio dark">
+    <header>
+      <h1>"Wagons " <i>"on"</i> " Film"</h1>
+    </header>
+    <main>
+      <div class="set">
+        <hgroup>
+          <h2><small>"Scene {studio.slate.code()}"</small> " {studio.film.scene.title}"</h2>
+          <p>{studio.film.scene.tip}</p>
+        </hgroup>
+        <Stage/>
+      </div>
+      <div class="desk">
+        <Camera/>
+      </div>
+    </main>
+  </div>
 }

@@ -1,5 +1,34 @@
-import test_tabs { open_tab, role }
+import test_tabs { css, open_tab, role }
+import ./helpers { needs, shoot }
 
-test "the page shows the town" with test_tabs {
-  expect open_tab("/").is_visible(role(:img, "The town"))
+with test_tabs
+
+test "each gap lists the turn that every wheel would seem to make" {
+  tab = open_tab("/?scene=3")
+  expect tab.texts(css(".turn.ada")) == ["+3", "−4", "−1", "+2", "tie", "−2", "+1", "+4", "−3"]
+  expect tab.texts(css(".turn.bess")) == ["+2", "+4", "+6", "−7", "−5", "−3", "−1", "+1", "+3"]
+  expect needs(tab) == ["Ada needs +4", "Bess needs −4"]
+}
+
+test "a shot rolls the wagon forward or backward" {
+  tab = open_tab("/")
+  expect needs(tab) == ["Ada needs +7"]
+  shoot(tab, [4])
+  expect needs(tab) == ["Ada needs +3"]
+  shoot(tab, [8])
+  expect tab.is_visible(role(:img, "The town. Ada needs +5."))
+  expect tab.is_focused("Shoot at gap 8")
+}
+
+test "a reload keeps the film" {
+  tab = open_tab("/?scene=3")
+  shoot(tab, [5])
+  expect tab.address() == "/?scene=3&film=5"
+  tab.reload()
+  expect needs(tab) == ["Ada needs +4", "Bess needs +1"]
+}
+
+test "a mangled address opens the first scene" {
+  tab = open_tab("/?scene=99&film=2x")
+  expect needs(tab) == ["Ada needs +5"]
 }

@@ -55,7 +55,7 @@ pub fn Stance.face_wall(self, pen: Pen, origin: Point) {
 // The middle of the view, and the size at which a square is shown.
 pub data Lens { center: Point, zoom: F64 }
 
-// The closest view that has all of the streets, with headroom for a flag.
+// The closest view that has all of the streets, with headroom for a wagon.
 pub fn Lens.fitting(streets: [Street]) -> Lens {
   ends = streets.flat_map(
     street => [street.first, street.last].map(end => stance_on(street, F64(end)).at(0.0, 0.0))

@@ -16,7 +16,7 @@ pub fn still_poses(town: Town) -> List<Pose> {
 }
 
 // The things that stand up from the ground, and so can hide each other.
-type Figure = fence | flag(wagon: Int) | wagon(Int)
+type Figure = fence | wagon(Int)
 
 pub fn draw_scene(pen: Pen, scene: Scene, poses: [Pose]) {
   streets.draw_desert(pen)
@@ -30,9 +30,10 @@ pub fn draw_scene(pen: Pen, scene: Scene, poses: [Pose]) {
   for (stance, figure) in figures(scene, poses).sorted_by(it => it.0.nearness()) {
     match figure {
       :fence => streets.draw_fence(pen, stance)
-      :flag(i) =>
-        streets.draw_flag(pen, role_of(i), stance, poses[i].place == F64(scene.wagons[i].mark))
-      :wagon(i) => draw_wagon(pen, role_of(i), stance, scene.wagons[i].wheel.spokes, poses[i].turn)
+      :wagon(i) => {
+        draw_wagon(pen, role_of(i), stance, scene.wagons[i].wheel.spokes, poses[i].turn)
+        if poses[i].place == F64(scene.wagons[i].mark) { streets.draw_star(pen, stance) }
+      }
     }
   }
 
@@ -47,9 +48,6 @@ fn figures(scene: Scene, poses: [Pose]) -> List<(Stance, Figure)> {
   }
 
   for i, wagon in scene.wagons {
-    // A flag stands at its square's left corner, where a parked wagon doesn't hide it.
-    mark = stance_on(wagon.street, F64(wagon.mark))
-    found.push((Stance { x: mark.x - 0.46, y: mark.y - 0.46 }, :flag(i)))
     found.push((stance_on(wagon.street, poses[i].place), :wagon(i)))
   }
 

@@ -3,7 +3,10 @@ import browser
 import ../rules/scene { Role }
 import ../rules/town { Street }
 import ./lens { Pen, Point, Stance, picture_height, picture_width, stance_on }
-import ./shapes { cream, ink, lettering, line, paint_of, patch, polygon, stroke, timber }
+import ./shapes {
+  cream, ink, lettering, line, paint_of, patch, polygon, stroke, timber, trace_path,
+}
+import ./wagon { on_rim }
 
 pub fn draw_desert(pen: Pen) {
   pen.fill_style = "#dfac69"
@@ -46,15 +49,15 @@ pub fn draw_mark(pen: Pen, role: Role, stance: Stance) {
   lettering(pen, paint.color(light: -8.0), role.initial, stance.at(0.0, 0.0, up: -0.03), 0.5)
 }
 
-// A flag wears a star while its wagon is on the mark.
-pub fn draw_flag(pen: Pen, role: Role, stance: Stance, is_reached: Bool) {
-  top = stance.at(0.0, 0.0, up: 0.62)
-  tip = Point { x: top.x - 0.4, y: top.y + 0.14 }
-  polygon(pen, paint_of(role).color(), [top, tip, Point { x: top.x, y: top.y + 0.3 }])
-  line(pen, ink, 0.04, [stance.at(0.0, 0.0), top])
-  if is_reached {
-    star = Point { x: top.x, y: top.y - 0.16 }
-    lettering(pen, ink, "★", star, 0.62)
-    lettering(pen, "#ffd23f", "★", star, 0.44)
-  }
+// A wagon wears a star while it's on its mark.
+pub fn draw_star(pen: Pen, stance: Stance) {
+  center = stance.at(-0.12, 0.0, up: 1.06)
+  trace_path(pen, List.filled_by(11, i => {
+    tip = on_rim(6.0 * F64(i), if i % 2 == 0 { 0.22 } else { 0.1 })
+    Point { x: center.x + tip.x, y: center.y + tip.y }
+  }))
+
+  stroke(pen, ink, 0.06)
+  pen.fill_style = "#ffd23f"
+  pen.fill()
 }

@@ -1,0 +1,46 @@
+// The controls that choose a gap and shoot a frame.
+import icons { Icon }
+import ../rules/scene { role_of }
+import ../rules/wheel { Gap, all_gaps }
+import ../rules/words
+import ../studio
+
+pub view Camera() {
+  <form class="camera" on.submit={studio.shoot()}>
+    <h2>"Choose the gap before the next frame"</h2>
+    <div class="dial" role="radiogroup" aria-label="Gap">
+      <div class="needs">
+        <b>"Gap, in ticks"</b>
+        for i in 0..studio.film.scene.wagons.size {
+          <span class="need">
+            <strong class="{role_of(i).name}">{role_of(i).title}</strong>
+            " {words.need(studio.film, i)}"
+          </span>
+        }
+      </div>
+      for gap in all_gaps() { <GapChoice gap={gap}/> }
+    </div>
+    <button class="primary" disabled={not studio.film.can_shoot()}>
+      <Icon name={icons.video}/>
+      "Shoot at gap {studio.gap}"
+    </button>
+  </form>
+}
+
+// A gap, above the turn that each wheel would seem to make.
+view GapChoice(gap: Gap) {
+  <label class="gap">
+    <input
+      type="radio"
+      name="gap"
+      id="gap-{gap}"
+      aria-label="Gap {gap}"
+      checked={studio.gap == gap}
+      on.change={studio.choose_gap(gap)}
+    />
+    <b>"{gap}"</b>
+    for i, wagon in studio.film.scene.wagons key i {
+      <span class="turn {role_of(i).name}">{words.seeming_turn(wagon.wheel, gap)}</span>
+    }
+  </label>
+}
