@@ -1,8 +1,10 @@
 // The scene that's being shot. The address is the only record of the scene and its film, so a
 // reload loses nothing, and a link shows a friend the same film.
 import router
+import ./paint/poses { rolling_milliseconds, rolling_poses, still_poses }
 import ./rules/film { Film }
 import ./rules/slate { Slate, film_code, read_film }
+import ./rules/traffic { Roll }
 import ./rules/wheel { Gap }
 
 pub live slate = Slate.parse(router.query("scene") else "") else :numbered(1)
@@ -11,15 +13,59 @@ pub live film = read_film(@scene, router.query("film") else "")
 
 pub var gap: Gap = 1
 
+// The film that was just shot, while its last frame plays out, and how far through that is.
+data Playback { film: Film, progress: F64 = 0.0 }
+
+var playback: Playback? = none
+
+// A playback is ignored once the film has changed under it, as by an undo or the Back button.
+live progress = if @playback is some(playing) and playing.film == @film {
+  some(playing.progress)
+} else {
+  none
+}
+
+pub live is_rolling = @progress is not none
+
+pub live poses = if @progress is some(part) and @film.frames.last() is some(frame) {
+  rolling_poses(frame.roll, part)
+} else {
+  still_poses(@film.town())
+}
+
+pub live preview: Roll? = if @film.can_shoot() and not @is_rolling {
+  @film.preview(@gap)
+} else {
+  none
+}
+
 pub fn choose_gap(chosen: Gap) { @gap = chosen }
 
 fn keep(changed: Film) {
   router.replace("?scene={@slate.code()}&film={film_code(changed)}")
 }
 
+// A press is ignored while the wagons roll, so that a double click doesn't use two frames.
 pub fn shoot() {
+  roll = @preview else return
   var longer = copy @film
-  if longer.shoot(@gap) { keep(longer) }
+  if not longer.shoot(@gap) { return }
+  keep(longer)
+  play_out(longer, rolling_milliseconds(roll))
+}
+
+action play_out(shot: Film, milliseconds: F64) {
+  restart if running
+
+  @playback = Playback { film: shot }
+  start = await Window.next_frame()
+  loop {
+    elapsed = await Window.next_frame() - start
+    if elapsed >= milliseconds { break }
+    @playback = Playback { film: shot, progress: elapsed / milliseconds }
+  }
+
+  @playback = none
 }
 
 pub fn cut_to(kept: Size) {

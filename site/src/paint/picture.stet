@@ -1,35 +1,26 @@
 // Paints a whole scene at one moment.
 import browser
 import ../rules/scene { Scene, role_of }
-import ../rules/town { Town }
+import ../rules/traffic { Roll }
+import ./ghost { draw_ghost }
 import ./lens { Lens, Pen, Stance, stance_on }
+import ./poses { Pose }
+import ./preview { draw_arrow, draw_stop_sign }
 import ./streets
 import ./wagon { draw_wagon }
 
-// A wagon's place, which is between squares while it rolls, and how far its wheels have turned.
-pub data Pose { place: F64, turn: F64 }
-
-const steps_per_square = 17.0
-
-pub fn still_poses(town: Town) -> List<Pose> {
-  town.places().map(place => Pose { place: F64(place), turn: F64(place) * steps_per_square })
-}
-
 // The things that stand up from the ground, and so can hide each other.
-type Figure = fence | wagon(Int)
+type Figure = fence | wagon(Int) | ghost(Int, is_crowded: Bool)
 
-pub fn draw_scene(pen: Pen, scene: Scene, poses: [Pose]) {
+pub fn draw_scene(pen: Pen, scene: Scene, poses: [Pose], next: Roll? = none) {
   streets.draw_desert(pen)
   pen.save()
   Lens.fitting(scene.streets).aim(pen)
-  streets.draw_streets(pen, scene.streets)
-  for i, wagon in scene.wagons {
-    streets.draw_mark(pen, role_of(i), stance_on(wagon.street, F64(wagon.mark)))
-  }
-
-  for (stance, figure) in figures(scene, poses).sorted_by(it => it.0.nearness()) {
+  draw_ground(pen, scene, next)
+  for (stance, figure) in figures(scene, poses, next).sorted_by(it => it.0.nearness()) {
     match figure {
       :fence => streets.draw_fence(pen, stance)
+      :ghost(i, is_crowded) => draw_ghost(pen, role_of(i), stance, is_crowded)
       :wagon(i) => {
         draw_wagon(pen, role_of(i), stance, scene.wagons[i].wheel.spokes, poses[i].turn)
         if poses[i].place == F64(scene.wagons[i].mark) { streets.draw_star(pen, stance) }
@@ -37,10 +28,25 @@ pub fn draw_scene(pen: Pen, scene: Scene, poses: [Pose]) {
     }
   }
 
+  if next is some(roll) {
+    for i in 0..scene.wagons.size { draw_stop_sign(pen, roll, i) }
+  }
+
   pen.restore()
 }
 
-fn figures(scene: Scene, poses: [Pose]) -> List<(Stance, Figure)> {
+fn draw_ground(pen: Pen, scene: Scene, next: Roll?) {
+  streets.draw_streets(pen, scene.streets)
+  for i, wagon in scene.wagons {
+    streets.draw_mark(pen, role_of(i), stance_on(wagon.street, F64(wagon.mark)))
+  }
+
+  if next is some(roll) {
+    for i in 0..scene.wagons.size { draw_arrow(pen, roll, i) }
+  }
+}
+
+fn figures(scene: Scene, poses: [Pose], next: Roll?) -> List<(Stance, Figure)> {
   var found = List<(Stance, Figure)>()
   for street in scene.streets {
     found.push((stance_on(street, F64(street.first) - 0.58), :fence))
@@ -49,6 +55,13 @@ fn figures(scene: Scene, poses: [Pose]) -> List<(Stance, Figure)> {
 
   for i, wagon in scene.wagons {
     found.push((stance_on(wagon.street, poses[i].place), :wagon(i)))
+  }
+
+  roll = next else return found
+  for i, spot in roll.end().spots {
+    if roll.distance(i) == 0 { continue }
+    is_crowded = roll.start().spots.any(other => other.square() == spot.square())
+    found.push((stance_on(spot.street, F64(spot.place)), :ghost(i, is_crowded)))
   }
 
   found

@@ -9,7 +9,7 @@ import ./shapes {
 }
 
 const wheel_radius = 0.22
-const half_width = 0.21
+pub const half_width = 0.21
 const bed_top = 0.44
 const bonnet_back = -0.44
 const bonnet_front = 0.2
@@ -59,7 +59,7 @@ fn draw_wheels(pen: Pen, stance: Stance, side: F64, spokes: Spokes, turn: F64) {
 }
 
 // The arch of the bonnet, from its far edge over the top to its near edge.
-fn hoop(stance: Stance, ahead: F64, size: F64 = 1.0) -> List<Point> {
+pub fn hoop(stance: Stance, ahead: F64, size: F64 = 1.0) -> List<Point> {
   List.filled_by(bonnet_strips + 1, i => {
     angle = pi * F64(i) / F64(bonnet_strips)
     side = -(half_width + 0.02) * size * angle.cos()

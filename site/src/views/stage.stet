@@ -10,11 +10,11 @@ pub view Stage() {
 
   task paint {
     run while @pen is not none
-    restart on studio.film
+    restart on studio.film, studio.poses, studio.preview
 
     if @pen is some(pen) {
       lens.start_picture(pen)
-      picture.draw_scene(pen, studio.film.scene, picture.still_poses(studio.film.town()))
+      picture.draw_scene(pen, studio.film.scene, studio.poses, next: studio.preview)
     }
   }
 
