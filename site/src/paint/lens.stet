@@ -70,6 +70,12 @@ pub fn Lens.fitting(streets: [Street]) -> Lens {
   }
 }
 
+// Whether anything of a prop's size that stands at this point could be in the picture.
+pub fn Lens.shows(self, foot: Point) -> Bool {
+  (foot.x - @center.x).abs() < picture_width / 2.0 / @zoom + 1.5
+    and (foot.y - @center.y).abs() < picture_height / 2.0 / @zoom + 1.5
+}
+
 pub fn Lens.aim(self, pen: Pen) {
   pen.translate(picture_width / 2.0, picture_height / 2.0)
   pen.scale(@zoom, @zoom)

@@ -2,6 +2,8 @@
 import browser
 import ../rules/scene { Scene, role_of }
 import ../rules/traffic { Roll }
+import ./backlot { props_for }
+import ./props { draw_prop }
 import ./ghost { draw_ghost }
 import ./lens { Lens, Pen, Stance, stance_on }
 import ./poses { Pose }
@@ -37,6 +39,9 @@ pub fn draw_scene(pen: Pen, scene: Scene, poses: [Pose], next: Roll? = none) {
 
 fn draw_ground(pen: Pen, scene: Scene, next: Roll?) {
   streets.draw_streets(pen, scene.streets)
+
+  // No prop stands in front of a street, so they can all be painted before the wagons.
+  for placed in props_for(scene) { draw_prop(pen, placed) }
   for i, wagon in scene.wagons {
     streets.draw_mark(pen, role_of(i), stance_on(wagon.street, F64(wagon.mark)))
   }
