@@ -2,6 +2,7 @@
 import ./studio
 import ./views/camera { Camera }
 import ./views/stage { Stage }
+import ./views/wheels { Wheels }
 
 view Page() {
   <div class="studio dark">
@@ -18,6 +19,7 @@ view Page() {
       </div>
       <div class="desk">
         <Camera/>
+        <Wheels/>
       </div>
     </main>
   </div>

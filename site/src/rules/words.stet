@@ -1,6 +1,7 @@
 // What the page says about the wagons.
 import ./film { Film }
-import ./scene { role_of }
+import ./scene { Scene, role_of }
+import ./traffic { Obstacle, Roll }
 import ./wheel { Gap, Wheel }
 
 pub fn signed(number: Int) -> Text {
@@ -21,4 +22,33 @@ pub fn need(film: Film, wagon: Int) -> Text {
 pub fn town_summary(film: Film) -> Text {
   needs = List.filled_by(film.scene.wagons.size, i => "{role_of(i).title} {need(film, i)}")
   "The town. {needs.join(", ")}."
+}
+
+pub fn illusion(wheel: Wheel, gap: Gap) -> Text {
+  turned = "Turns {wheel.true_turn(gap).with_noun("step", "steps")}"
+  if wheel.is_tie(gap) { return "{turned}, which is a tie." }
+  "{turned}, which looks like {signed(wheel.apparent_turn(gap))}."
+}
+
+// Where a wagon would really end up, and why.
+pub fn outcome(scene: Scene, roll: Roll, wagon: Int) -> Text {
+  distance = roll.distance(wagon)
+  rolls = "Rolls {distance.abs()} {if distance > 0 { "forward" } else { "back" }}"
+  what_happens = match roll.stopped_by(wagon) {
+    none => if distance == 0 { "Stays still" } else { rolls }
+    some(:standoff(other)) if distance == 0 => "Held in a standoff with {role_of(other).title}"
+    some(:standoff(other)) => "{rolls}, to a standoff with {role_of(other).title}"
+    some(obstacle) if distance == 0 => "Blocked by {blocker(obstacle)}"
+    some(obstacle) => "{rolls}, up to {blocker(obstacle)}"
+  }
+
+  is_parked = roll.end().spots[wagon].place == scene.wagons[wagon].mark
+  if is_parked { "{what_happens}. On the mark!" } else { "{what_happens}." }
+}
+
+fn blocker(obstacle: Obstacle) -> Str {
+  match obstacle {
+    :street_end => "the fence"
+    :wagon(other) | :standoff(other) => role_of(other).title
+  }
 }

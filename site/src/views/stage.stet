@@ -6,16 +6,14 @@ import ../rules/words
 import ../studio
 
 pub view Stage() {
-  var pen: Pen? = none
+  var canvas_pen: Pen? = none
 
   task paint {
-    run while @pen is not none
-    restart on studio.film, studio.poses, studio.preview
+    restart on @canvas_pen is none, studio.film, studio.poses, studio.preview
 
-    if @pen is some(pen) {
-      lens.start_picture(pen)
-      picture.draw_scene(pen, studio.film.scene, studio.poses, next: studio.preview)
-    }
+    pen = @canvas_pen else return
+    lens.start_picture(pen)
+    picture.draw_scene(pen, studio.film.scene, studio.poses, next: studio.preview)
   }
 
   <div class="stage">
@@ -25,7 +23,7 @@ pub view Stage() {
       height="1200"
       role="img"
       aria-label={words.town_summary(studio.film)}
-      on.mount={@pen = element.get_context("2d")}
+      on.mount={@canvas_pen = element.get_context("2d")}
     ></canvas>
   </div>
 }

@@ -1,0 +1,42 @@
+import test_tabs { css, open_tab, wait }
+
+with test_tabs
+
+test "each wheel's true turn is shown beside what it looks like" {
+  tab = open_tab("/?scene=3")
+  expect tab.texts(css(".build")) == ["Ada 6 spokes, speed 3", "Bess 4 spokes, speed 2"]
+  tab.click("Gap 5")
+  expect tab.texts(css(".illusion"))
+    == ["Turns 15 steps, which is a tie.", "Turns 10 steps, which looks like −5."]
+  expect tab.texts(css(".outcome")) == ["Stays still.", "Rolls 5 back."]
+}
+
+test "the preview says what would stop a wagon" {
+  tab = open_tab("/?scene=2")
+  tab.click("Gap 2")
+  expect tab.texts(css(".outcome"))
+    == ["Rolls 3 back, up to the fence.", "Rolls 2 forward, up to the fence."]
+  tab.click("Gap 8")
+  expect tab.texts(css(".outcome"))
+    == ["Rolls 4 forward. On the mark!", "Rolls 6 back. On the mark!"]
+  tab.visit("/?scene=5")
+  tab.click("Gap 2")
+  expect tab.texts(css(".outcome")) == ["Rolls 2 back, up to Bess.", "Rolls 2 forward."]
+  tab.visit("/?scene=8")
+  tab.click("Gap 9")
+  expect tab.texts(css(".outcome"))
+    == ["Rolls 1 forward, to a standoff with Bess.", "Rolls 1 back, to a standoff with Ada."]
+}
+
+test "the wheel on film is drawn at its true angle in each frame" {
+  // At gap 5 Ada's spokes land halfway, so the top of the wheel has one in every other frame.
+  tab = open_tab("/")
+  tab.click("Gap 5")
+  wheel = css(".close-ups")
+  size = tab.bounding_box(wheel)
+  wait(50ms)
+  for frame in 0..4 {
+    expect (tab.color_at(wheel, size.width * 0.75, size.height * 0.27).r > 180) == (frame % 2 == 0)
+    wait(100ms)
+  }
+}
