@@ -102,6 +102,9 @@ main {
     display: contents;
   }
 
+  .strip { order: 1 }
+  .wheels { order: 2 }
+
   h1 {
     font-size: 1.3rem;
   }

@@ -2,6 +2,7 @@
 import ./studio
 import ./views/camera { Camera }
 import ./views/stage { Stage }
+import ./views/strip { Strip }
 import ./views/wheels { Wheels }
 
 view Page() {
@@ -16,6 +17,7 @@ view Page() {
           <p>{studio.film.scene.tip}</p>
         </hgroup>
         <Stage/>
+        <Strip/>
       </div>
       <div class="desk">
         <Camera/>

@@ -4,6 +4,7 @@ import router
 import ./paint/poses { rolling_milliseconds, rolling_poses, still_poses }
 import ./rules/film { Film }
 import ./rules/slate { Slate, film_code, read_film }
+import ./rules/solver { Hint }
 import ./rules/traffic { Roll }
 import ./rules/wheel { Gap }
 
@@ -37,6 +38,21 @@ pub live preview: Roll? = if @film.can_shoot() and not @is_rolling {
   @film.preview(@gap)
 } else {
   none
+}
+
+// The last hint, which is only shown while the film is the one that it was given for.
+var last_hint: (Film, Hint)? = none
+
+pub live hint: Hint? = if @last_hint is some((asked_of, answer)) and asked_of == @film {
+  answer
+} else {
+  none
+}
+
+pub fn ask_for_hint() {
+  answer = solver.hint(@film) else return
+  @last_hint = (@film, answer)
+  if answer is :try_gap(suggested) { @gap = suggested }
 }
 
 pub fn choose_gap(chosen: Gap) { @gap = chosen }

@@ -1,6 +1,7 @@
 // What the page says about the wagons.
 import ./film { Film }
 import ./scene { Scene, role_of }
+import ./solver { Hint }
 import ./traffic { Obstacle, Roll }
 import ./wheel { Gap, Wheel }
 
@@ -50,5 +51,24 @@ fn blocker(obstacle: Obstacle) -> Str {
   match obstacle {
     :street_end => "the fence"
     :wagon(other) | :standoff(other) => role_of(other).title
+  }
+}
+
+pub fn standing(film: Film) -> Text {
+  if film.can_shoot() {
+    return "{film.frames_left().with_noun("frame", "frames")} left."
+  }
+
+  if not film.is_finished() { return "Out of film! Undo a frame, or retake." }
+  parked = "All parked in {film.frames.size.with_noun("frame", "frames")}"
+  if film.frames.size == film.scene.par { return "{parked}, the fewest possible!" }
+  "{parked}. It can be done in {film.scene.par}."
+}
+
+pub fn advice(hint: Hint) -> Text {
+  match hint {
+    :try_gap(gap) => "Try gap {gap}."
+    :cut_to(0) => "A dead end. Retake from the start."
+    :cut_to(kept) => "A dead end. Cut back to frame {kept}."
   }
 }

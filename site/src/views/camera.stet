@@ -4,6 +4,7 @@ import ../rules/scene { role_of }
 import ../rules/wheel { Gap, all_gaps }
 import ../rules/words
 import ../studio
+import ./cuts { Cuts }
 
 pub view Camera() {
   <form class="camera" on.submit={studio.shoot()}>
@@ -24,6 +25,7 @@ pub view Camera() {
       <Icon name={icons.video}/>
       "Shoot at gap {studio.gap}"
     </button>
+    <Cuts/>
   </form>
 }
 

@@ -6,6 +6,11 @@
   padding-block: 0.5rem;
 }
 
+/* With one or two wagons, there's room for a closer look. */
+.wheels:not(:has(.wheel:nth-child(4))) {
+  --close-ups: min(12rem, 40vw);
+}
+
 .captions {
   display: grid;
   grid-template-columns: 1fr 1fr;
