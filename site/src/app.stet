@@ -1,6 +1,7 @@
 // Wagons on Film: a puzzle in which wagons roll whichever way their spokes appear to turn.
 import ./studio
 import ./views/camera { Camera }
+import ./views/cinema { Cinema }
 import ./views/stage { Stage }
 import ./views/strip { Strip }
 import ./views/wheels { Wheels }
@@ -24,5 +25,6 @@ view Page() {
         <Wheels/>
       </div>
     </main>
+    if not studio.showing.is_empty() { <Cinema films={studio.showing}/> }
   </div>
 }

@@ -92,4 +92,14 @@ pub fn cut_to(kept: Size) {
 
 pub fn undo() { cut_to(max(@film.frames.size - 1, 0)) }
 
-pub fn open(chosen: Slate) { router.push("?scene={chosen.code()}") }
+pub fn open(chosen: Slate) {
+  close_cinema()
+  router.push("?scene={chosen.code()}")
+}
+
+// The films that the cinema is showing. It's closed while there are none.
+pub var showing = List<Film>()
+
+pub fn watch(films: [Film]) { @showing = films }
+
+pub fn close_cinema() { @showing = [] }

@@ -55,11 +55,16 @@ pub fn Stance.face_wall(self, pen: Pen, origin: Point) {
 // The middle of the view, and the size at which a square is shown.
 pub data Lens { center: Point, zoom: F64 }
 
-// The closest view that has all of the streets, with headroom for a wagon.
+// The closest view that has all of the streets.
 pub fn Lens.fitting(streets: [Street]) -> Lens {
-  ends = streets.flat_map(
-    street => [street.first, street.last].map(end => stance_on(street, F64(end)).at(0.0, 0.0))
+  Lens.framing(
+    streets.flat_map(street => [street.first, street.last].map(end => stance_on(street, F64(end))))
   )
+}
+
+// The closest view that has room for a wagon at each of these.
+pub fn Lens.framing(stances: [Stance]) -> Lens {
+  ends = stances.map(stance => stance.at(0.0, 0.0))
   left = (ends.map(end => end.x).min() else 0.0) - 1.3
   right = (ends.map(end => end.x).max() else 0.0) + 1.3
   top = (ends.map(end => end.y).min() else 0.0) - 1.5

@@ -14,10 +14,11 @@ import ./wagon { draw_wagon }
 // The things that stand up from the ground, and so can hide each other.
 type Figure = fence | wagon(Int) | ghost(Int, is_crowded: Bool)
 
-pub fn draw_scene(pen: Pen, scene: Scene, poses: [Pose], next: Roll? = none) {
+pub fn draw_scene(pen: Pen, scene: Scene, poses: [Pose], next: Roll? = none, camera: Lens? = none) {
   streets.draw_desert(pen)
   pen.save()
-  Lens.fitting(scene.streets).aim(pen)
+  chosen = camera else Lens.fitting(scene.streets)
+  chosen.aim(pen)
   draw_ground(pen, scene, next)
   for (stance, figure) in figures(scene, poses, next).sorted_by(it => it.0.nearness()) {
     match figure {

@@ -71,6 +71,12 @@
   outline-offset: 1px;
 }
 
+.wrap {
+  display: grid;
+  grid-auto-flow: column;
+  gap: 0.5rem;
+}
+
 button {
   width: 100%;
   min-height: 2.75rem;

@@ -8,7 +8,13 @@ import ./cuts { Cuts }
 
 pub view Camera() {
   <form class="camera" on.submit={studio.shoot()}>
-    <h2>"Choose the gap before the next frame"</h2>
+    <h2>
+      if studio.film.is_finished() {
+        "That's a wrap!"
+      } else {
+        "Choose the gap before the next frame"
+      }
+    </h2>
     <div class="dial" role="radiogroup" aria-label="Gap">
       <div class="needs">
         <b>"Gap, in ticks"</b>
@@ -21,12 +27,30 @@ pub view Camera() {
       </div>
       for gap in all_gaps() { <GapChoice gap={gap}/> }
     </div>
-    <button class="primary" disabled={not studio.film.can_shoot()}>
-      <Icon name={icons.video}/>
-      "Shoot at gap {studio.gap}"
-    </button>
+    if studio.film.is_finished() and not studio.is_rolling {
+      <Wrap/>
+    } else {
+      <button class="primary" disabled={not studio.film.can_shoot()}>
+        <Icon name={icons.video}/>
+        "Shoot at gap {studio.gap}"
+      </button>
+    }
     <Cuts/>
   </form>
+}
+
+// What there is to do once the scene is finished.
+view Wrap() {
+  <div class="wrap">
+    <button type="button" class="primary" autofocus on.click={studio.watch([studio.film])}>
+      <Icon name={icons.projector}/> "Watch the movie"
+    </button>
+    if studio.slate.next() is some(next) {
+      <button type="button" on.click={studio.open(next)}>
+        "Next scene" <Icon name={icons.arrow_right}/>
+      </button>
+    }
+  </div>
 }
 
 // A gap, above the turn that each wheel would seem to make.

@@ -1,0 +1,69 @@
+// The picture house, where finished films are shown.
+import browser
+import icons { Icon }
+import widgets/dialog
+import ../movie/screen { draw_clip, picture_milliseconds }
+import ../movie/script { Clip, clip_at, script_for }
+import ../paint/lens { Pen }
+import ../rules/film { Film }
+import ../studio
+
+pub view Cinema(films: List<Film>) {
+  var canvas_pen: Pen? = none
+  var showings = 0
+  var description = ""
+
+  task project {
+    restart on @canvas_pen is none, @showings
+
+    pen = @canvas_pen else return
+    clips = script_for(films)
+    is_steady = Window.matches_media("(prefers-reduced-motion: reduce)")
+    var elapsed = 0.0
+    var shown_at = 0.0
+    while clip_at(clips, elapsed) is some((index, time)) {
+      @description = clips[index].description()
+      draw_clip(pen, clips[index], time, is_steady)
+      shown_at = await next_picture(shown_at)
+      elapsed += picture_milliseconds
+    }
+  }
+
+  <dialog.Dialog class="cinema" aria-label="The movie" on.close={studio.close_cinema()}>
+    <div class="theater">
+      <div class="screen">
+        <canvas
+          id="screen"
+          width="1600"
+          height="1000"
+          role="img"
+          aria-label={@description}
+          on.mount={@canvas_pen = element.get_context("2d")}
+        ></canvas>
+      </div>
+    </div>
+    <div class="row lobby">
+      <button class="ghost" on.click={@showings += 1}>
+        <Icon name={icons.rotate_ccw}/> "Play again"
+      </button>
+      <button class="ghost" on.click={studio.close_cinema()}><Icon name={icons.x}/> "Close"</button>
+      if studio.film.is_finished() and studio.slate.next() is some(next) {
+        <button class="primary" autofocus on.click={studio.open(next)}>
+          "Next scene" <Icon name={icons.arrow_right}/>
+        </button>
+      }
+    </div>
+  </dialog.Dialog>
+}
+
+// Waits until the next picture is due, and returns that time. If the screen falls behind, the movie
+// slows down, since skipping a picture would spoil the wheels' illusion.
+fn next_picture(last_due: F64) -> F64 {
+  due = last_due + picture_milliseconds
+  loop {
+    now = await Window.next_frame()
+    if now >= due {
+      return if now - due > picture_milliseconds { now } else { due }
+    }
+  }
+}

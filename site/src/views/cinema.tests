@@ -1,0 +1,54 @@
+import test_tabs { BrowserTab, css, open_tab, wait }
+import ../helpers { needs, shoot }
+
+with test_tabs
+
+fn on_screen(tab: BrowserTab) -> Text { tab.attribute(css("#screen"), "aria-label") else "" }
+
+test "the movie is offered once the last wagon has parked, and plays to its end" {
+  set_time_limit(120s)
+  tab = open_tab("/?scene=2")
+  tab.click("Gap 8")
+  tab.click("Shoot at gap 8")
+  expect not tab.is_visible("Watch the movie")
+  wait(2s)
+  expect tab.is_focused("Watch the movie")
+  tab.click("Watch the movie")
+  var seen = List<Text>()
+  for _ in 0..28 {
+    wait(500ms)
+    if not seen.has(on_screen(tab)) { seen.push(on_screen(tab)) }
+  }
+
+  expect seen == [
+    "The countdown",
+    "The Wrong Way starring Ada and Bess",
+    "The wagons wait",
+    "The wagons roll, at gap 8",
+    "“Giddy up!” said Bess, and went backward.",
+    "The wagons are parked",
+    "The End Shot in 1 frame. No wagon was harmed.",
+  ]
+  tab.click("Play again")
+  expect on_screen(tab) == "The countdown"
+}
+
+test "the movie can be left partway through, or for the next scene" {
+  tab = open_tab("/?scene=1&film=43")
+  tab.click("Watch the movie")
+  wait(2s)
+  tab.press("escape")
+  expect tab.count(css("dialog")) == 0 and needs(tab) == ["Ada is parked"]
+  tab.click("Watch the movie")
+  expect on_screen(tab) == "The countdown"
+  tab.click(css("dialog button", text: "Next scene"))
+  expect tab.count(css("dialog")) == 0 and needs(tab) == ["Ada needs +4", "Bess needs −6"]
+  tab.back()
+  expect needs(tab) == ["Ada is parked"]
+}
+
+test "an unfinished film has no movie" {
+  tab = open_tab("/?film=44")
+  shoot(tab, [1])
+  expect not tab.is_visible("Watch the movie")
+}
