@@ -28,7 +28,7 @@ test "a reload keeps the film" {
   expect needs(tab) == ["Ada needs +4", "Bess needs +1"]
 }
 
-test "a mangled address opens the first scene" {
+test "a mangled address opens the first scene that is unfinished" {
   tab = open_tab("/?scene=99&film=2x")
   expect needs(tab) == ["Ada needs +5"]
 }

@@ -1,14 +1,21 @@
 // The scene that's being shot. The address is the only record of the scene and its film, so a
 // reload loses nothing, and a link shows a friend the same film.
 import router
+import storage
 import ./paint/poses { rolling_milliseconds, rolling_poses, still_poses }
+import ./rules/archive { Archive }
 import ./rules/film { Film }
 import ./rules/slate { Slate, film_code, read_film }
 import ./rules/solver { Hint }
 import ./rules/traffic { Roll }
 import ./rules/wheel { Gap }
 
-pub live slate = Slate.parse(router.query("scene") else "") else :numbered(1)
+live saved = storage.slot("archive", Archive {})
+pub live archive = @saved.value
+
+pub live slate =
+  Slate.parse(router.query("scene") else "") else :numbered(@archive.first_unfinished())
+
 live scene = @slate.scene()
 pub live film = read_film(@scene, router.query("film") else "")
 
@@ -66,7 +73,12 @@ pub fn shoot() {
   roll = @preview else return
   var longer = copy @film
   if not longer.shoot(@gap) { return }
+  shot_slate = @slate
   keep(longer)
+  if longer.is_finished() and shot_slate is :numbered(number) {
+    @saved.change(it => it.offer(number, longer))
+  }
+
   play_out(longer, rolling_milliseconds(roll))
 }
 

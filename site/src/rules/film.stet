@@ -42,6 +42,8 @@ pub fn Film.is_finished(self) -> Bool {
   @town().places() == @scene.marks()
 }
 
+pub fn Film.is_at_par(self) -> Bool { @is_finished() and @frames.size == @scene.par }
+
 pub fn Film.can_shoot(self) -> Bool { @frames_left() > 0 and not @is_finished() }
 
 pub fn Film.preview(self, gap: Gap) -> Roll { @scene.roll(@town(), gap) }

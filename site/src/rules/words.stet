@@ -61,7 +61,7 @@ pub fn standing(film: Film) -> Text {
 
   if not film.is_finished() { return "Out of film! Undo a frame, or retake." }
   parked = "All parked in {film.frames.size.with_noun("frame", "frames")}"
-  if film.frames.size == film.scene.par { return "{parked}, the fewest possible!" }
+  if film.is_at_par() { return "{parked}, the fewest possible!" }
   "{parked}. It can be done in {film.scene.par}."
 }
 

@@ -1,0 +1,77 @@
+// The list of scenes, with how well each has been shot.
+import icons { Icon }
+import widgets/dialog
+import ../rules/archive { scene_numbers }
+import ../rules/scene { role_of }
+import ../rules/scenes { scenes }
+import ../rules/slate { SceneNumber }
+import ../studio
+
+pub view Program(on.close) {
+  live finished = studio.archive.finished_films()
+  live at_par = @finished.count(film => film.is_at_par())
+
+  <dialog.Dialog class="program" aria-label="Scenes" on.close={on.close()}>
+    <header>
+      <hgroup>
+        <h2>"Scenes"</h2>
+        <p class="tally">
+          "{@finished.size} of {scenes.size} finished, {@at_par} in the fewest frames"
+        </p>
+      </hgroup>
+      <button class="ghost icon" aria-label="Close" on.click={on.close()}>
+        <Icon name={icons.x}/>
+      </button>
+    </header>
+    <ol>
+      for number in scene_numbers() {
+        <li>
+          <SceneButton
+            number={number}
+            on.open={
+              on.close()
+              studio.open(:numbered(number))
+            }
+          />
+        </li>
+      }
+    </ol>
+    <div class="row">
+      <button
+        disabled={@finished.is_empty()}
+        on.click={
+          on.close()
+          studio.watch(@finished)
+        }
+      >
+        <Icon name={icons.projector}/> "Watch all my scenes"
+      </button>
+    </div>
+  </dialog.Dialog>
+}
+
+view SceneButton(number: SceneNumber, on.open) {
+  live scene = scenes[number - 1]
+  live best = studio.archive.best(number)
+  live is_current = studio.slate == :numbered(number)
+
+  <button
+    class="plain scene"
+    aria-current={if @is_current { "true" }}
+    autofocus={@is_current}
+    on.click={on.open()}
+  >
+    <span class="title">"{number}. {@scene.title}"</span>
+    <span class="cast" aria-hidden="true">
+      for i in 0..@scene.wagons.size { <b class="{role_of(i).name}">{role_of(i).initial}</b> }
+    </span>
+    <small class="record" class.earned={@best is not none}>
+      match @best {
+        some(
+          film
+        ) => "{if film.is_at_par() { "★" } else { "✓" }} {film.frames.size.with_noun("frame", "frames")}"
+        none => "Not finished"
+      }
+    </small>
+  </button>
+}

@@ -1,0 +1,54 @@
+import test_tabs { BrowserTab, css, open_tab, wait }
+import ../helpers { needs, shoot }
+
+with test_tabs
+
+fn records(tab: BrowserTab) -> List<Text> {
+  tab.click("Scenes")
+  found = tab.texts(css(".tally")) + tab.texts(css(".record"))[..3]
+  tab.click("Close")
+  found
+}
+
+test "the best film of each scene is kept, and the next visit goes on from there" {
+  tab = open_tab("/")
+  shoot(tab, [4, 2, 1])
+  tab.click("Next scene")
+  shoot(tab, [8])
+  expect records(tab)
+    == ["2 of 12 finished, 1 in the fewest frames", "✓ 3 frames", "★ 1 frame", "Not finished"]
+
+  tab.visit("/")
+  expect tab.has_text(css("main h2", text: "Scene 3 Of Two Minds"), "Scene 3")
+  tab.click("Scenes")
+  tab.click(css(".title", text: "1. A Stranger Rolls In"))
+  expect needs(tab) == ["Ada needs +7"]
+  shoot(tab, [3, 4])
+  expect records(tab)
+    == ["2 of 12 finished, 2 in the fewest frames", "★ 2 frames", "★ 1 frame", "Not finished"]
+}
+
+test "opening a friend's finished film earns nothing" {
+  tab = open_tab("/?scene=1&film=43")
+  expect records(tab)[0] == "0 of 12 finished, 0 in the fewest frames"
+  tab.click("Scenes")
+  expect tab.is_disabled("Watch all my scenes")
+}
+
+test "two tabs don't erase each other's scenes, and the scenes play as one movie" {
+  (first, second) = (open_tab("/?scene=2"), open_tab("/?scene=1&film=4"))
+  shoot(first, [8])
+  shoot(second, [3])
+  expect records(first)[0] == "2 of 12 finished, 2 in the fewest frames"
+  first.click("Scenes")
+  first.click("Watch all my scenes")
+  wait(2s)
+  expect first.attribute(css("#screen"), "aria-label") == "A Stranger Rolls In starring Ada"
+}
+
+test "the game can be played when nothing can be saved" {
+  tab = open_tab("/?scene=2")
+  tab.set_storage_full(true)
+  shoot(tab, [8])
+  expect needs(tab) == ["Ada is parked", "Bess is parked"]
+}
