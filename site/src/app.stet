@@ -21,7 +21,7 @@ view Page() {
     <main>
       <div class="set">
         <hgroup>
-          <h2><small>"Scene {studio.slate.code()}"</small> " {studio.film.scene.title}"</h2>
+          <h2><small>{studio.slate.label()}</small> " {studio.film.scene.title}"</h2>
           <p>{studio.film.scene.tip}</p>
         </hgroup>
         <Stage/>

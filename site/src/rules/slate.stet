@@ -1,30 +1,45 @@
 // Which scene is being shot, and how that and the film so far are written in the page's address.
 import ./film { Film }
+import ./improvise { Seed, improvise, seed_count }
 import ./scene { Scene }
 import ./scenes { scenes }
 import ./wheel { Gap }
 
 pub type SceneNumber = Int where 1 <= it <= scenes.size
 
-pub type Slate = numbered(SceneNumber)
+pub type Slate = numbered(SceneNumber) | improvised(Seed)
 
-pub fn Slate.parse(text: Str) -> Slate? { :numbered(try SceneNumber.of(try text.to_int())) }
+pub fn Slate.parse(text: Str) -> Slate? {
+  if text.strip_prefix("i") is some(seed) { return :improvised(try Seed.of(try seed.to_int())) }
+  :numbered(try SceneNumber.of(try text.to_int()))
+}
 
 pub fn Slate.code(self) -> Text {
   match self {
     :numbered(number) => "{number}"
+    :improvised(seed) => "i{seed}"
+  }
+}
+
+pub fn Slate.label(self) -> Text {
+  match self {
+    :numbered(number) => "Scene {number}"
+    :improvised(seed) => "Improvisation {seed}"
   }
 }
 
 pub fn Slate.scene(self) -> Scene {
   match self {
     :numbered(number) => scenes[number - 1]
+    :improvised(seed) => improvise(seed)
   }
 }
 
-pub fn Slate.next(self) -> Slate? {
+pub fn Slate.next(self) -> Slate {
   match self {
-    :numbered(number) => :numbered(try SceneNumber.of(number + 1))
+    :numbered(number) if number < scenes.size => :numbered(number + 1)
+    :numbered(_) => :improvised(1)
+    :improvised(seed) => :improvised(seed % seed_count + 1)
   }
 }
 

@@ -45,11 +45,9 @@ view Wrap() {
     <button type="button" class="primary" autofocus on.click={studio.watch([studio.film])}>
       <Icon name={icons.projector}/> "Watch the movie"
     </button>
-    if studio.slate.next() is some(next) {
-      <button type="button" on.click={studio.open(next)}>
-        "Next scene" <Icon name={icons.arrow_right}/>
-      </button>
-    }
+    <button type="button" on.click={studio.open(studio.slate.next())}>
+      "Next scene" <Icon name={icons.arrow_right}/>
+    </button>
   </div>
 }
 

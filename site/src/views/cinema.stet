@@ -47,8 +47,8 @@ pub view Cinema(films: List<Film>) {
         <Icon name={icons.rotate_ccw}/> "Play again"
       </button>
       <button class="ghost" on.click={studio.close_cinema()}><Icon name={icons.x}/> "Close"</button>
-      if studio.film.is_finished() and studio.slate.next() is some(next) {
-        <button class="primary" autofocus on.click={studio.open(next)}>
+      if films == [studio.film] {
+        <button class="primary" autofocus on.click={studio.open(studio.slate.next())}>
           "Next scene" <Icon name={icons.arrow_right}/>
         </button>
       }

@@ -2,6 +2,7 @@
 import icons { Icon }
 import widgets/dialog
 import ../rules/archive { scene_numbers }
+import ../rules/improvise { seed_count }
 import ../rules/scene { role_of }
 import ../rules/scenes { scenes }
 import ../rules/slate { SceneNumber }
@@ -37,6 +38,14 @@ pub view Program(on.close) {
       }
     </ol>
     <div class="row">
+      <button
+        on.click={
+          on.close()
+          studio.open(:improvised(1 + Random.below(seed_count)))
+        }
+      >
+        <Icon name={icons.dices}/> "Improvise a scene"
+      </button>
       <button
         disabled={@finished.is_empty()}
         on.click={

@@ -52,3 +52,22 @@ test "the game can be played when nothing can be saved" {
   shoot(tab, [8])
   expect needs(tab) == ["Ada is parked", "Bess is parked"]
 }
+
+test "an improvised scene survives a reload, can be finished, and isn't counted among the twelve" {
+  tab = open_tab("/")
+  tab.click("Scenes")
+  tab.click("Improvise a scene")
+  expect tab.address().starts_with("/?scene=i")
+  before = needs(tab)
+  tab.reload()
+  expect needs(tab) == before
+  tab.set_frame_rate(4)
+  while tab.is_enabled("Hint") {
+    tab.click("Hint")
+    tab.click(css(".camera .primary"))
+    wait(3s)
+  }
+
+  expect tab.is_visible("Watch the movie")
+  expect records(tab)[0] == "0 of 12 finished, 0 in the fewest frames"
+}

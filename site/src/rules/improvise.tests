@@ -1,0 +1,11 @@
+import ./film { Film }
+import ./solver
+
+test "every improvised scene can be finished at par, and in no fewer frames" {
+  set_time_limit(120s)
+  for seed in 1..=seed_count {
+    scene = improvise(seed)
+    gaps = solver.solve(Film(scene)) else panic("scene {seed} can't be finished")
+    expect gaps.size == scene.par and Film.replay(scene, gaps)?.is_finished() == true
+  }
+}
