@@ -37,7 +37,7 @@ h2 {
 }
 
 h1 {
-  margin: 0 auto 0 0;
+  margin: 0;
   color: var(--gold);
   font-size: 1.6rem;
   letter-spacing: 0.02em;
@@ -47,6 +47,12 @@ h1 {
 h1 i {
   font-size: 0.75em;
   font-weight: 400;
+}
+
+.motto {
+  margin: 0.3rem auto 0 0.8rem;
+  color: var(--muted-foreground);
+  font: italic 1rem var(--font-heading);
 }
 
 main {
@@ -106,6 +112,11 @@ main {
   .wheels { order: 2 }
 
   h1 {
+    margin-right: auto;
     font-size: 1.3rem;
+  }
+
+  .motto {
+    display: none;
   }
 }

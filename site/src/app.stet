@@ -1,23 +1,22 @@
 // Wagons on Film: a puzzle in which wagons roll whichever way their spokes appear to turn.
 import icons { Icon }
+import ./keys
 import ./studio
 import ./views/camera { Camera }
 import ./views/cinema { Cinema }
+import ./views/help { Help }
 import ./views/program { Program }
 import ./views/stage { Stage }
 import ./views/strip { Strip }
 import ./views/wheels { Wheels }
 
-view Page() {
-  var shows_program = false
+type Notice = program | help
 
-  <div class="studio dark">
-    <header>
-      <h1>"Wagons " <i>"on"</i> " Film"</h1>
-      <button class="ghost" on.click={@shows_program = true}>
-        <Icon name={icons.clapperboard}/> "Scenes"
-      </button>
-    </header>
+var notice: Notice? = none
+
+view Page() {
+  <div class="studio dark" on.keydown={keys.press(event)}>
+    <Masthead/>
     <main>
       <div class="set">
         <hgroup>
@@ -32,7 +31,21 @@ view Page() {
         <Wheels/>
       </div>
     </main>
-    if @shows_program { <Program on.close={@shows_program = false}/> }
+    if @notice == :program { <Program on.close={@notice = none}/> }
+    if @notice == :help { <Help on.close={@notice = none}/> }
     if not studio.showing.is_empty() { <Cinema films={studio.showing}/> }
   </div>
+}
+
+view Masthead() {
+  <header>
+    <h1>"Wagons " <i>"on"</i> " Film"</h1>
+    <p class="motto">"The wagons believe the camera."</p>
+    <button class="ghost" aria-label="Scenes" on.click={@notice = :program}>
+      <Icon name={icons.clapperboard}/> <span class="wide-only">"Scenes"</span>
+    </button>
+    <button class="ghost" aria-label="How it works" on.click={@notice = :help}>
+      <Icon name={icons.circle_question_mark}/> <span class="wide-only">"How it works"</span>
+    </button>
+  </header>
 }

@@ -28,7 +28,7 @@ fn cast(streets: [Street], parts: [(Spokes, Speed, Int, Int)]) -> List<Wagon> {
 pub const scenes: List<Scene> = [
   Scene(
     "A Stranger Rolls In",
-    "Park Ada on her mark. Pick a gap, see where her ghost lands, and shoot the frame. A longer gap isn't always a longer roll!",
+    "Ada rolls as far as her wheels seem to turn on film. Try some gaps, watch her ghost, and shoot frames to park her on A.",
     2,
     cast(crossroads, [(6, 1, 1, 8)]),
     empty_streets: crossroads,

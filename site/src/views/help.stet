@@ -1,0 +1,60 @@
+// The rules, with a wheel to try them on.
+import icons { Icon }
+import widgets/dialog
+import widgets/shortcuts
+import ../keys
+import ../rules/wheel { Gap, Wheel, longest_gap }
+import ../rules/words
+import ./wheels { CloseUps }
+
+const sample = Wheel { spokes: 6, speed: 1 }
+
+pub view Help(on.close) {
+  var gap: Gap = 9
+
+  <dialog.Dialog class="help" aria-label="How it works" on.close={on.close()}>
+    <header>
+      <h2>"How it works"</h2>
+      <button class="ghost icon" aria-label="Close" on.click={on.close()}>
+        <Icon name={icons.x}/>
+      </button>
+    </header>
+    <p>
+      "In old films a wheel can seem to spin backward, because each spoke nearly reaches the next "
+      "one's place between frames. These wagons believe the camera."
+    </p>
+    <div class="demo">
+      <figure>
+        <CloseUps role={:ada} wheel={sample} gap={@gap}/>
+        <figcaption><span>"Really"</span><span>"On film"</span></figcaption>
+      </figure>
+      <div class="stack">
+        <p>
+          "A rim has 60 steps, so these six spokes are 10 steps apart. This wheel turns one step a tick."
+        </p>
+        <label>
+          "Gap between frames" <input type="range" min="1" max={longest_gap} value={edit @gap}/>
+        </label>
+        <output>"Gap {@gap}. {words.illusion(sample, @gap)}"</output>
+      </div>
+    </div>
+    <ul>
+      <li><b>"Park every wagon on its mark"</b> ", all at once, before the film runs out."</li>
+      <li>
+        <b>"A wagon rolls a square for each step that its wheel seems to turn."</b>
+        " That's the smallest turn, forward (+) or back (−), that gives the same picture of the spokes."
+      </li>
+      <li><b>"A tie leaves it still."</b> " That's when the spokes land exactly halfway."</li>
+      <li>
+        <b>"Wagons stop before they collide,"</b>
+        " and go on if the way clears. Two that reach a square together both stay out of it."
+      </li>
+      <li><b>"The ghosts never lie."</b> " Each stands where its wagon will really stop."</li>
+    </ul>
+    <details>
+      <summary>"Keys"</summary>
+      <p>"The digits 1 to 9 choose a gap, and then Enter shoots it."</p>
+      <shortcuts.Sheet commands={keys.commands}/>
+    </details>
+  </dialog.Dialog>
+}
