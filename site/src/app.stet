@@ -6,6 +6,7 @@ import ./views/camera { Camera }
 import ./views/cinema { Cinema }
 import ./views/help { Help }
 import ./views/program { Program }
+import ./views/sound_switch { SoundSwitch }
 import ./views/stage { Stage }
 import ./views/strip { Strip }
 import ./views/wheels { Wheels }
@@ -47,5 +48,6 @@ view Masthead() {
     <button class="ghost" aria-label="How it works" on.click={@notice = :help}>
       <Icon name={icons.circle_question_mark}/> <span class="wide-only">"How it works"</span>
     </button>
+    <SoundSwitch/>
   </header>
 }

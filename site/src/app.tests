@@ -32,3 +32,11 @@ test "a mangled address opens the first scene that is unfinished" {
   tab = open_tab("/?scene=99&film=2x")
   expect needs(tab) == ["Ada needs +5"]
 }
+
+test "the sound stays off once it's been turned off" {
+  tab = open_tab("/")
+  tab.click("Turn sound off")
+  tab.reload()
+  shoot(tab, [4])
+  expect tab.is_visible("Turn sound on") and needs(tab) == ["Ada needs +3"]
+}

@@ -9,6 +9,7 @@ import ./rules/slate { Slate, film_code, read_film }
 import ./rules/solver { Hint }
 import ./rules/traffic { Roll }
 import ./rules/wheel { Gap }
+import ./sound
 
 live saved = storage.slot("archive", Archive {})
 pub live archive = @saved.value
@@ -79,6 +80,7 @@ pub fn shoot() {
     @saved.change(it => it.offer(number, longer))
   }
 
+  sound.shutter()
   play_out(longer, rolling_milliseconds(roll))
 }
 
@@ -94,6 +96,7 @@ action play_out(shot: Film, milliseconds: F64) {
   }
 
   @playback = none
+  if shot == @film and shot.is_finished() { sound.fanfare() }
 }
 
 pub fn cut_to(kept: Size) {

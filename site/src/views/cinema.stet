@@ -4,9 +4,14 @@ import icons { Icon }
 import widgets/dialog
 import ../movie/screen { draw_clip, picture_milliseconds }
 import ../movie/script { Clip, clip_at, script_for }
+import ../movie/tune
 import ../paint/lens { Pen }
 import ../rules/film { Film }
+import ../sound
 import ../studio
+import ./sound_switch { SoundSwitch }
+
+const pictures_per_beat = 3
 
 pub view Cinema(films: List<Film>) {
   var canvas_pen: Pen? = none
@@ -19,14 +24,20 @@ pub view Cinema(films: List<Film>) {
     pen = @canvas_pen else return
     clips = script_for(films)
     is_steady = Window.matches_media("(prefers-reduced-motion: reduce)")
-    var elapsed = 0.0
+    var picture: Size = 0
     var shown_at = 0.0
-    while clip_at(clips, elapsed) is some((index, time)) {
+    while clip_at(clips, F64(picture) * picture_milliseconds) is some((index, time)) {
       @description = clips[index].description()
       draw_clip(pen, clips[index], time, is_steady)
+      if picture % pictures_per_beat == 0 {
+        sound.piano(tune.notes_on(picture / pictures_per_beat))
+      }
+
       shown_at = await next_picture(shown_at)
-      elapsed += picture_milliseconds
+      picture += 1
     }
+
+    sound.piano(tune.last_chord, seconds: 2.0)
   }
 
   <dialog.Dialog class="cinema" aria-label="The movie" on.close={studio.close_cinema()}>
@@ -43,6 +54,7 @@ pub view Cinema(films: List<Film>) {
       </div>
     </div>
     <div class="row lobby">
+      <SoundSwitch/>
       <button class="ghost" on.click={@showings += 1}>
         <Icon name={icons.rotate_ccw}/> "Play again"
       </button>
