@@ -1,5 +1,6 @@
 // Wagons on Film: a puzzle in which wagons roll whichever way their spokes appear to turn.
 import icons { Icon }
+import widgets/toasts
 import ./keys
 import ./studio
 import ./views/camera { Camera }
@@ -35,6 +36,7 @@ view Page() {
     if @notice == :program { <Program on.close={@notice = none}/> }
     if @notice == :help { <Help on.close={@notice = none}/> }
     if not studio.showing.is_empty() { <Cinema films={studio.showing}/> }
+    <toasts.ToastList/>
   </div>
 }
 

@@ -2,6 +2,7 @@
 import browser
 import icons { Icon }
 import widgets/dialog
+import widgets/toasts
 import ../movie/screen { draw_clip, picture_milliseconds }
 import ../movie/script { Clip, clip_at, script_for }
 import ../movie/tune
@@ -60,12 +61,23 @@ pub view Cinema(films: List<Film>) {
       </button>
       <button class="ghost" on.click={studio.close_cinema()}><Icon name={icons.x}/> "Close"</button>
       if films == [studio.film] {
+        <button class="ghost" on.click={await copy_link()}>
+          <Icon name={icons.link}/> "Copy link"
+        </button>
         <button class="primary" autofocus on.click={studio.open(studio.slate.next())}>
           "Next scene" <Icon name={icons.arrow_right}/>
         </button>
       }
     </div>
   </dialog.Dialog>
+}
+
+fn copy_link() {
+  if await Clipboard.write(window.location.href) {
+    toasts.show("Copied. Whoever opens the link can watch this movie.", kind: :success)
+  } else {
+    toasts.show("This browser wouldn't copy it. The page's own address is the link.", kind: :error)
+  }
 }
 
 // Waits until the next picture is due, and returns that time. If the screen falls behind, the movie

@@ -52,3 +52,15 @@ test "an unfinished film has no movie" {
   shoot(tab, [1])
   expect not tab.is_visible("Watch the movie")
 }
+
+test "a copied link shows a friend the same film" {
+  tab = open_tab("/?scene=3")
+  shoot(tab, [5, 8])
+  tab.click("Watch the movie")
+  tab.click("Copy link")
+  link = tab.copied() else panic("nothing was copied")
+  expect link.starts_with("http") and link.ends_with("/?scene=3&film=58")
+  expect tab.has_text(css(".toast"), "Copied.")
+  friend = open_tab("/?scene=3&film=58", browser: "friend")
+  expect friend.is_visible("Watch the movie")
+}
