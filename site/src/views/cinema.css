@@ -1,20 +1,24 @@
+/* It fills the window, so that a stray click can't land outside it and stop the movie. */
 .cinema {
-  width: min(100vw - 1rem, (100dvh - 9rem) * 1.6 * 1.14);
+  display: grid;
+  place-content: center;
+  gap: 0;
+  width: 100vw;
   max-width: none;
+  height: 100dvh;
   max-height: none;
+  margin: 0;
   padding: 0;
   border: 0;
+  border-radius: 0;
   background: #0b0706;
-}
-
-.cinema::backdrop {
-  background: rgb(5 3 2 / 0.92);
 }
 
 /* Velvet curtains hang round the screen. */
 .theater {
+  width: min(100vw, (100dvh - 7.5rem) * 1.6 * 1.13);
   margin: 0;
-  padding: 1.4rem 6% 0.9rem;
+  padding: 1.4rem 5.5vw 0.9rem;
   background:
     linear-gradient(rgb(0 0 0 / 0.55), transparent 12%, transparent 65%, #0b0706),
     repeating-linear-gradient(90deg, #3d0a0c 0, #8c1c1c 1.1%, #5a1012 1.7%, #3d0a0c 2%);

@@ -64,3 +64,13 @@ test "a copied link shows a friend the same film" {
   friend = open_tab("/?scene=3&film=58", browser: "friend")
   expect friend.is_visible("Watch the movie")
 }
+
+test "a double click neither stops the movie nor shoots a frame of the next scene" {
+  tab = open_tab("/?scene=1&film=43")
+  tab.resize(1900, 700)
+  tab.double_click("Watch the movie")
+  expect on_screen(tab) == "The countdown"
+  tab.click("Close")
+  tab.double_click("Next scene")
+  expect tab.address() == "/?scene=2"
+}
