@@ -17,7 +17,7 @@
 
 /* The picture is as large as it can be while the film strip still fits in the window. */
 .studio {
-  max-width: max(60rem, (100dvh - 17.5rem) * 1.6 + 31rem);
+  max-width: max(60rem, (100dvh - 16rem) * 1.6 + 31rem);
   margin: 0 auto;
   padding: 0 1rem 1rem;
 }

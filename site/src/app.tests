@@ -40,3 +40,15 @@ test "the sound stays off once it's been turned off" {
   shoot(tab, [4])
   expect tab.is_visible("Turn sound on") and needs(tab) == ["Ada needs +3"]
 }
+
+test "the page fits a phone, and a shot doesn't scroll it" {
+  tab = open_tab("/?scene=12")
+  tab.resize(340, 500)
+  expect not tab.overflows_horizontally(css("html"))
+    and not tab.overflows_horizontally(css(".needs"))
+  tab.scroll_by(css("html"), 0.0, 150.0)
+  top = tab.bounding_box(css("#town")).y
+  expect top < 50.0
+  shoot(tab, [1])
+  expect tab.bounding_box(css("#town")).y == top
+}

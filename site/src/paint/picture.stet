@@ -3,23 +3,38 @@ import browser
 import ../rules/scene { Scene, role_of }
 import ../rules/traffic { Roll }
 import ./backlot { props_for }
-import ./props { draw_prop }
 import ./ghost { draw_ghost }
 import ./lens { Lens, Pen, Stance, stance_on }
 import ./poses { Pose }
 import ./preview { draw_arrow, draw_stop_sign }
+import ./props { draw_prop }
 import ./streets
 import ./wagon { draw_wagon }
 
 // The things that stand up from the ground, and so can hide each other.
 type Figure = fence | wagon(Int) | ghost(Int, is_crowded: Bool)
 
-pub fn draw_scene(pen: Pen, scene: Scene, poses: [Pose], next: Roll? = none, camera: Lens? = none) {
+// `next` is a roll to preview. A small picture is clearer without its props.
+pub fn draw_scene(
+  pen: Pen,
+  scene: Scene,
+  poses: [Pose],
+  next: Roll? = none,
+  camera: Lens? = none,
+  has_props: Bool = true,
+) {
   streets.draw_desert(pen)
   pen.save()
   chosen = camera else Lens.fitting(scene.streets)
   chosen.aim(pen)
-  draw_ground(pen, scene, next)
+  streets.draw_streets(pen, scene.streets)
+
+  // Props are kept clear of the streets, so they can all be painted before the wagons.
+  if has_props {
+    for placed in props_for(scene) { draw_prop(pen, placed) }
+  }
+
+  draw_markings(pen, scene, next)
   for (stance, figure) in figures(scene, poses, next).sorted_by(it => it.0.nearness()) {
     match figure {
       :fence => streets.draw_fence(pen, stance)
@@ -38,11 +53,7 @@ pub fn draw_scene(pen: Pen, scene: Scene, poses: [Pose], next: Roll? = none, cam
   pen.restore()
 }
 
-fn draw_ground(pen: Pen, scene: Scene, next: Roll?) {
-  streets.draw_streets(pen, scene.streets)
-
-  // No prop stands in front of a street, so they can all be painted before the wagons.
-  for placed in props_for(scene) { draw_prop(pen, placed) }
+fn draw_markings(pen: Pen, scene: Scene, next: Roll?) {
   for i, wagon in scene.wagons {
     streets.draw_mark(pen, role_of(i), stance_on(wagon.street, F64(wagon.mark)))
   }

@@ -4,6 +4,10 @@
   max-width: none;
 }
 
+h2 {
+  margin: 0;
+}
+
 .dial {
   display: grid;
   grid-template-columns: 6.9rem repeat(9, minmax(0, 1fr));

@@ -31,7 +31,11 @@ pub view Camera() {
       <Wrap/>
     } else {
       // The second half of a double click on "Next scene" lands here, and mustn't shoot a frame.
-      <button class="primary" disabled={not studio.film.can_shoot()} on.click={if event.click_count == 2 { event.prevent_default() }}>
+      <button
+        class="primary"
+        disabled={not studio.film.can_shoot()}
+        on.click={if event.click_count == 2 { event.prevent_default() }}
+      >
         <Icon name={icons.video}/>
         "Shoot at gap {studio.gap}"
       </button>

@@ -43,7 +43,7 @@ canvas {
   display: block;
   width: 100%;
   border-radius: 4px;
-  filter: sepia(0.55);
+  filter: brightness(0.85) sepia(0.3);
   animation: develop 0.8s;
 }
 
@@ -54,9 +54,11 @@ button:enabled:hover canvas {
 .caption {
   position: absolute;
   bottom: 0;
-  left: 0;
+  left: 50%;
+  translate: -50% 35%;
   padding: 0 0.35rem;
-  border-top-right-radius: 4px;
+  border-radius: 4px;
+  white-space: nowrap;
   background: #050403;
   color: var(--gold);
   font-size: 0.75rem;

@@ -11,6 +11,18 @@
   --close-ups: min(12rem, 40vw);
 }
 
+.wheels:not(:has(.wheel:nth-child(3))) {
+  --close-ups: min(100%, 20rem);
+
+  justify-items: center;
+  text-align: center;
+
+  .wheel {
+    grid-template-columns: minmax(0, 1fr);
+    width: var(--close-ups);
+  }
+}
+
 .captions {
   display: grid;
   grid-template-columns: 1fr 1fr;
@@ -53,7 +65,7 @@ strong {
   min-height: 1lh;
 }
 
-@media (max-width: 30rem) {
+@media (max-width: 30rem), (max-height: 45rem) {
   .wheels {
     --close-ups: 7.5rem;
   }
