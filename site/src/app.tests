@@ -52,3 +52,10 @@ test "the page fits a phone, and a shot doesn't scroll it" {
   shoot(tab, [1])
   expect tab.bounding_box(css("#town")).y == top
 }
+
+test "random use never breaks the page" {
+  set_time_limit(120s)
+  tab = open_tab("/?scene=7")
+  tab.set_frame_rate(4)
+  tab.run_random_steps(60)
+}

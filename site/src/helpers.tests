@@ -1,4 +1,4 @@
-import test_tabs { BrowserTab, css, wait }
+import test_tabs { BrowserTab, TestColor, css, wait }
 
 // Shoots a frame at each of these gaps, and lets the wagons come to rest after each. The frame rate
 // is lowered meanwhile, since painting the town is most of what a test costs.
@@ -14,3 +14,17 @@ pub fn shoot(tab: BrowserTab, gaps: [Int]) {
 }
 
 pub fn needs(tab: BrowserTab) -> List<Text> { tab.texts(css(".need")) }
+
+// The color above a square, in a picture of the whole crossroads. Its streets meet at (5, 5), and
+// with its margins it's 7.9 units high, which fills the 500 of the picture's height.
+pub fn color_over(tab: BrowserTab, canvas: Str, x: F64, y: F64, up: F64 = 0.0) -> TestColor {
+  scale = tab.bounding_box(canvas).width / 800.0
+  zoom = 500.0 / 7.9
+  across = 400.0 + (x + y - 10.0) * zoom
+  down = 250.0 + ((x - y) * 0.56 - up * 1.2 + 0.35) * zoom
+  tab.color_at(canvas, across * scale, down * scale)
+}
+
+pub fn is_red(color: TestColor) -> Bool { color.r - color.g > 110 }
+
+pub fn is_blue(color: TestColor) -> Bool { color.b - color.r > 50 }

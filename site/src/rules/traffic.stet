@@ -35,15 +35,22 @@ pub fn obstacle(town: Town, goals: [Int], wagon: Int) -> Obstacle? {
   none
 }
 
+spec fn place_ahead(spot: Spot, goal: Int) -> Int {
+  spot.place + (if goal > spot.place { 1 } else { -1 })
+}
+
+// Whether a wagon stands on this square, or is about to roll onto it.
+spec fn is_at_or_entering(spot: Spot, goal: Int, square: Square) -> Bool {
+  spot.square() == square
+    or goal != spot.place and spot.street.square(place_ahead(spot, goal)) == square
+}
+
 // Whether a wagon has a good reason not to roll another square toward its goal.
 spec fn is_held_up(town: Town, goals: [Int], wagon: Int) -> Bool {
-  spot = town.spots[wagon]
-  place = spot.place + (if goals[wagon] > spot.place { 1 } else { -1 })
-  ahead = spot.street.square(place)
-  not spot.street.has(place) or any other in 0..town.spots.size {
-    other != wagon
-      and (town.spots[other].square() == ahead
-        or next_square(town.spots[other], goals[other]) == ahead)
+  street = town.spots[wagon].street
+  ahead = place_ahead(town.spots[wagon], goals[wagon])
+  ahead < street.first or ahead > street.last or any other in 0..town.spots.size {
+    other != wagon and is_at_or_entering(town.spots[other], goals[other], street.square(ahead))
   }
 }
 

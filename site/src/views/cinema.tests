@@ -1,5 +1,5 @@
-import test_tabs { BrowserTab, css, open_tab, wait }
-import ../helpers { needs, shoot }
+import test_tabs { BrowserTab, becomes_true, css, open_tab, wait }
+import ../helpers { color_over, is_red, needs, shoot }
 
 with test_tabs
 
@@ -73,4 +73,16 @@ test "a double click neither stops the movie nor shoots a frame of the next scen
   tab.click("Close")
   tab.double_click("Next scene")
   expect tab.address() == "/?scene=2"
+}
+
+test "the movie opens on the wagon at its start, and closes on it at its mark" {
+  set_time_limit(120s)
+  tab = open_tab("/?scene=1&film=43")
+  tab.set_reduced_motion(true)
+  tab.click("Watch the movie")
+  wait(4400ms)
+  expect is_red(color_over(tab, css("#screen"), 0.8, 5.0, up: 0.78))
+  expect becomes_true(10s, () => on_screen(tab) == "The wagons are parked")
+  expect is_red(color_over(tab, css("#screen"), 7.8, 5.0, up: 0.78))
+  expect not is_red(color_over(tab, css("#screen"), 0.8, 5.0, up: 0.78))
 }

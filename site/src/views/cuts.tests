@@ -1,5 +1,5 @@
 import test_tabs { BrowserTab, css, open_tab, wait }
-import ../helpers { needs, shoot }
+import ../helpers { color_over, is_red, needs, shoot }
 
 with test_tabs
 
@@ -57,4 +57,13 @@ test "a hint says how far to go back from a dead end" {
   tab.visit("/?scene=2&film=1")
   tab.click("Hint")
   expect status(tab) == "A dead end. Retake from the start."
+}
+
+test "each still of the strip shows the town after its own frame" {
+  tab = open_tab("/?film=42")
+  for frame, place in [1, 5, 7] {
+    still = css(".strip li:nth-child({frame + 1}) canvas")
+    found = [1, 5, 7].filter(at => is_red(color_over(tab, still, F64(at) - 0.3, 5.0, up: 0.76)))
+    expect found == [place]
+  }
 }

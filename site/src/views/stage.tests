@@ -1,26 +1,16 @@
-import test_tabs { BrowserTab, TestColor, css, open_tab, wait }
-import ../helpers { needs, shoot }
+import test_tabs { BrowserTab, css, open_tab, wait }
+import ../helpers { color_over, is_blue, is_red, needs, shoot }
 
 with test_tabs
-
-// The color above a square of the crossroads, whose streets meet at (5, 5). With its margins that
-// map is 7.9 units high, and fills the 500 of the picture's height.
-fn color_over(tab: BrowserTab, x: F64, y: F64, up: F64) -> TestColor {
-  scale = tab.bounding_box(css("#town")).width / 800.0
-  zoom = 500.0 / 7.9
-  across = 400.0 + (x + y - 10.0) * zoom
-  down = 250.0 + ((x - y) * 0.56 - up * 1.2 + 0.35) * zoom
-  tab.color_at(css("#town"), across * scale, down * scale)
-}
 
 // What's drawn at the top of the bonnet, at each place on Ada's street: A for her, a for her
 // ghost, and a dot for anything else.
 fn adas_street(tab: BrowserTab) -> Text {
   List
     .filled_by(11, place => {
-      color = color_over(tab, F64(place) - 0.2, 5.0, 0.74)
+      color = color_over(tab, css("#town"), F64(place) - 0.2, 5.0, 0.74)
       is_ghostly = color.r > 240 and color.r - color.g > 25 and color.b > 200
-      if color.r - color.g > 110 { "A" } else if is_ghostly { "a" } else { "." }
+      if is_red(color) { "A" } else if is_ghostly { "a" } else { "." }
     })
     .join("")
 }
@@ -48,4 +38,27 @@ test "a double click shoots one frame" {
   tab.double_click("Shoot at gap 1")
   wait(3s)
   expect needs(tab) == ["Ada needs +6"]
+}
+
+test "the marks, arrows and stop signs are where the rules put them" {
+  // Ada's mark is at 7, and Bess's at 2. At gap 2, Ada rolls from 3 back into the fence.
+  tab = open_tab("/?scene=2")
+  town = css("#town")
+  tab.click("Gap 2")
+  expect is_red(color_over(tab, town, 7.0, 4.56)) and not is_red(color_over(tab, town, 8.0, 4.56))
+  expect is_blue(color_over(tab, town, 5.44, 2.0)) and not is_blue(color_over(tab, town, 5.44, 3.0))
+  expect is_red(color_over(tab, town, 1.5, 4.86)) and not is_red(color_over(tab, town, 4.5, 4.86))
+  expect is_red(color_over(tab, town, -0.56, 5.0, up: 0.3))
+
+  // At gap 9 she gets to the same square, but that's all the way to her goal.
+  tab.click("Gap 9")
+  expect not is_red(color_over(tab, town, -0.56, 5.0, up: 0.3))
+}
+
+test "a wagon on the other street is drawn where it has rolled to" {
+  tab = open_tab("/?scene=2")
+  expect is_blue(color_over(tab, css("#town"), 5.0, 8.1, up: 0.8))
+  shoot(tab, [1])
+  expect not is_blue(color_over(tab, css("#town"), 5.0, 8.1, up: 0.8))
+  expect is_blue(color_over(tab, css("#town"), 5.0, 10.1, up: 0.8))
 }
