@@ -6,7 +6,7 @@
   --font-heading: Georgia, "Liberation Serif", "Times New Roman", serif;
   --gold: #f0be5a;
   --panel: #261d18;
-  --background: #17110e;
+  --background: light-dark(#fff, #17110e);
 }
 
 /* These are tints of the wagons' paint in src/paint/shapes.stet. */
