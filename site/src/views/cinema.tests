@@ -82,6 +82,12 @@ test "the movie opens on the wagon at its start, and closes on it at its mark" {
   tab.click("Watch the movie")
   wait(4400ms)
   expect is_red(color_over(tab, css("#screen"), 0.8, 5.0, up: 0.78))
+
+  // The camera cuts closer for the first roll, which starts in the top left corner.
+  wait(200ms)
+  scale = tab.bounding_box(css("#screen")).width / 800.0
+  expect on_screen(tab) == "The wagons roll, at gap 4"
+  expect is_red(tab.color_at(css("#screen"), 158.0 * scale, 50.0 * scale))
   expect becomes_true(10s, () => on_screen(tab) == "The wagons are parked")
   expect is_red(color_over(tab, css("#screen"), 7.8, 5.0, up: 0.78))
   expect not is_red(color_over(tab, css("#screen"), 0.8, 5.0, up: 0.78))

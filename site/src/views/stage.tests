@@ -1,7 +1,9 @@
-import test_tabs { BrowserTab, css, open_tab, wait }
+import test_tabs { BrowserTab, TestColor, css, open_tab, wait }
 import ../helpers { color_over, is_blue, is_red, needs, shoot }
 
 with test_tabs
+
+const gold = TestColor { r: 255, g: 210, b: 63, a: 255 }
 
 // What's drawn at the top of the bonnet, at each place on Ada's street: A for her, a for her
 // ghost, and a dot for anything else.
@@ -48,6 +50,7 @@ test "the marks, arrows and stop signs are where the rules put them" {
   expect is_red(color_over(tab, town, 7.0, 4.56)) and not is_red(color_over(tab, town, 8.0, 4.56))
   expect is_blue(color_over(tab, town, 5.44, 2.0)) and not is_blue(color_over(tab, town, 5.44, 3.0))
   expect is_red(color_over(tab, town, 1.5, 4.86)) and not is_red(color_over(tab, town, 4.5, 4.86))
+  expect is_red(color_over(tab, town, 0.71, 4.76))
   expect is_red(color_over(tab, town, -0.56, 5.0, up: 0.3))
 
   // At gap 9 she gets to the same square, but that's all the way to her goal.
@@ -61,4 +64,18 @@ test "a wagon on the other street is drawn where it has rolled to" {
   shoot(tab, [1])
   expect not is_blue(color_over(tab, css("#town"), 5.0, 8.1, up: 0.8))
   expect is_blue(color_over(tab, css("#town"), 5.0, 10.1, up: 0.8))
+}
+
+test "a wagon rolls from its old place to its new one, and gets a star on its mark" {
+  tab = open_tab("/?film=4")
+  has_star =
+    [5, 8].map(place => color_over(tab, css("#town"), F64(place) - 0.12, 5.0, up: 1.06) == gold)
+  expect has_star == [false, false]
+  tab.click("Gap 3")
+  tab.click("Shoot at gap 3")
+  wait(50ms)
+  expect adas_street(tab) == ".....A....."
+  wait(1s)
+  expect adas_street(tab) == "........A.."
+  expect color_over(tab, css("#town"), 7.88, 5.0, up: 1.06) == gold
 }

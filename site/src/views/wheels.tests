@@ -1,4 +1,5 @@
 import test_tabs { css, open_tab, wait }
+import ../helpers { is_red }
 
 with test_tabs
 
@@ -39,4 +40,25 @@ test "the wheel on film is drawn at its true angle in each frame" {
     expect (tab.color_at(wheel, size.width * 0.75, size.height * 0.27).r > 180) == (frame % 2 == 0)
     wait(100ms)
   }
+}
+
+test "the painted spoke goes forward by the true turn, while the arrow on film points back" {
+  // At gap 7, Ada's wheel turns by 42 degrees. The picture is 200 wide, with hubs at 50 and 150.
+  tab = open_tab("/")
+  tab.click("Gap 7")
+  wheel = css(".close-ups")
+  scale = tab.bounding_box(wheel).width / 200.0
+  expect is_red(tab.color_at(wheel, 66.7 * scale, 31.4 * scale))
+  expect is_red(tab.color_at(wheel, 127.0 * scale, 10.3 * scale))
+  expect tab.color_at(wheel, 173.0 * scale, 10.3 * scale).a == 0
+}
+
+test "a wagon that can't move at all is told why" {
+  tab = open_tab("/?scene=4")
+  tab.click("Gap 9")
+  expect tab.texts(css(".outcome")) == ["Rolls 1 back.", "Blocked by the fence."]
+  tab.visit("/?scene=8&film=9")
+  tab.click("Gap 9")
+  expect tab.texts(css(".outcome"))
+    == ["Held in a standoff with Bess.", "Held in a standoff with Ada."]
 }
