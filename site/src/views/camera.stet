@@ -30,12 +30,7 @@ pub view Camera() {
     if studio.film.is_finished() and not studio.is_rolling {
       <Wrap/>
     } else {
-      // The second half of a double click on "Next scene" lands here, and mustn't shoot a frame.
-      <button
-        class="primary"
-        disabled={not studio.film.can_shoot()}
-        on.click={if event.click_count == 2 { event.prevent_default() }}
-      >
+      <button class="primary" disabled={not studio.film.can_shoot()}>
         <Icon name={icons.video}/>
         "Shoot at gap {studio.gap}"
       </button>
