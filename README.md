@@ -47,9 +47,9 @@ These hold for every input, whenever the function returns.
   cut keeps the earlier frames as they were.
 - A scene is finished exactly when every wagon is on its mark.
 
-The proofs share with the code the short function that turns a place on a street into a square of
-the map, which is only tested. That a saved film really finishes its scene is checked each time it's
-read.
+The claims share two small jobs with the code, which are only tested: turning a place on a street
+into a square of the map, and finding where a film has left the wagons. That a saved film really
+finishes its scene is checked each time it's read.
 
 ## What's only tested
 
