@@ -28,6 +28,23 @@ test "a reload keeps the film" {
   expect needs(tab) == ["Ada needs +4", "Bess needs +1"]
 }
 
+// The browser runs the generator as JavaScript, and links.tests runs it as native code.
+test "an old link to an improvised scene opens the same puzzle and film" {
+  tab = open_tab("/?scene=i500")
+  expect tab.texts(css(".set h2")) == ["Improvisation 500 Ruckus at Axle Flats"]
+  expect tab.texts(css(".build")) == [
+    "Ada 10 spokes, speed 5",
+    "Bess 6 spokes, speed 7",
+    "Clem 12 spokes, speed 6",
+    "Dot 5 spokes, speed 5",
+  ]
+  expect needs(tab) == ["Ada needs +2", "Bess needs −4", "Clem needs −3", "Dot needs −2"]
+  for link in ["/?scene=i1&film=15", "/?scene=i500&film=84", "/?scene=i999&film=12"] {
+    tab.visit(link)
+    expect tab.texts(css(".cuts p")) == ["All parked in 2 frames, the fewest possible!"]
+  }
+}
+
 test "a mangled address opens the first scene that is unfinished" {
   tab = open_tab("/?scene=99&film=2x")
   expect needs(tab) == ["Ada needs +5"]
