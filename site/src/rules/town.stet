@@ -12,6 +12,9 @@ pub data Street { heading: Heading, line: Int, first: Int, last: Int }
 pub fn Street.has(self, place: Int) -> Bool { @first <= place <= @last }
 
 pub fn Street.square(self, place: Int) -> Square {
+  claim if @heading == :east { result.x == place and result.y == @line }
+  claim if @heading == :north { result.x == @line and result.y == place }
+
   match @heading {
     :east => Square { x: place, y: @line }
     :north => Square { x: @line, y: place }
@@ -22,6 +25,15 @@ pub fn Street.square(self, place: Int) -> Square {
 pub data Spot { street: Street, place: Int }
 
 pub fn Spot.square(self) -> Square { @street.square(@place) }
+
+// The claims about collisions compare squares, so this says when two spots are the same one.
+pub proof fn streets_meet_where_they_cross(one: Spot, other: Spot) {
+  claim (one.square() == other.square()) == if one.street.heading == other.street.heading {
+    one.street.line == other.street.line and one.place == other.place
+  } else {
+    one.place == other.street.line and other.place == one.street.line
+  }
+}
 
 // Whether every wagon is on its street, and has a square to itself.
 spec fn are_clear(spots: [Spot]) -> Bool {

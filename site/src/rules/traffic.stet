@@ -39,10 +39,13 @@ spec fn place_ahead(spot: Spot, goal: Int) -> Int {
   spot.place + (if goal > spot.place { 1 } else { -1 })
 }
 
-// Whether a wagon stands on this square, or is about to roll onto it.
+// Whether this is the next square on a wagon's way to its goal.
+spec fn is_reaching_for(spot: Spot, goal: Int, square: Square) -> Bool {
+  goal != spot.place and spot.street.square(place_ahead(spot, goal)) == square
+}
+
 spec fn is_at_or_entering(spot: Spot, goal: Int, square: Square) -> Bool {
-  spot.square() == square
-    or goal != spot.place and spot.street.square(place_ahead(spot, goal)) == square
+  spot.square() == square or is_reaching_for(spot, goal, square)
 }
 
 // Whether a wagon has a good reason not to roll another square toward its goal.
@@ -64,6 +67,16 @@ pub spec fn is_safe_beat(before: Town, after: Town, goals: [Int]) -> Bool {
         or (to.place - from.place).abs() == 1
           and (goals[i] - to.place).abs() < (goals[i] - from.place).abs()
           and every other in before.spots { other.square() != to.square() })
+  }
+}
+
+// Whether just those wagons have rolled that had somewhere to go and weren't held up. This leaves
+// no choice about where any of them is after a beat.
+pub spec fn is_full_beat(before: Town, after: Town, goals: [Int]) -> Bool {
+  after.spots.size == before.spots.size and every i in 0..before.spots.size {
+    from = before.spots[i]
+    stays = from.place == goals[i] or is_held_up(before, goals, i)
+    after.spots[i].place == if stays { from.place } else { place_ahead(from, goals[i]) }
   }
 }
 
@@ -91,6 +104,7 @@ fn spot_after_beat(town: Town, goals: [Int], wagon: Int) -> Spot {
 fn beat(town: Town, goals: [Int]) -> Town {
   require goals.size == town.spots.size
   claim is_safe_beat(town, result, goals)
+  claim is_full_beat(town, result, goals)
   claim if result == town { is_at_rest(town, goals) }
 
   Town(List.filled_by(goals.size, wagon => spot_after_beat(town, goals, wagon)))
@@ -101,6 +115,7 @@ pub type Roll { pub readonly goals: List<Int>, pub readonly beats: List<Town> }
   claim @beats.size > 0
   claim every town in @beats { town.spots.size == @goals.size }
   claim every i in 1..@beats.size { is_safe_beat(@beats[i - 1], @beats[i], @goals) }
+  claim every i in 1..@beats.size { is_full_beat(@beats[i - 1], @beats[i], @goals) }
   claim is_at_rest(@beats[@beats.size - 1], @goals)
 
 pub fn Roll.new(town: Town, take goals: List<Int>) -> Roll {
@@ -129,3 +144,35 @@ pub fn Roll.distance(self, wagon: Int) -> Int {
 
 // Why a wagon stopped short of its goal, or none if it got there.
 pub fn Roll.stopped_by(self, wagon: Int) -> Obstacle? { obstacle(@end(), @goals, wagon) }
+
+// No wagon has priority: when two reach for one square, neither of them moves.
+pub proof fn rivals_both_stay_out(roll: Roll, beat: Int, one: Int, other: Int, square: Square) {
+  require 1 <= beat < roll.beats.size
+  require 0 <= one < roll.goals.size and 0 <= other < roll.goals.size and one != other
+
+  spec before = roll.beats[beat - 1].spots
+  spec after = roll.beats[beat].spots
+
+  require is_reaching_for(before[one], roll.goals[one], square)
+  require is_reaching_for(before[other], roll.goals[other], square)
+
+  claim after[one] == before[one] and after[other] == before[other]
+}
+
+// No wagon sits out a beat: if the others are all well clear of it, and its goal is on its street,
+// it gets a square closer.
+pub proof fn a_clear_road_is_taken(roll: Roll, beat: Int, wagon: Int) {
+  require 1 <= beat < roll.beats.size and 0 <= wagon < roll.goals.size
+
+  spec before = roll.beats[beat - 1].spots
+  spec goal = roll.goals[wagon]
+
+  require before[wagon].street.first <= goal <= before[wagon].street.last
+  require every other in 0..before.size {
+    (here, there) = (before[wagon].square(), before[other].square())
+    other == wagon or (here.x - there.x).abs() + (here.y - there.y).abs() > 2
+  }
+
+  claim (goal - roll.beats[beat].spots[wagon].place).abs()
+    == max((goal - before[wagon].place).abs() - 1, 0)
+}
