@@ -62,6 +62,7 @@ pub spec fn Scene.is_filmed(self, town: Town, gap: Gap, roll: Roll) -> Bool {
 pub fn Scene.roll(self, town: Town, gap: Gap) -> Roll {
   require town.spots.size == @wagons.size
   claim @is_filmed(town, gap, result)
+  claim terminates
 
   // A tie leaves a wagon where it is, whatever the others do.
   claim every i in 0..@wagons.size {

@@ -28,11 +28,12 @@ pub fn Spot.square(self) -> Square { @street.square(@place) }
 
 // The claims about collisions compare squares, so this says when two spots are the same one.
 pub proof fn streets_meet_where_they_cross(one: Spot, other: Spot) {
-  claim (one.square() == other.square()) == if one.street.heading == other.street.heading {
-    one.street.line == other.street.line and one.place == other.place
-  } else {
-    one.place == other.street.line and other.place == one.street.line
-  }
+  claim (one.square() == other.square())
+    == if one.street.heading == other.street.heading {
+      one.street.line == other.street.line and one.place == other.place
+    } else {
+      one.place == other.street.line and other.place == one.street.line
+    }
 }
 
 // Whether every wagon is on its street, and has a square to itself.

@@ -110,6 +110,11 @@ fn beat(town: Town, goals: [Int]) -> Town {
   Town(List.filled_by(goals.size, wagon => spot_after_beat(town, goals, wagon)))
 }
 
+// The squares that the wagons have yet to roll, between them.
+spec fn way_to_go(town: Town, goals: [Int]) -> Int {
+  range_list(0, goals.size).sum(i => (goals[i] - town.spots[i].place).abs())
+}
+
 // The town at each beat, from before anything has moved until everything has stopped.
 pub type Roll { pub readonly goals: List<Int>, pub readonly beats: List<Town> }
   claim @beats.size > 0
@@ -123,12 +128,20 @@ pub fn Roll.new(town: Town, take goals: List<Int>) -> Roll {
   claim result.start() == town and result.goals == goals
   claim is_on_the_way(town, result.end(), goals)
 
+  // A roll comes to an end, since every beat takes some wagon a square closer to its goal.
+  claim terminates
+  claim never panics
+  claim result.beats.size - 1 <= way_to_go(town, goals)
+
   var beats: List<Town> = [town]
   loop {
     invariant is_on_the_way(town, beats[beats.size - 1], goals)
+    invariant beats.size - 1 + way_to_go(beats[beats.size - 1], goals) <= way_to_go(town, goals)
+    decreases way_to_go(beats[beats.size - 1], goals)
 
     next = beat(beats[beats.size - 1], goals)
     if next == beats[beats.size - 1] { return Roll { goals, beats } }
+    prove 0 <= way_to_go(next, goals) < way_to_go(beats[beats.size - 1], goals)
     beats.push(next)
   }
 }
