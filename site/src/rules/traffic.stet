@@ -12,7 +12,11 @@ fn next_place(place: Int, goal: Int) -> Int {
   if place < goal { place + 1 } else if place > goal { place - 1 } else { place }
 }
 
-fn next_square(spot: Spot, goal: Int) -> Square { spot.street.square(next_place(spot.place, goal)) }
+// Returns none if that's past the fence.
+fn next_square(spot: Spot, goal: Int) -> Square? {
+  place = next_place(spot.place, goal)
+  if spot.street.has(place) { spot.street.square(place) } else { none }
+}
 
 // Two wagons that want the same free square both stay out of it, so that neither has priority.
 // A wagon that has reached its goal has no obstacle.
@@ -21,9 +25,8 @@ pub fn obstacle(town: Town, goals: [Int], wagon: Int) -> Obstacle? {
 
   spot = town.spots[wagon]
   if spot.place == goals[wagon] { return none }
-  if not spot.street.has(next_place(spot.place, goals[wagon])) { return :street_end }
 
-  wanted = next_square(spot, goals[wagon])
+  wanted = next_square(spot, goals[wagon]) else return :street_end
   for other, standing in town.spots {
     if standing.square() == wanted { return :wagon(other) }
   }
@@ -39,9 +42,12 @@ spec fn place_ahead(spot: Spot, goal: Int) -> Int {
   spot.place + (if goal > spot.place { 1 } else { -1 })
 }
 
-// Whether this is the next square on a wagon's way to its goal.
+// Whether this is the next square on a wagon's way to its goal, with no fence between.
 spec fn is_reaching_for(spot: Spot, goal: Int, square: Square) -> Bool {
-  goal != spot.place and spot.street.square(place_ahead(spot, goal)) == square
+  ahead = place_ahead(spot, goal)
+  goal != spot.place
+    and spot.street.first <= ahead <= spot.street.last
+    and spot.street.square(ahead) == square
 }
 
 spec fn is_at_or_entering(spot: Spot, goal: Int, square: Square) -> Bool {
@@ -155,8 +161,47 @@ pub fn Roll.distance(self, wagon: Int) -> Int {
   @end().spots[wagon].place - @start().spots[wagon].place
 }
 
+// Whether this really is what keeps a wagon out of its next square.
+spec fn is_true_reason(town: Town, goals: [Int], wagon: Int, reason: Obstacle) -> Bool {
+  street = town.spots[wagon].street
+  ahead = place_ahead(town.spots[wagon], goals[wagon])
+  is_on_street = street.first <= ahead <= street.last
+  match reason {
+    :street_end => not is_on_street
+    :wagon(other) => {
+      is_on_street
+        and 0 <= other < goals.size
+        and other != wagon
+        and town.spots[other].square() == street.square(ahead)
+    }
+    :standoff(other) => {
+      is_on_street
+        and 0 <= other < goals.size
+        and other != wagon
+        and is_reaching_for(town.spots[other], goals[other], street.square(ahead))
+        and every spot in town.spots { spot.square() != street.square(ahead) }
+    }
+  }
+}
+
 // Why a wagon stopped short of its goal, or none if it got there.
-pub fn Roll.stopped_by(self, wagon: Int) -> Obstacle? { obstacle(@end(), @goals, wagon) }
+pub fn Roll.stopped_by(self, wagon: Int) -> Obstacle? {
+  require 0 <= wagon < @goals.size
+  claim (result is none) == (@end().spots[wagon].place == @goals[wagon])
+  claim if result is some(reason) { is_true_reason(@end(), @goals, wagon, reason) }
+
+  obstacle(@end(), @goals, wagon)
+}
+
+// It takes two to make a standoff. No wagon is told that it's in one with a wagon that has
+// arrived, or that something else has stopped.
+pub proof fn a_standoff_is_mutual(roll: Roll, wagon: Int) {
+  require 0 <= wagon < roll.goals.size
+
+  claim if roll.stopped_by(wagon) is some(:standoff(other)) {
+    roll.stopped_by(other) is some(:standoff(_))
+  }
+}
 
 // No wagon has priority: when two reach for one square, neither of them moves.
 pub proof fn rivals_both_stay_out(roll: Roll, beat: Int, one: Int, other: Int, square: Square) {

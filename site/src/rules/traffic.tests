@@ -40,6 +40,14 @@ test "two wagons that reach a crossing together both stay out of it" {
   expect done.stopped_by(0) == :standoff(1) and done.stopped_by(1) == :standoff(0)
 }
 
+test "a wagon behind a fence holds up nobody on the other side of it" {
+  // The alley ends just short of Main Street.
+  alley = Street { heading: :north, line: 4, first: 0, last: 2 }
+  done = roll([(main_street, 2, 6), (alley, 2, 5)])
+  expect done.end().places() == [6, 2]
+  expect done.stopped_by(0) is none and done.stopped_by(1) == :street_end
+}
+
 test "wagons that meet head on never pass each other" {
   expect roll([(main_street, 1, 8), (main_street, 6, 0)]).end().places() == [3, 4]
   expect roll([(main_street, 1, 8), (main_street, 5, 0)]).end().places() == [2, 4]
