@@ -13,6 +13,8 @@ pub type Film { pub readonly scene: Scene, pub readonly frames: List<Frame> }
     before = if i == 0 { @scene.opening } else { @frames[i - 1].roll.end() }
     @scene.is_filmed(before, @frames[i].gap, @frames[i].roll)
   }
+  // No frame is shot once the wagons are parked.
+  claim every frame in @frames { not @scene.is_parked(frame.roll.start()) }
 
 pub fn Film.new(take scene: Scene) -> Film { Film { scene, frames: [] } }
 
@@ -28,6 +30,12 @@ pub fn Film.replay(scene: Scene, gaps: [Gap]) -> Film? {
 
 // Where the wagons are now.
 pub fn Film.town(self) -> read Town {
+  claim if @frames.last() is some(frame) {
+    frame.roll.beats.last() == result
+  } else {
+    result == @scene.opening
+  }
+
   if @frames.is_empty() { @scene.opening } else { @frames[@frames.size - 1].roll.end() }
 }
 
@@ -36,17 +44,24 @@ pub fn Film.gaps(self) -> List<Gap> { @frames.map(frame => frame.gap) }
 pub fn Film.frames_left(self) -> Int { @scene.frames() - @frames.size }
 
 pub fn Film.is_finished(self) -> Bool {
-  claim result
-    == every i in 0..@scene.wagons.size { @town().spots[i].place == @scene.wagons[i].mark }
+  claim result == @scene.is_parked(@town())
 
   @town().places() == @scene.marks()
 }
 
 pub fn Film.is_at_par(self) -> Bool { @is_finished() and @frames.size == @scene.par }
 
-pub fn Film.can_shoot(self) -> Bool { @frames_left() > 0 and not @is_finished() }
+pub fn Film.can_shoot(self) -> Bool {
+  claim result == (@frames.size <= @scene.par and not @scene.is_parked(@town()))
 
-pub fn Film.preview(self, gap: Gap) -> Roll { @scene.roll(@town(), gap) }
+  @frames_left() > 0 and not @is_finished()
+}
+
+pub fn Film.preview(self, gap: Gap) -> Roll {
+  claim @scene.is_filmed(@town(), gap, result)
+
+  @scene.roll(@town(), gap)
+}
 
 // Returns false if the film has run out, or the scene is finished.
 pub fn Film.shoot(edit self, gap: Gap) -> Bool {
@@ -56,6 +71,8 @@ pub fn Film.shoot(edit self, gap: Gap) -> Bool {
   claim if result {
     @frames.size == old @frames.size + 1 and @frames[..@frames.size - 1] == old @frames
   }
+
+  claim if result { @frames[@frames.size - 1].gap == gap }
 
   if not @can_shoot() { return false }
   @frames.push(Frame { gap, roll: @preview(gap) })
@@ -67,4 +84,14 @@ pub fn Film.cut_to(edit self, kept: Size) {
   claim @scene == old @scene and @frames == (old @frames)[..min(kept, old @frames.size)]
 
   @frames.truncate(kept)
+}
+
+// A film's scene and gaps are all that it takes to show the same film again.
+pub proof fn gaps_settle_a_film(one: Film, other: Film, frame: Int) {
+  require one.scene == other.scene and 0 <= frame < min(one.frames.size, other.frames.size)
+  require every i in 0..=frame { one.frames[i].gap == other.frames[i].gap }
+  claim one.frames[frame].roll.end() == other.frames[frame].roll.end()
+
+  if frame > 0 { gaps_settle_a_film(one, other, frame - 1) }
+  traffic.ending_is_settled(one.frames[frame].roll, other.frames[frame].roll)
 }

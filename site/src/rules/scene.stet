@@ -27,6 +27,9 @@ pub type Scene {
   pub readonly opening: Town,
 }
   claim @opening.spots.size == @wagons.size
+  claim every i, wagon in @wagons {
+    @opening.spots[i].street == wagon.street and @opening.spots[i].place == wagon.start
+  }
 
 // `empty_streets` are only scenery.
 pub fn Scene.new(
@@ -50,6 +53,11 @@ pub fn Scene.new(
 pub fn Scene.frames(self) -> Int { @par + 1 }
 
 pub fn Scene.marks(self) -> List<Int> { @wagons.map(wagon => wagon.mark) }
+
+// Whether every wagon is on its mark.
+pub spec fn Scene.is_parked(self, town: Town) -> Bool {
+  every i in 0..@wagons.size { town.spots[i].place == @wagons[i].mark }
+}
 
 // Whether each wagon sets out from this town to roll a square for each step of its apparent turn.
 pub spec fn Scene.is_filmed(self, town: Town, gap: Gap, roll: Roll) -> Bool {

@@ -21,6 +21,8 @@ pub fn Slate.code(self) -> Text {
   }
 }
 
+pub proof fn a_code_names_its_scene(slate: Slate) { claim Slate.parse(slate.code()) == slate }
+
 pub fn Slate.label(self) -> Text {
   match self {
     :numbered(number) => "Scene {number}"
@@ -44,15 +46,49 @@ pub fn Slate.next(self) -> Slate {
 }
 
 // A film is written with a digit for each frame's gap.
-pub fn film_code(film: Film) -> Text { film.gaps().map(gap => "{gap}").join("") }
+pub fn film_code(film: Film) -> Text {
+  claim result.size == film.frames.size and spells(result, film)
+
+  var code = ""
+  for frame in film.frames { code.push('0' + u8(frame.gap)) }
+  code
+}
+
+// Whether a code starts with the digits of a film's gaps.
+spec fn spells(code: [u8], film: Film) -> Bool {
+  film.frames.size <= code.size
+    and every i, frame in film.frames { Int(code[i]) == Int('0') + frame.gap }
+}
 
 // Anyone can write an address, so this keeps only the frames up to the first that can't be shot.
 pub fn read_film(scene: Scene, code: Str) -> Film {
+  claim result.scene == scene and spells(code, result)
+  claim if code.bytes.get(result.frames.size) is some('1'..='9') { not result.can_shoot() }
+
   var film = Film(scene)
-  for byte in code.bytes {
+  for at, byte in code.bytes {
+    invariant film.scene == scene and film.frames.size == at and spells(code, film)
+
     gap = Gap.of(Int(byte) - Int('0')) else break
     if not film.shoot(gap) { break }
   }
 
   film
+}
+
+// Whoever reads a film's code gets the same gaps, and the wagons end each frame in the same places.
+pub proof fn a_code_gives_the_same_film(shot: Film) {
+  claim if film_code(shot) returns code and read_film(shot.scene, code) returns seen {
+    seen.frames.size == shot.frames.size and every i, frame in shot.frames {
+      seen.frames[i].gap == frame.gap and seen.frames[i].roll.end() == frame.roll.end()
+    }
+  }
+
+  if film_code(shot) returns code and read_film(shot.scene, code) returns seen {
+    prove every i in 0..seen.frames.size {
+      seen.frames[i].roll.end() == shot.frames[i].roll.end()
+    } by {
+      film.gaps_settle_a_film(seen, shot, i)
+    }
+  }
 }

@@ -234,3 +234,21 @@ pub proof fn a_clear_road_is_taken(roll: Roll, beat: Int, wagon: Int) {
   claim (goal - roll.beats[beat].spots[wagon].place).abs()
     == max((goal - before[wagon].place).abs() - 1, 0)
 }
+
+// The claims leave no choice about where the wagons end.
+pub proof fn ending_is_settled(one: Roll, other: Roll) {
+  require one.start() == other.start() and one.goals == other.goals
+  claim one.end() == other.end()
+
+  beats_agree(one, other, max(one.beats.size, other.beats.size) - 1)
+}
+
+// A roll that's over stays as it ended.
+spec fn Roll.at(self, beat: Int) -> Town { @beats[min(beat, @beats.size - 1)] }
+
+proof fn beats_agree(one: Roll, other: Roll, beat: Int) {
+  require one.start() == other.start() and one.goals == other.goals and beat >= 0
+  claim one.at(beat) == other.at(beat)
+
+  if beat > 0 { beats_agree(one, other, beat - 1) }
+}
