@@ -2,6 +2,7 @@
 import icons { Icon }
 import widgets/toasts
 import ./keys
+import ./sound
 import ./studio
 import ./views/camera { Camera }
 import ./views/cinema { Cinema }
@@ -11,6 +12,9 @@ import ./views/sound_switch { SoundSwitch }
 import ./views/stage { Stage }
 import ./views/strip { Strip }
 import ./views/wheels { Wheels }
+
+// No handler can go round the archive's rule, and so lose a best film.
+claim never uses Storage.set except [studio.offer_to_archive, sound.toggle]
 
 type Notice = program | help
 

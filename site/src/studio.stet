@@ -5,13 +5,13 @@ import storage
 import ./paint/poses { rolling_milliseconds, rolling_poses, still_poses }
 import ./rules/archive { Archive }
 import ./rules/film { Film }
-import ./rules/slate { Slate, film_code, read_film }
+import ./rules/slate { SceneNumber, Slate, film_code, read_film }
 import ./rules/solver { Hint }
 import ./rules/traffic { Roll }
 import ./rules/wheel { Gap }
 import ./sound
 
-live saved = storage.slot("archive", Archive {})
+live saved = storage.slot("archive", Archive())
 pub live archive = @saved.value
 
 pub live slate =
@@ -76,12 +76,14 @@ pub fn shoot() {
   if not longer.shoot(@gap) { return }
   shot_slate = @slate
   keep(longer)
-  if longer.is_finished() and shot_slate is :numbered(number) {
-    @saved.change(it => it.offer(number, longer))
-  }
-
+  if longer.is_finished() and shot_slate is :numbered(number) { offer_to_archive(number, longer) }
   sound.shutter()
   play_out(longer, rolling_milliseconds(roll))
+}
+
+// A claim in app.stet says that nothing else writes the archive.
+fn offer_to_archive(number: SceneNumber, finished: Film) {
+  @saved.change(it => it.offer(number, finished))
 }
 
 action play_out(shot: Film, milliseconds: F64) {

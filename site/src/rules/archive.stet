@@ -5,20 +5,51 @@ import ./scenes { scenes }
 import ./slate { SceneNumber, film_code, read_film }
 
 // It keeps the films' codes and no scores, so that it can't claim a scene that wasn't finished.
-pub data Archive { films: Map<Int, Text> = Map() }
+// Other files can't write `films`, so this claim covers every change to it.
+pub type Archive { films: Map<Int, Text> = Map() }
+  claim every method { keeps_best_films(old self, self) }
+
 pub Archive is Json
 
-pub fn Archive.best(self, number: SceneNumber) -> Film? {
-  claim if result is some(film) { film.is_finished() }
+// Whether every scene that was finished still is, in no more frames.
+spec fn keeps_best_films(before: Archive, after: Archive) -> Bool {
+  every number: SceneNumber {
+    if before.best(number) is some(was) {
+      after.best(number) is some(now) and now.frames.size <= was.frames.size
+    }
+  }
+}
 
-  film = read_film(scenes[number - 1], try @films.get(number))
+pub fn Archive.new() -> Archive { Archive {} }
+
+// Returns none if the code doesn't finish the scene.
+fn finished_film(number: SceneNumber, code: Str) -> Film? {
+  film = read_film(scenes[number - 1], code)
   if film.is_finished() { film } else { none }
 }
 
+pub fn Archive.best(self, number: SceneNumber) -> Film? {
+  claim if result is some(film) { film.is_finished() and film.scene == scenes[number - 1] }
+
+  finished_film(number, try @films.get(number))
+}
+
+// The film is judged by its code, as it will be when it's read back. So one that was shot of some
+// other scene can't push out a good one.
 pub fn Archive.offer(edit self, number: SceneNumber, film: Film) {
-  if not film.is_finished() { return }
-  if @best(number) is some(kept) and kept.frames.size <= film.frames.size { return }
-  @films[number] = film_code(film)
+  claim if film.scene == scenes[number - 1] and film.is_finished() {
+    @best(number) is some(best) and best.frames.size <= film.frames.size
+  }
+
+  claim every other: Int {
+    other == number or @films.get(other) == (old @films).get(other)
+  }
+
+  code = film_code(film)
+  proof slate.a_code_gives_the_same_film(film)
+  offered = finished_film(number, code) else return
+  if @best(number) is some(kept) and kept.frames.size <= offered.frames.size { return }
+  @films[number] = code
 }
 
 pub fn scene_numbers() -> List<SceneNumber> { List.filled_by(scenes.size, i => i + 1) }

@@ -17,3 +17,10 @@ test "a saved film that doesn't finish its scene counts for nothing" {
     == ["A Stranger Rolls In", "Of Two Minds"]
   expect archive.first_unfinished() == 2
 }
+
+test "a film of another scene doesn't push out a scene's best" {
+  var archive = Archive()
+  archive.offer(1, read_film(scenes[0], "421"))
+  archive.offer(1, read_film(scenes[1], "8"))
+  expect archive.best(1)?.gaps() == [4, 2, 1]
+}

@@ -46,6 +46,30 @@ test "two tabs don't erase each other's scenes, and the scenes play as one movie
   expect first.attribute(css("#screen"), "aria-label") == "A Stranger Rolls In starring Ada"
 }
 
+test "films from an earlier visit outlast a retake, a longer film and a reload" {
+  saved = `{"films":[[1,"43"],[3,"58"]]}`
+  tab = open_tab("/?scene=1&film=43")
+  tab.store(:local, "archive", saved)
+  tab.click("Retake")
+  shoot(tab, [4, 2, 1])
+  tab.reload()
+  expect records(tab)
+    == ["2 of 12 finished, 2 in the fewest frames", "★ 2 frames", "Not finished", "★ 2 frames"]
+  expect tab.stored(:local, "archive") == saved
+}
+
+test "a tab that hasn't yet heard of another's films doesn't save over them" {
+  tab = open_tab("/?scene=1&film=42")
+  tab.store(:local, "archive", `{"films":[[1,"43"]]}`, is_heard: false)
+  shoot(tab, [1])
+  expect tab.stored(:local, "archive") == `{"films":[[1,"43"]]}`
+
+  tab.visit("/?scene=2")
+  tab.store(:local, "archive", `{"films":[[1,"43"],[3,"58"]]}`, is_heard: false)
+  shoot(tab, [8])
+  expect tab.stored(:local, "archive") == `{"films":[[1,"43"],[3,"58"],[2,"8"]]}`
+}
+
 test "the game can be played when nothing can be saved" {
   tab = open_tab("/?scene=2")
   tab.set_storage_full(true)
