@@ -1,4 +1,4 @@
-import test_tabs { BrowserTab, TestColor, css, open_tab, wait }
+import test_tabs { BrowserTab, TestColor, css, open_blank_tab, open_tab, wait }
 import ../helpers { color_over, is_blue, is_red, needs, shoot }
 
 with test_tabs
@@ -33,6 +33,35 @@ test "the ghost stops short where the wagon would be held up" {
   tab = open_tab("/?scene=5")
   tab.click("Gap 2")
   expect adas_street(tab) == "......a.A.."
+}
+
+// The same for Bess, whose street runs north.
+fn bess_street(tab: BrowserTab) -> Text {
+  List
+    .filled_by(11, place => {
+      color = color_over(tab, css("#town"), 5.0, F64(place) + 0.1, 0.76)
+      is_ghostly = color.b > 240 and color.b - color.r > 25 and color.r > 200
+      if is_ghostly { "b" } else if is_blue(color) { "B" } else { "." }
+    })
+    .join("")
+}
+
+test "a northbound ghost stops short at a fence, at a wagon and in a standoff, as its wagon does" {
+  tab = open_blank_tab()
+  for (link, gap, before, after) in [
+    // Bess's wheels seem to turn 6 forward from place 8.
+    ("/?scene=2", 2, "........B.b", "..........B"),
+    // They seem to turn 7 forward from place 0, but Ada gets to the crossing first.
+    ("/?scene=4", 7, "B...b......", "....B......"),
+    // They seem to turn 4 back from place 7, but she and Ada reach for the crossing together.
+    ("/?scene=8", 9, "......bB...", "......B...."),
+  ] {
+    tab.visit(link)
+    tab.click("Gap {gap}")
+    expect bess_street(tab) == before
+    shoot(tab, [gap])
+    expect bess_street(tab).replace("b", ".") == after
+  }
 }
 
 test "a double click shoots one frame" {
