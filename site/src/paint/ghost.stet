@@ -1,6 +1,7 @@
 // A pale sketch of a wagon, for where it's going to be.
 import browser
 import ../rules/scene { Role }
+import ../rules/wheel { Spokes }
 import ./lens { Pen, Point, Stance }
 import ./shapes { Paint, lettering, line, oval, paint_of, polygon, stroke }
 import ./wagon { draw_spokes, half_width, hoop }
@@ -10,7 +11,7 @@ const front_end = 0.3
 const floor_height = 0.26
 
 // On a square that another wagon has yet to leave, the ghost is small, so that both can be seen.
-pub fn draw_ghost(pen: Pen, role: Role, stance: Stance, is_crowded: Bool) {
+pub fn draw_ghost(pen: Pen, role: Role, stance: Stance, spokes: Spokes, is_crowded: Bool) {
   pen.save()
   if is_crowded {
     foot = stance.at(0.0, 0.0)
@@ -22,7 +23,7 @@ pub fn draw_ghost(pen: Pen, role: Role, stance: Stance, is_crowded: Bool) {
   outline = paint_of(role).color(light: -6.0)
   pale = Paint { ..paint_of(role), lightness: 90 }.color()
   draw_body(pen, stance, outline, pale)
-  draw_wheels(pen, stance, outline, pale)
+  draw_wheels(pen, stance, spokes, outline, pale)
   stance.face_wall(pen, stance.at(-0.03, half_width, up: 0.52))
   lettering(pen, outline, role.initial, Point { x: 0.0, y: 0.0 }, 0.28)
   pen.restore()
@@ -51,13 +52,13 @@ fn draw_body(pen: Pen, stance: Stance, outline: Str, pale: Str) {
   stroke(pen, outline, 0.035)
 }
 
-fn draw_wheels(pen: Pen, stance: Stance, outline: Str, pale: Str) {
+fn draw_wheels(pen: Pen, stance: Stance, spokes: Spokes, outline: Str, pale: Str) {
   for ahead in [-0.23, 0.2] {
     pen.save()
     stance.face_wall(pen, stance.at(ahead, half_width + 0.03, up: 0.18))
     oval(pen, pale, Point { x: 0.0, y: 0.0 }, 0.16, 0.16)
     stroke(pen, outline, 0.035)
-    draw_spokes(pen, outline, 0.02, 6, 0.0, 0.16)
+    draw_spokes(pen, outline, 0.02, spokes, 0.0, 0.16)
     pen.restore()
   }
 }

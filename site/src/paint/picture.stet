@@ -38,7 +38,9 @@ pub fn draw_scene(
   for (stance, figure) in figures(scene, poses, next).sorted_by(it => it.0.nearness()) {
     match figure {
       :fence => streets.draw_fence(pen, stance)
-      :ghost(i, is_crowded) => draw_ghost(pen, role_of(i), stance, is_crowded)
+      :ghost(i, is_crowded) => {
+        draw_ghost(pen, role_of(i), stance, scene.wagons[i].wheel.spokes, is_crowded)
+      }
       :wagon(i) => {
         draw_wagon(pen, role_of(i), stance, scene.wagons[i].wheel.spokes, poses[i].turn)
         if poses[i].place == F64(scene.wagons[i].mark) { streets.draw_star(pen, stance) }

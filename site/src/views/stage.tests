@@ -1,5 +1,8 @@
 import test_tabs { BrowserTab, TestColor, css, open_blank_tab, open_tab, wait }
-import ../helpers { color_over, is_blue, is_red, needs, shoot }
+import ../helpers {
+  Hub, color_over, is_blue, is_pale_wood, is_red, needs, shoot, spokes_round, wagon_hub,
+  whole_town_square,
+}
 
 with test_tabs
 
@@ -107,4 +110,33 @@ test "a wagon rolls from its old place to its new one, and gets a star on its ma
   wait(1s)
   expect adas_street(tab) == "........A.."
   expect color_over(tab, css("#town"), 7.88, 5.0, up: 1.06) == gold
+}
+
+fn is_dark(color: TestColor) -> Bool { color.r + color.g + color.b < 500 }
+
+fn ghost_spokes(tab: BrowserTab, hub: Hub) -> Int {
+  spokes_round(tab, css("#town"), whole_town_square, hub, is_dark).size
+}
+
+test "each wagon is drawn with its own count of spokes, and so is its ghost" {
+  set_time_limit(120s)
+  tab = open_tab("/?scene=12")
+
+  // At gap 7, no ghost stands in front of these wheels.
+  tab.click("Gap 7")
+  hubs = [
+    wagon_hub(5.0, 3.0, :east),
+    wagon_hub(8.0, 6.0, :east),
+    wagon_hub(3.0, 0.0, :north),
+    wagon_hub(6.0, 5.0, :north),
+  ]
+  found = hubs.map(hub => spokes_round(tab, css("#town"), whole_town_square, hub, is_pale_wood))
+  expect found.map(steps => steps.size) == [10, 6, 5, 12]
+
+  // At gap 8, Ada's ghost stands at 7 and Bess's at 4. At gap 2, Clem's stands at 2.
+  tab.click("Gap 8")
+  expect ghost_spokes(tab, Hub { x: 4.2, y: 5.76, up: 0.18, heading: :east }) == 6
+  expect ghost_spokes(tab, Hub { x: 7.2, y: 2.76, up: 0.18, heading: :east }) == 10
+  tab.click("Gap 2")
+  expect ghost_spokes(tab, Hub { x: 3.24, y: 2.2, up: 0.18, heading: :north }) == 5
 }

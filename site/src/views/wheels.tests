@@ -1,5 +1,5 @@
-import test_tabs { css, open_tab, wait }
-import ../helpers { is_red }
+import test_tabs { BrowserTab, css, open_tab, wait }
+import ../helpers { is_red, spoke_steps }
 
 with test_tabs
 
@@ -40,6 +40,29 @@ test "the wheel on film is drawn at its true angle in each frame" {
     expect (tab.color_at(wheel, size.width * 0.75, size.height * 0.27).r > 180) == (frame % 2 == 0)
     wait(100ms)
   }
+}
+
+// The steps that have spokes, on the wheel that's on film in this row.
+fn spokes_on_film(tab: BrowserTab, row: Int) -> List<Int> {
+  wheel = css(".wheel:nth-child({row + 2}) canvas")
+  scale = tab.bounding_box(wheel).width / 200.0
+  spoke_steps(angle => {
+    (x, y) = (150.0 + 28.0 * angle.sin(), 50.0 - 28.0 * angle.cos())
+    tab.color_at(wheel, x * scale, y * scale).a > 128
+  })
+}
+
+test "each close-up has its wagon's spokes, and turns by its speed times the gap" {
+  set_time_limit(120s)
+  tab = open_tab("/?scene=12")
+  tab.click("Gap 2")
+  wait(150ms)
+
+  // One frame has gone by, in which the wheels have turned 2, 14, 2 and 8 steps.
+  expect spokes_on_film(tab, 0) == [2, 8, 14, 20, 26, 32, 38, 44, 50, 56]
+  expect spokes_on_film(tab, 1) == [4, 14, 24, 34, 44, 54]
+  expect spokes_on_film(tab, 2) == [2, 14, 26, 38, 50]
+  expect spokes_on_film(tab, 3) == [3, 8, 13, 18, 23, 28, 33, 38, 43, 48, 53, 58]
 }
 
 test "the painted spoke goes forward by the true turn, while the arrow on film points back" {
