@@ -16,9 +16,10 @@ pub const picture_milliseconds = 1000.0 / 15.0
 const middle = Point { x: picture_width / 2.0, y: picture_height / 2.0 }
 const black = "#0d0a08"
 
-// `time` is how far into the clip it is. A steady picture has no shake, flicker or dust.
-pub fn draw_clip(pen: Pen, clip: Clip, time: F64, is_steady: Bool) {
-  picture = (time / picture_milliseconds).round().to_int_clamped(0, 1000)
+// `time` is how far into the clip it is. `picture` counts the movie's pictures, and isn't worked
+// out from the time, since rounding would repeat some and skip others. A steady picture has no
+// shake, flicker or dust.
+pub fn draw_clip(pen: Pen, clip: Clip, time: F64, picture: Size, is_steady: Bool) {
   progress = time / clip.milliseconds()
   var rng = random.new(picture)
   start_picture(pen)
@@ -90,12 +91,15 @@ fn draw_through_iris(pen: Pen, scene: Scene, town: Town, opening: F64) {
 
 // From one picture to the next, each wheel really turns as far as it did between the player's
 // frames. So if it seems to spin backward here, that's the real illusion.
-fn draw_action(pen: Pen, scene: Scene, frame: Frame, progress: F64, picture: Int) {
+fn action_poses(scene: Scene, frame: Frame, progress: F64, picture: Size) -> List<Pose> {
   rolling = rolling_poses(frame.roll, ((progress - 0.1) / 0.8).clamp(0.0, 1.0))
-  poses = List.filled_by(rolling.size, i => {
-    Pose { ..rolling[i], turn: F64(picture * scene.wagons[i].wheel.true_turn(frame.gap)) }
+  List.filled_by(rolling.size, i => {
+    Pose { ..rolling[i], turn: F64(scene.wagons[i].wheel.turn_in_picture(frame.gap, picture)) }
   })
+}
 
+fn draw_action(pen: Pen, scene: Scene, frame: Frame, progress: F64, picture: Size) {
+  poses = action_poses(scene, frame, progress, picture)
   spots = frame.roll.start().spots + frame.roll.end().spots
   close = Lens.framing(spots.map(spot => stance_on(spot.street, F64(spot.place))))
   draw_scene(pen, scene, poses, camera: Lens { ..close, zoom: min(close.zoom, 110.0) })

@@ -1,7 +1,7 @@
 // Two close-ups of a wheel, side by side: how it really turns, and how it looks on film.
 import browser
 import ../rules/scene { Role }
-import ../rules/wheel { Gap, Wheel, rim_steps }
+import ../rules/wheel { Gap, Wheel }
 import ./lens { Pen, Point, start_picture }
 import ./shapes { Paint, cream, line, oval, paint_of, polygon, stroke, trace_path }
 import ./wagon { draw_rim, draw_spokes, on_rim }
@@ -11,7 +11,7 @@ const hub = Point { x: 0.0, y: 0.0 }
 const wood = "#e9c484"
 
 // `frame` counts the frames of a film that's shot at this gap.
-pub fn draw_close_ups(pen: Pen, role: Role, wheel: Wheel, gap: Gap, frame: Int) {
+pub fn draw_close_ups(pen: Pen, role: Role, wheel: Wheel, gap: Gap, frame: Size) {
   color = Paint { ..paint_of(role), lightness: 66 }.color()
   start_picture(pen, width: 200.0)
   pen.translate(50, 50)
@@ -20,7 +20,7 @@ pub fn draw_close_ups(pen: Pen, role: Role, wheel: Wheel, gap: Gap, frame: Int) 
 
   // Nothing is faked here. The wheel is drawn where it truly is in each frame, and the eye does the
   // rest.
-  draw_wheel(pen, wheel, F64(frame * wheel.true_turn(gap) % rim_steps))
+  draw_wheel(pen, wheel, F64(wheel.turn_in_picture(gap, frame)))
   way = F64(wheel.apparent_turn(gap)).sign()
   if way != 0.0 { draw_arc_arrow(pen, color, -6.0 * way, 6.0 * way) }
 }

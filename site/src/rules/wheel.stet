@@ -45,6 +45,21 @@ pub fn Wheel.apparent_turn(self, gap: Gap) -> Int {
   if 2 * past_spoke < @spacing() { past_spoke } else { past_spoke - @spacing() }
 }
 
+// How far round a wheel really is in this picture of a film that's shot at this gap, in steps.
+pub fn Wheel.turn_in_picture(self, gap: Gap, picture: Size) -> Int {
+  claim result == (picture * @speed * gap).floor_mod(rim_steps)
+
+  picture % rim_steps * @true_turn(gap) % rim_steps
+}
+
+// From one picture to the next, the spokes look as if they'd made the turn that moves the wagon.
+pub proof fn the_illusion_is_real(wheel: Wheel, gap: Gap, picture: Size, next: Size) {
+  require next == picture + 1 and not wheel.is_tie(gap)
+
+  spec seen = wheel.turn_in_picture(gap, next) - wheel.turn_in_picture(gap, picture)
+  claim (seen - wheel.apparent_turn(gap)).floor_mod(rim_steps / wheel.spokes) == 0
+}
+
 // Two turns give the same picture if they differ by a whole number of spokes.
 spec fn Wheel.looks_the_same(self, turn: Int, gap: Gap) -> Bool {
   ((turn - @speed * gap) * @spokes).floor_mod(rim_steps) == 0

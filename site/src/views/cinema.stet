@@ -29,7 +29,7 @@ pub view Cinema(films: List<Film>) {
     var shown_at = 0.0
     while clip_at(clips, F64(picture) * picture_milliseconds) is some((index, time)) {
       @description = clips[index].description()
-      draw_clip(pen, clips[index], time, is_steady)
+      draw_clip(pen, clips[index], time, picture, is_steady)
       if picture % pictures_per_beat == 0 {
         sound.piano(tune.notes_on(picture / pictures_per_beat))
       }

@@ -1,5 +1,7 @@
 import test_tabs { BrowserTab, becomes_true, css, open_tab, wait }
-import ../helpers { color_over, is_red, needs, shoot }
+import ../helpers {
+  Framing, color_over, is_pale_wood, is_red, needs, shoot, spokes_round, wagon_hub,
+}
 
 with test_tabs
 
@@ -91,4 +93,31 @@ test "the movie opens on the wagon at its start, and closes on it at its mark" {
   expect becomes_true(10s, () => on_screen(tab) == "The wagons are parked")
   expect is_red(color_over(tab, css("#screen"), 7.8, 5.0, up: 0.78))
   expect not is_red(color_over(tab, css("#screen"), 0.8, 5.0, up: 0.78))
+}
+
+test "from each picture of the movie to the next, a wheel turns by its speed times the gap" {
+  set_time_limit(120s)
+  tab = open_tab("/?scene=4&film=96")
+  tab.set_reduced_motion(true)
+
+  // The movie slows down for a slow screen, so each of these frames has the next picture.
+  tab.set_frame_rate(4)
+  tab.click("Watch the movie")
+  expect becomes_true(30s, () => on_screen(tab) == "The wagons roll, at gap 9")
+
+  // The fence keeps Bess at place 0. The camera frames her and Ada, in a view 10.6 units wide.
+  close = Framing { across: 9.0, down: 1.61, zoom: 800.0 / 10.6 }
+  var pictures = List<List<Int>>()
+  while on_screen(tab) == "The wagons roll, at gap 9" {
+    pictures.push(
+      spokes_round(tab, css("#screen"), close, wagon_hub(5.0, 0.0, :north), is_pale_wood)
+    )
+    wait(250ms)
+  }
+
+  // Her four spokes go 9 steps forward each time, which looks like 6 back.
+  expect pictures.size == 16 and pictures[0].size == 4
+  for i in 1..pictures.size {
+    expect pictures[i] == pictures[i - 1].map(step => (step + 54) % 60).sorted()
+  }
 }

@@ -35,7 +35,7 @@ pub view CloseUps(role: Role, wheel: Wheel, gap: Gap) {
     restart on @canvas_pen is none, role, wheel, gap
 
     pen = @canvas_pen else return
-    var frame = 0
+    var frame: Size = 0
     loop {
       draw_close_ups(pen, role, wheel, gap, frame)
       if Window.matches_media("(prefers-reduced-motion: reduce)") { return }
