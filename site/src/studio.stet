@@ -69,6 +69,9 @@ fn keep(changed: Film) {
   router.replace("?scene={@slate.code()}&film={film_code(changed)}")
 }
 
+// An address that names no scene would open a different one for a friend.
+pub fn spell_out_address() { keep(@film) }
+
 // A press is ignored while the wagons roll, so that a double click doesn't use two frames.
 pub fn shoot() {
   roll = @preview else return

@@ -73,6 +73,7 @@ pub view Cinema(films: List<Film>) {
 }
 
 fn copy_link() {
+  studio.spell_out_address()
   if await Clipboard.write(window.location.href) {
     toasts.show("Copied. Whoever opens the link can watch this movie.", kind: :success)
   } else {

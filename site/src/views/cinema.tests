@@ -67,6 +67,14 @@ test "a copied link shows a friend the same film" {
   expect friend.is_visible("Watch the movie")
 }
 
+test "a copied link names its scene, even if the address that opened it didn't" {
+  // Without one, a friend would get whichever scene they had yet to finish.
+  tab = open_tab("/?film=43")
+  tab.click("Watch the movie")
+  tab.click("Copy link")
+  expect tab.copied()?.ends_with("/?scene=1&film=43") == true
+}
+
 test "a double click neither stops the movie nor shoots a frame of the next scene" {
   tab = open_tab("/?scene=1&film=43")
   tab.resize(1900, 700)
