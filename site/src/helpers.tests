@@ -1,6 +1,17 @@
 import math { tau }
 import test_tabs { BrowserTab, TestColor, css, wait }
+import ./rules/film { Film }
 import ./rules/town { Heading }
+import ./rules/wheel { all_gaps }
+
+// Tries every film of up to this many more frames, without the solver.
+pub fn can_finish_within(film: Film, frames: Int) -> Bool {
+  if film.is_finished() { return true }
+  frames > 0 and all_gaps().any(gap => {
+    var longer = copy film
+    longer.shoot(gap) and can_finish_within(longer, frames - 1)
+  })
+}
 
 // Shoots a frame at each of these gaps, and lets the wagons come to rest after each. The frame rate
 // is lowered meanwhile, since painting the town is most of what a test costs.

@@ -1,3 +1,4 @@
+import ../helpers { can_finish_within }
 import ./film { Film }
 import ./solver
 import ./traffic { Obstacle }
@@ -28,6 +29,8 @@ test "every scene can be finished at par, and in no fewer frames" {
   for i, scene in scenes {
     expect answers[i].size == scene.par and shot(i + 1, answers[i]).is_finished()
     expect solver.solve(Film(scene))?.size == scene.par
+    expect can_finish_within(Film(scene), scene.par)
+    expect not can_finish_within(Film(scene), scene.par - 1)
   }
 }
 
