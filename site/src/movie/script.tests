@@ -23,6 +23,8 @@ expect story(2, "8").has("“Giddy up!” said Bess, and went backward.")
 expect story(4, "96").has("“Who put that there?” Bess had run out of West.")
 expect story(7, "18").has("“Whoa, there!” cried Bess, not a moment too soon.")
 expect story(8, "939").count(line => line.starts_with("“After you.”")) == 1
+expect story(11, "168").has("“Whoa, there!” cried Clem, not a moment too soon.")
+expect story(11, "168").has("“Giddy up!” said Dot, and went backward.")
 expect story(12, "1583").has("High Noon starring Ada, Bess, Clem and Dot")
 
 test "each clip starts as the one before it ends" {

@@ -30,3 +30,9 @@ test "in each scene's first two frames, the ghosts are where a shot leaves the w
     }
   }
 }
+
+test "a fence stands just past each end of each street" {
+  drawn = figures(scenes[1], still_poses(scenes[1].opening), none).filter(it => it.1 == :fence)
+  expect drawn.map(((at, _)) => "{at.heading.name} {at.x.to_fixed(1)} {at.y.to_fixed(1)}")
+    == ["east -0.6 5.0", "east 10.6 5.0", "north 5.0 -0.6", "north 5.0 10.6"]
+}

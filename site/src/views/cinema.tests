@@ -1,6 +1,6 @@
 import test_tabs { BrowserTab, becomes_true, css, open_tab, wait }
 import ../helpers {
-  Framing, color_over, is_pale_wood, is_red, needs, shoot, spokes_round, wagon_hub,
+  Framing, Hub, color_over, is_pale_wood, is_red, needs, shoot, spokes_round, wagon_hub,
 }
 
 with test_tabs
@@ -103,29 +103,45 @@ test "the movie opens on the wagon at its start, and closes on it at its mark" {
   expect not is_red(color_over(tab, css("#screen"), 0.8, 5.0, up: 0.78))
 }
 
-test "from each picture of the movie to the next, a wheel turns by its speed times the gap" {
-  set_time_limit(120s)
-  tab = open_tab("/?scene=4&film=96")
+// The spokes of a wheel that's standing at a fence, in each picture of the movie's first roll.
+fn first_roll(link: Str, close: Framing, hub: Hub) -> List<List<Int>> {
+  tab = open_tab(link)
   tab.set_reduced_motion(true)
 
   // The movie slows down for a slow screen, so each of these frames has the next picture.
   tab.set_frame_rate(4)
   tab.click("Watch the movie")
-  expect becomes_true(30s, () => on_screen(tab) == "The wagons roll, at gap 9")
-
-  // The fence keeps Bess at place 0. The camera frames her and Ada, in a view 10.6 units wide.
-  close = Framing { across: 9.0, down: 1.61, zoom: 800.0 / 10.6 }
+  expect becomes_true(30s, () => on_screen(tab).starts_with("The wagons roll"))
+  clip = on_screen(tab)
   var pictures = List<List<Int>>()
-  while on_screen(tab) == "The wagons roll, at gap 9" {
-    pictures.push(
-      spokes_round(tab, css("#screen"), close, wagon_hub(5.0, 0.0, :north), is_pale_wood)
-    )
+  while on_screen(tab) == clip {
+    pictures.push(spokes_round(tab, css("#screen"), close, hub, is_pale_wood))
     wait(250ms)
   }
 
-  // Her four spokes go 9 steps forward each time, which looks like 6 back.
+  pictures
+}
+
+fn turned(spokes: [Int], steps: Int) -> List<Int> {
+  spokes.map(step => (step + steps).floor_mod(60)).sorted()
+}
+
+test "from each picture of the movie to the next, a wheel that turns 9 steps seems to go 6 back" {
+  set_time_limit(120s)
+
+  // The fence keeps Bess at place 0. The camera frames her and Ada, in a view 10.6 units wide.
+  close = Framing { across: 9.0, down: 1.61, zoom: 800.0 / 10.6 }
+  pictures = first_roll("/?scene=4&film=96", close, wagon_hub(5.0, 0.0, :north))
   expect pictures.size == 16 and pictures[0].size == 4
-  for i in 1..pictures.size {
-    expect pictures[i] == pictures[i - 1].map(step => (step + 54) % 60).sorted()
-  }
+  for i in 1..pictures.size { expect pictures[i] == turned(pictures[i - 1], -6) }
+}
+
+test "a wheel in the movie turns by its own speed, and not by another wagon's" {
+  set_time_limit(120s)
+
+  // At gap 2, Bess's five spokes turn 14 steps, which looks like 2. Ada's turn 12.
+  close = Framing { across: 10.0, down: -2.59, zoom: 800.0 / 12.6 }
+  pictures = first_roll("/?scene=i115&film=236", close, wagon_hub(5.0, 10.0, :north))
+  expect pictures.size == 19 and pictures[0].size == 5
+  for i in 1..pictures.size { expect pictures[i] == turned(pictures[i - 1], 2) }
 }

@@ -38,13 +38,16 @@ test "the ghost stops short where the wagon would be held up" {
   expect adas_street(tab) == "......a.A.."
 }
 
+fn is_pale_blue(color: TestColor) -> Bool {
+  color.b > 240 and color.b - color.r > 25 and color.r > 200
+}
+
 // The same for Bess, whose street runs north.
 fn bess_street(tab: BrowserTab) -> Text {
   List
     .filled_by(11, place => {
       color = color_over(tab, css("#town"), 5.0, F64(place) + 0.1, 0.76)
-      is_ghostly = color.b > 240 and color.b - color.r > 25 and color.r > 200
-      if is_ghostly { "b" } else if is_blue(color) { "B" } else { "." }
+      if is_pale_blue(color) { "b" } else if is_blue(color) { "B" } else { "." }
     })
     .join("")
 }
@@ -88,6 +91,31 @@ test "the marks, arrows and stop signs are where the rules put them" {
   // At gap 9 she gets to the same square, but that's all the way to her goal.
   tab.click("Gap 9")
   expect not is_red(color_over(tab, town, -0.56, 5.0, up: 0.3))
+}
+
+test "a northbound arrow and stop sign are where the wagon stops, and not at its goal" {
+  // Bess sets out from 0 for 7, and stops at 4.
+  tab = open_tab("/?scene=4")
+  town = css("#town")
+  tab.click("Gap 7")
+  arrow = color_over(tab, town, 4.86, 2.0)
+  expect is_blue(arrow) and color_over(tab, town, 4.86, 6.3) != arrow
+  expect is_blue(color_over(tab, town, 5.0, 4.56, up: 0.3))
+  expect not is_blue(color_over(tab, town, 5.0, 7.56, up: 0.3))
+
+  // At gap 4 she gets to the same square, but that's all the way to her goal.
+  tab.click("Gap 4")
+  expect not is_blue(color_over(tab, town, 5.0, 4.56, up: 0.3))
+}
+
+test "a ghost on a square that another wagon has yet to leave is drawn small, in front of it" {
+  // Ada is on the crossing. At gap 9 she leaves it, and Bess rolls onto it.
+  tab = open_tab("/?scene=8&film=8")
+  tab.click("Gap 5")
+  expect not is_pale_blue(color_over(tab, css("#town"), 5.0, 5.06, up: 0.2))
+  tab.click("Gap 9")
+  expect is_pale_blue(color_over(tab, css("#town"), 5.0, 5.06, up: 0.2))
+  expect is_red(color_over(tab, css("#town"), 4.8, 5.0, up: 0.74))
 }
 
 test "a wagon on the other street is drawn where it has rolled to" {
@@ -139,4 +167,39 @@ test "each wagon is drawn with its own count of spokes, and so is its ghost" {
   expect ghost_spokes(tab, Hub { x: 7.2, y: 2.76, up: 0.18, heading: :east }) == 10
   tab.click("Gap 2")
   expect ghost_spokes(tab, Hub { x: 3.24, y: 2.2, up: 0.18, heading: :north }) == 5
+}
+
+// Whose paint is over each of these points of the town square, however light or dark it is.
+fn paints(tab: BrowserTab, points: [(F64, F64)], up: F64) -> List<Text> {
+  points.map(((x, y)) => {
+    TestColor { r, g, b, .. } = color_over(tab, css("#town"), x, y, up, framing: whole_town_square)
+    if r > g + 20 and (g - b).abs() < 20 { return "Ada" }
+    if b > g + 10 and g > r + 10 { return "Bess" }
+    if g > r + 15 and g > b + 10 { return "Clem" }
+    if b > r and r > g + 10 { "Dot" } else { "nobody" }
+  })
+}
+
+test "each of four wagons has its own color, and so have its ghost and its mark" {
+  everyone: List<Text> = ["Ada", "Bess", "Clem", "Dot"]
+  tab = open_tab("/?scene=12")
+  tab.click("Gap 8")
+  expect paints(tab, [(4.8, 3.0), (7.8, 6.0), (3.0, 0.1), (6.0, 5.1)], 0.76) == everyone
+  tab.click("Gap 2")
+  expect paints(tab, [(6.8, 3.0), (8.8, 6.0), (3.0, 2.1), (6.0, 3.1)], 0.76) == everyone
+  tab.click("Gap 1")
+  expect paints(tab, [(7.3, 2.7), (2.3, 5.7), (3.3, 4.7), (6.3, 7.7)], 0.0) == everyone
+}
+
+test "a wagon gets a star on its own mark, and nowhere else" {
+  tab = open_blank_tab()
+  for (film, squares, stars) in [
+    ("158", [(6.88, 3.0), (0.88, 6.0), (3.0, 1.88), (6.0, 5.88)], [true, false, false, false]),
+    ("1583", [(6.88, 3.0), (1.88, 6.0), (3.0, 4.88), (6.0, 7.88)], [true, true, true, true]),
+  ] {
+    tab.visit("/?scene=12&film={film}")
+    colors =
+      squares.map(((x, y)) => color_over(tab, css("#town"), x, y, 1.06, framing: whole_town_square))
+    expect colors.map(color => color == gold) == stars
+  }
 }
