@@ -154,7 +154,11 @@ pub fn Roll.new(town: Town, take goals: List<Int>) -> Roll {
 
 pub fn Roll.start(self) -> read Town { @beats[0] }
 
-pub fn Roll.end(self) -> read Town { @beats[@beats.size - 1] }
+pub fn Roll.end(self) -> read Town {
+  claim @beats.last() == result
+
+  @beats[@beats.size - 1]
+}
 
 // The squares that a wagon rolled, which are negative if it went backward.
 pub fn Roll.distance(self, wagon: Int) -> Int {
