@@ -28,38 +28,81 @@ The brief left these open, so they were decided here:
 
 - The wagons roll together, a square at a time. One whose next square is taken stops, and goes on if
   it clears. Two that reach for the same square both stay out of it, so no wagon has priority.
-- A street ends at a fence, which stops a wagon too.
+- A street ends at a fence, which stops a wagon too. It doesn't reach for the square beyond.
 - A wagon on its mark isn't held there. They all have to be on their marks after the same frame.
 - A scene has one frame more than it needs. Finishing without that one earns a star.
+- A scene's number or seed always means the same puzzle, since links and saved films depend on it.
 
 ## What's proved
 
 These hold for every input, whenever the function returns.
 
+**Wheels**
+
 - The apparent turn gives the same picture as the true turn, and every other turn that does is
   larger. The exception is a tie between forward and back, where it's 0 and the wagon doesn't move.
+- The angle that's worked out for a wheel in the movie or a close-up goes on by its speed times the
+  gap in each picture. Except at a tie, that looks the same as its apparent turn. Counting the
+  pictures, and drawing the wheel at that angle, are only tested.
+
+**Rolling**
+
 - No two wagons ever share a square, and none leaves its street. A wagon only moves one square at a
   time, into a square that was empty, so none passes through another.
-- A wagon never goes against its apparent turn, or beyond it. It ends short only if its next square
-  is past the fence, or another wagon is on it or is trying to enter it.
-- Shooting a frame leaves the wagons where the rules' preview said. Drawing that is only tested.
+- A wagon never goes against its apparent turn, or beyond it.
+- In each beat, every wagon that has further to go rolls a square, unless that square is past the
+  fence, or another wagon is on it or is reaching for it. So none sits out a beat, neither of two
+  rivals gets the square, and there's only one place where each can end.
+- A roll always comes to an end, and only when no wagon can move.
+- A wagon is given a reason for stopping exactly when it ends short. The reason is true of where the
+  wagons end, and names the right wagon. One that's named in a standoff is in a standoff too.
+  Putting the reason into words is only tested.
+
+**Films and links**
+
+- Shooting a frame records the chosen gap, and leaves the wagons where the rules' preview said.
+  Drawing that is only tested.
 - A film never has more than its scene's frames, each frame starts where the last one ended, and a
   cut keeps the earlier frames as they were.
-- A scene is finished exactly when every wagon is on its mark.
+- A scene is finished exactly when every wagon is on its mark, and no frame is shot after that.
+- The codes in a link read back as the same scene number or seed, and the same gaps. In the same
+  scene, those leave the wagons in the same places after every frame. That a number or seed still
+  gives the same scene, and that the codes get into the address and out again, are only tested.
 
-The claims share two small jobs with the code, which are only tested: turning a place on a street
-into a square of the map, and finding where a film has left the wagons. That a saved film really
-finishes its scene is checked each time it's read.
+**Best films**
+
+- No change to the archive loses a scene's best film, or replaces it with a longer one.
+- Once a finished film is offered for its scene, that scene has a best film that's no longer, and
+  the other scenes' are as they were.
+- The compiler checks that only two functions write to the browser's storage: the one that offers a
+  film, and the sound's switch. What those two do, and that a finished film is offered, are only
+  tested.
+
+The proofs stop at the browser's storage. It can be full or cleared, and has no lock, so one of two
+tabs that save within a few milliseconds may lose its film. If the saved text is damaged, the
+archive starts afresh.
+
+## What's checked as it runs
+
+- A saved film is replayed each time it's read, and counts only if it finishes its scene.
+- A scene's wagons are checked to start on their streets and apart, as it's made.
 
 ## What's only tested
 
-- Every one of the 1,011 scenes can be finished in the frames that it says, and in no fewer.
+- Every one of the 1,011 scenes can be finished in the frames that it says, and trying every shorter
+  film finds none that does. That also shows that the generator comes to an end for each seed.
+- Every scene still has the title, par, streets, wheels, starts and marks that it first had.
+  rules/links.tests has their fingerprints, which mustn't be updated to make a change pass.
 - Following the hints finishes a written scene after any mistakes, and the solver agrees with trying
   every film on a sample of positions.
 - The order in which wagons are listed makes no difference, and they keep apart while they're drawn.
-- The page's figures and sentences, and sample pixels of its wagons, ghosts, arrows, marks, wheels,
-  stills and movie.
-- Undo, keys, links, saving from two tabs, double clicks, and fitting a phone.
+- For every gap in the first two frames of each written scene, the ghosts are placed where a shot
+  leaves the wagons, and the sentence about each wagon gives the true distance and reason.
+- In a few scenes, pixels are read back: the wagons, ghosts, arrows and stop signs on streets that
+  run both ways, their colors, marks and stars, the stills, the count of spokes on wagons, ghosts
+  and close-ups, and a wheel's angle in each picture of a roll in the movie.
+- The page's other figures and sentences, undo, keys, links, saving from two tabs, double clicks,
+  and fitting a phone.
 
 The sound runs in the tests, but nothing checks what it sounds like.
 
