@@ -70,6 +70,13 @@ test "the page fits a phone, and a shot doesn't scroll it" {
   expect tab.bounding_box(css("#town")).y == top
 }
 
+test "a finished scene's buttons fit a phone" {
+  tab = open_tab("/?scene=1&film=43")
+  tab.resize(340, 500)
+  next = tab.bounding_box("Next scene")
+  expect next.x + next.width <= 340.0
+}
+
 test "random use never breaks the page" {
   set_time_limit(120s)
   tab = open_tab("/?scene=7")
