@@ -1,4 +1,4 @@
-import test_tabs { css, open_tab, role }
+import test_tabs { css, open_blank_tab, open_tab, role }
 import ./helpers { needs, shoot }
 
 with test_tabs
@@ -75,6 +75,29 @@ test "a finished scene's buttons fit a phone" {
   tab.resize(340, 500)
   next = tab.bounding_box("Next scene")
   expect next.x + next.width <= 340.0
+}
+
+test "nothing spills sideways at any stage of a shoot, or in any dialog, on any screen" {
+  set_time_limit(120s)
+  tab = open_blank_tab()
+  for (link, button, parts) in [
+    ("/?scene=1", "Gap 9", ".camera .needs .wheels .strip"),
+    ("/?scene=12&film=22222", "Hint", ".camera .needs .wheels .strip"),
+    ("/?scene=12&film=1583", "Gap 9", ".camera .needs .wheels .strip .wrap"),
+    ("/?scene=12&film=1583", "Watch the movie", "dialog .lobby"),
+    ("/?scene=7", "Scenes", "dialog"),
+    ("/?scene=7", "How it works", "dialog"),
+  ] {
+    tab.visit(link)
+    tab.click(button)
+
+    // The layout changes just above 480 and 896.
+    for width in [320, 360, 480, 481, 896, 897, 1280] {
+      tab.resize(width, 640)
+      spilling = "html {parts}".split(' ').list().filter(it => tab.overflows_horizontally(css(it)))
+      expect spilling.is_empty()
+    }
+  }
 }
 
 test "random use never breaks the page" {
