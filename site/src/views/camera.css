@@ -76,9 +76,14 @@ h2 {
 }
 
 .wrap {
-  display: grid;
-  grid-auto-flow: column;
+  display: flex;
+  flex-wrap: wrap;
   gap: 0.5rem;
+}
+
+.wrap button {
+  flex: auto;
+  width: auto;
 }
 
 button {
