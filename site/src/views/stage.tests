@@ -169,6 +169,21 @@ test "each wagon is drawn with its own count of spokes, and so is its ghost" {
   expect ghost_spokes(tab, Hub { x: 3.24, y: 2.2, up: 0.18, heading: :north }) == 5
 }
 
+test "a wheel that turns 2 steps between frames has its spokes drawn 2 steps further on" {
+  set_time_limit(120s)
+
+  // Gap 2 rolls Clem from 0 to 2. Gap 6 is a tie for him, so he has no ghost in the way.
+  tab = open_blank_tab()
+  found = [("", 0.0), ("2", 2.0)].map(((film, place)) => {
+    tab.visit("/?scene=12&film={film}")
+    tab.click("Gap 6")
+    hub = wagon_hub(3.0, place, :north)
+    spokes_round(tab, css("#town"), whole_town_square, hub, is_pale_wood)
+  })
+
+  expect found == [[0, 12, 24, 36, 48], [2, 14, 26, 38, 50]]
+}
+
 // Whose paint is over each of these points of the town square, however light or dark it is.
 fn paints(tab: BrowserTab, points: [(F64, F64)], up: F64) -> List<Text> {
   points.map(((x, y)) => {
