@@ -1,5 +1,7 @@
+import ../rules/scene { Scene, Wagon }
 import ../rules/scenes { scenes }
-import ../rules/wheel { Gap }
+import ../rules/town { Street }
+import ../rules/wheel { Gap, Spokes, Wheel }
 import ./lens { stance_on }
 
 // At gap 8, Ada rolls from 3 to 7, and Bess from 8 to 2 once Ada has cleared the crossing.
@@ -28,6 +30,49 @@ test "wagons are drawn at least a square apart all through a roll" (
         expect stances[..i].all(
           other => max((one.x - other.x).abs(), (one.y - other.y).abs()) > 0.999
         )
+      }
+    }
+
+    town = roll.end()
+  }
+}
+
+// The smallest turn that takes the spokes from one pose to the other.
+fn turn_by_eye(spokes: Spokes, from: Pose, to: Pose) -> F64 {
+  spacing = 60.0 / F64(spokes)
+  (to.turn - from.turn + spacing / 2.0).floor_mod(spacing) - spacing / 2.0
+}
+
+test "from one frame of film to the next, any wheel's spokes show the turn that moved its wagon" (
+  wheel: Wheel,
+  gap: Gap,
+  start: u8,
+) {
+  street = Street { heading: :east, line: 0, first: -10, last: 300 }
+  scene = Scene("An open road", "", 1, [Wagon { wheel, street, start, mark: 0 }])
+  roll = scene.roll(scene.opening, gap)
+  (before, after) = (still_poses(roll.start())[0], still_poses(roll.end())[0])
+  expect turn_by_eye(wheel.spokes, before, after) == F64(wheel.apparent_turn(gap))
+}
+
+test "at 30 pictures a second or more, spokes seem to turn the way that their wagon is rolling" (
+  index: SceneIndex,
+  gaps: List<Gap>,
+) {
+  scene = scenes[index]
+  var town = scene.opening
+  for gap in gaps[..min(gaps.size, 4)] {
+    roll = scene.roll(town, gap)
+    for rate in [30.0, 60.0, 144.0] {
+      step = 1000.0 / rate / rolling_milliseconds(roll)
+      for moment in 0..=20 {
+        progress = F64(moment) / 20.0
+        before = rolling_poses(roll, progress)
+        after = rolling_poses(roll, min(progress + step, 1.0))
+        for i, wagon in scene.wagons {
+          seen = turn_by_eye(wagon.wheel.spokes, before[i], after[i])
+          expect seen.sign() == (after[i].place - before[i].place).sign()
+        }
       }
     }
 
