@@ -37,9 +37,9 @@ live progress = if @playback is some(playing) and playing.film == @film {
 pub live is_rolling = @progress is not none
 
 pub live poses = if @progress is some(part) and @film.frames.last() is some(frame) {
-  rolling_poses(frame.roll, part)
+  rolling_poses(@scene, frame.roll, part)
 } else {
-  still_poses(@film.town())
+  still_poses(@scene, @film.town())
 }
 
 pub live preview: Roll? = if @film.can_shoot() and not @is_rolling {

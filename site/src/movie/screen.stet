@@ -86,13 +86,13 @@ fn draw_through_iris(pen: Pen, scene: Scene, town: Town, opening: F64) {
   pen.begin_path()
   pen.arc(middle.x, middle.y, max(opening, 0.0) * middle.x.hypot(middle.y), 0, tau)
   pen.clip()
-  draw_scene(pen, scene, still_poses(town))
+  draw_scene(pen, scene, still_poses(scene, town))
 }
 
 // From one picture to the next, each wheel really turns as far as it did between the player's
 // frames. So if it seems to spin backward here, that's the real illusion.
 fn action_poses(scene: Scene, frame: Frame, progress: F64, picture: Size) -> List<Pose> {
-  rolling = rolling_poses(frame.roll, ((progress - 0.1) / 0.8).clamp(0.0, 1.0))
+  rolling = rolling_poses(scene, frame.roll, ((progress - 0.1) / 0.8).clamp(0.0, 1.0))
   List.filled_by(rolling.size, i => {
     Pose { ..rolling[i], turn: F64(scene.wagons[i].wheel.turn_in_picture(frame.gap, picture)) }
   })

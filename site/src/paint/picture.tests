@@ -6,13 +6,13 @@ import ./poses { still_poses }
 
 // Each wagon's number and where it's drawn.
 fn wagons_drawn(film: Film) -> List<(Int, Stance)> {
-  figures(film.scene, still_poses(film.town()), none).filter_map(((stance, figure)) => {
+  figures(film.scene, still_poses(film.scene, film.town()), none).filter_map(((stance, figure)) => {
     if figure is :wagon(i) { some((i, stance)) } else { none }
   })
 }
 
 fn ghosts_drawn(film: Film, next: Roll) -> List<(Int, Stance)> {
-  figures(film.scene, still_poses(film.town()), next).filter_map(((stance, figure)) => {
+  figures(film.scene, still_poses(film.scene, film.town()), next).filter_map(((stance, figure)) => {
     if figure is :ghost(i, _) { some((i, stance)) } else { none }
   })
 }
@@ -32,7 +32,8 @@ test "in each scene's first two frames, the ghosts are where a shot leaves the w
 }
 
 test "a fence stands just past each end of each street" {
-  drawn = figures(scenes[1], still_poses(scenes[1].opening), none).filter(it => it.1 == :fence)
+  drawn =
+    figures(scenes[1], still_poses(scenes[1], scenes[1].opening), none).filter(it => it.1 == :fence)
   expect drawn.map(((at, _)) => "{at.heading.name} {at.x.to_fixed(1)} {at.y.to_fixed(1)}")
     == ["east -0.6 5.0", "east 10.6 5.0", "north 5.0 -0.6", "north 5.0 10.6"]
 }

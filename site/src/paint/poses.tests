@@ -6,7 +6,7 @@ import ./lens { stance_on }
 
 // At gap 8, Ada rolls from 3 to 7, and Bess from 8 to 2 once Ada has cleared the crossing.
 fn places_at(progress: F64) -> List<F64> {
-  rolling_poses(scenes[1].roll(scenes[1].opening, 8), progress).map(pose => pose.place)
+  rolling_poses(scenes[1], scenes[1].roll(scenes[1].opening, 8), progress).map(pose => pose.place)
 }
 
 expect places_at(0.0) == [3.0, 8.0]
@@ -24,7 +24,7 @@ test "wagons are drawn at least a square apart all through a roll" (
   for gap in gaps[..min(gaps.size, 4)] {
     roll = scene.roll(town, gap)
     for moment in 0..=20 {
-      poses = rolling_poses(roll, F64(moment) / 20.0)
+      poses = rolling_poses(scene, roll, F64(moment) / 20.0)
       stances = List.filled_by(poses.size, i => stance_on(scene.wagons[i].street, poses[i].place))
       for i, one in stances {
         expect stances[..i].all(
@@ -51,7 +51,7 @@ test "from one frame of film to the next, any wheel's spokes show the turn that 
   street = Street { heading: :east, line: 0, first: -10, last: 300 }
   scene = Scene("An open road", "", 1, [Wagon { wheel, street, start, mark: 0 }])
   roll = scene.roll(scene.opening, gap)
-  (before, after) = (still_poses(roll.start())[0], still_poses(roll.end())[0])
+  (before, after) = (still_poses(scene, roll.start())[0], still_poses(scene, roll.end())[0])
   expect turn_by_eye(wheel.spokes, before, after) == F64(wheel.apparent_turn(gap))
 }
 
@@ -67,8 +67,8 @@ test "at 30 pictures a second or more, spokes seem to turn the way that their wa
       step = 1000.0 / rate / rolling_milliseconds(roll)
       for moment in 0..=20 {
         progress = F64(moment) / 20.0
-        before = rolling_poses(roll, progress)
-        after = rolling_poses(roll, min(progress + step, 1.0))
+        before = rolling_poses(scene, roll, progress)
+        after = rolling_poses(scene, roll, min(progress + step, 1.0))
         for i, wagon in scene.wagons {
           seen = turn_by_eye(wagon.wheel.spokes, before[i], after[i])
           expect seen.sign() == (after[i].place - before[i].place).sign()

@@ -31,7 +31,7 @@ view Still(scene: Scene, town: Town, number: Size, caption: Text) {
 
     pen = @canvas_pen else return
     start_picture(pen)
-    draw_scene(pen, scene, still_poses(town), has_props: false)
+    draw_scene(pen, scene, still_poses(scene, town), has_props: false)
   }
 
   <li>
