@@ -77,6 +77,15 @@ test "a double click shoots one frame" {
   expect needs(tab) == ["Ada needs +6"]
 }
 
+test "a slow double click shoots one frame, even if the wagon has hardly any way to roll" {
+  tab = open_tab("/")
+  tab.click("Shoot at gap 1")
+  wait(450ms)
+  tab.click("Shoot at gap 1")
+  wait(3s)
+  expect needs(tab) == ["Ada needs +6"]
+}
+
 test "the marks, arrows and stop signs are where the rules put them" {
   // Ada's mark is at 7, and Bess's at 2. At gap 2, Ada rolls from 3 back into the fence.
   tab = open_tab("/?scene=2")
