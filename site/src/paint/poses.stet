@@ -31,4 +31,12 @@ pub fn rolling_poses(scene: Scene, roll: Roll, progress: F64) -> List<Pose> {
   })
 }
 
-pub fn rolling_milliseconds(roll: Roll) -> F64 { 250.0 + 130.0 * F64(roll.beats.size - 1) }
+// This is the usual setting on Windows and macOS.
+const double_click_milliseconds = 500.0
+
+pub fn rolling_milliseconds(roll: Roll) -> F64 {
+  // Shoot is ignored while the wagons roll, which has to outlast a double click.
+  claim result >= double_click_milliseconds
+
+  250.0 + 130.0 * F64(roll.beats.size - 1)
+}
