@@ -38,5 +38,5 @@ pub fn rolling_milliseconds(roll: Roll) -> F64 {
   // Shoot is ignored while the wagons roll, which has to outlast a double click.
   claim result >= double_click_milliseconds
 
-  250.0 + 130.0 * F64(roll.beats.size - 1)
+  max(250.0 + 130.0 * F64(roll.beats.size - 1), double_click_milliseconds)
 }
