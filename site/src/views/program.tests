@@ -70,6 +70,25 @@ test "a tab that hasn't yet heard of another's films doesn't save over them" {
   expect tab.stored(:local, "archive") == `{"films":[[1,"43"],[3,"58"],[2,"8"]]}`
 }
 
+test "two tabs that finish scenes at the same moment both keep their films" {
+  (first, second) = (open_tab("/?scene=2"), open_tab("/?scene=1&film=4"))
+  shoot(first, [8])
+
+  // The second tab saves before the first one's text has reached it.
+  second.store(:local, "archive", none)
+  shoot(second, [3])
+  first.reload()
+  expect records(first)[0] == "2 of 12 finished, 2 in the fewest frames"
+}
+
+test "one damaged entry in the saved text loses no film" {
+  tab = open_tab("/?scene=1&film=4")
+  shoot(tab, [3])
+  tab.store(:local, "archive", `{"films":[[1,"43"],[2,8]]}`)
+  tab.reload()
+  expect records(tab)[0] == "1 of 12 finished, 1 in the fewest frames"
+}
+
 test "the game can be played when nothing can be saved" {
   tab = open_tab("/?scene=2")
   tab.set_storage_full(true)
