@@ -1,4 +1,4 @@
-import test_tabs { BrowserTab, css, open_tab, wait }
+import test_tabs { BrowserTab, css, open_blank_tab, open_tab, wait }
 import ../helpers { needs, shoot }
 
 with test_tabs
@@ -87,6 +87,34 @@ test "one damaged entry in the saved text loses no film" {
   tab.store(:local, "archive", `{"films":[[1,"43"],[2,8]]}`)
   tab.reload()
   expect records(tab)[0] == "1 of 12 finished, 1 in the fewest frames"
+}
+
+// A crash, or another tab's save, can undo the latest write.
+type Mishap = undone | removed | cut_short | overwritten
+
+test "whatever befalls the saved text after each save, the shortest films so far are kept" {
+  set_time_limit(120s)
+  mishap: Mishap = each(:undone, :removed, :cut_short, :overwritten)
+  tab = open_blank_tab()
+  for (link, last_gap, best) in [
+    ("/?scene=1&film=42", 1, "✓ 3 frames, Not finished"),
+    ("/?scene=2&film=5", 8, "✓ 3 frames, ✓ 2 frames"),
+    ("/?scene=1&film=3", 4, "★ 2 frames, ✓ 2 frames"),
+    ("/?scene=1&film=12", 4, "★ 2 frames, ✓ 2 frames"),
+  ] {
+    tab.visit(link)
+    before = tab.stored(:local, "archive")
+    shoot(tab, [last_gap])
+    tab.store(:local, "archive", match mishap {
+      :undone => before
+      :removed => none
+      :cut_short => tab.stored(:local, "archive").map(text => Text(text.first_bytes(text.size - 2)))
+      :overwritten => `{"films":[[3,"58"]]}`
+    })
+
+    tab.reload()
+    expect records(tab)[1..3].join(", ") == best
+  }
 }
 
 test "the game can be played when nothing can be saved" {
