@@ -1,9 +1,10 @@
 // The scene that's being shot. The address is the only record of the scene and its film, so a
 // reload loses nothing, and a link shows a friend the same film.
+import browser
 import router
 import storage
 import ./paint/poses { rolling_milliseconds, rolling_poses, still_poses }
-import ./rules/archive { Archive }
+import ./rules/archive { Archive, Reel }
 import ./rules/film { Film }
 import ./rules/slate { SceneNumber, Slate, film_code, read_film }
 import ./rules/solver { Hint }
@@ -11,8 +12,20 @@ import ./rules/traffic { Roll }
 import ./rules/wheel { Gap }
 import ./sound
 
+// The slot is there as soon as the page opens, and other tabs hear of it. But it's one text, which
+// a crash, damage or another tab's save can spoil. So each best film is also kept as an empty file
+// with its reel's name, and none of those is ever removed.
 live saved = storage.slot("archive", Archive())
-pub live archive = @saved.value
+const reel_folder = "reels/"
+var reels = List<Reel>()
+
+pub live archive = @saved.value.with_reels(@reels)
+
+task read_reels {
+  // If the browser refuses access to files, the slot is all that there is.
+  files = await Storage.files(reel_folder) else return
+  @reels += files.filter_map(((key, _)) => Reel.parse(try key.strip_prefix(reel_folder)))
+}
 
 pub live slate =
   Slate.parse(router.query("scene") else "") else :numbered(@archive.first_unfinished())
@@ -85,8 +98,15 @@ pub fn shoot() {
 }
 
 // A claim in app.stet says that nothing else writes the archive.
-fn offer_to_archive(number: SceneNumber, finished: Film) {
+action offer_to_archive(number: SceneNumber, finished: Film) {
+  overlap if running
+
   @saved.change(it => it.offer(number, finished))
+
+  // This takes in any film that's only in the slot, as when its file couldn't be written.
+  for reel in @archive.reels().filter(it => not @reels.has(it)) {
+    if await Storage.set_file(reel_folder + reel.name(), File([""], "reel")) { @reels.push(reel) }
+  }
 }
 
 action play_out(shot: Film, milliseconds: F64) {

@@ -5,7 +5,7 @@ import ./scenes { scenes }
 import ./slate { SceneNumber, film_code, read_film }
 
 // It keeps the films' codes and no scores, so that it can't claim a scene that wasn't finished.
-// Other files can't write `films`, so this claim covers every change to it.
+// Other files can't write `films`, but they can replace a whole archive, which no claim covers.
 pub type Archive { films: Map<Int, Text> = Map() }
   claim every method { keeps_best_films(old self, self) }
 
@@ -50,6 +50,43 @@ pub fn Archive.offer(edit self, number: SceneNumber, film: Film) {
   offered = finished_film(number, code) else return
   if @best(number) is some(kept) and kept.frames.size <= offered.frames.size { return }
   @films[number] = code
+}
+
+// One film, saved apart from the rest. Its name is all that there is to it, so two saves under one
+// name can't disagree.
+pub data Reel { number: SceneNumber, code: Text }
+
+pub fn Reel.name(self) -> Text { "{@number}-{@code}" }
+
+pub fn Reel.parse(name: Str) -> Reel? {
+  (number, code) = name.cut('-')
+  Reel { number: try SceneNumber.of(try number.to_int()), code: try code }
+}
+
+pub fn Archive.reels(self) -> List<Reel> {
+  scene_numbers().filter_map(number => Reel { number, code: film_code(try @best(number)) })
+}
+
+spec fn Archive.is_as_good_as(self, reel: Reel) -> Bool {
+  if finished_film(reel.number, reel.code) is some(film) {
+    @best(reel.number) is some(best) and best.frames.size <= film.frames.size
+  }
+}
+
+// The best of each scene, whether it's here or on a reel.
+pub fn Archive.with_reels(self, reels: [Reel]) -> Archive {
+  claim keeps_best_films(self, result)
+  claim every reel in reels { result.is_as_good_as(reel) }
+
+  var whole = copy self
+  for done, reel in reels {
+    invariant keeps_best_films(self, whole)
+    invariant every i in 0..done { whole.is_as_good_as(reels[i]) }
+
+    if finished_film(reel.number, reel.code) is some(film) { whole.offer(reel.number, film) }
+  }
+
+  whole
 }
 
 pub fn scene_numbers() -> List<SceneNumber> { List.filled_by(scenes.size, i => i + 1) }

@@ -89,6 +89,15 @@ test "one damaged entry in the saved text loses no film" {
   expect records(tab)[0] == "1 of 12 finished, 1 in the fewest frames"
 }
 
+test "finishing a scene makes the films that an earlier version saved safe too" {
+  tab = open_tab("/?scene=2")
+  tab.store(:local, "archive", `{"films":[[1,"43"],[3,"58"]]}`)
+  shoot(tab, [8])
+  tab.store(:local, "archive", none)
+  tab.reload()
+  expect records(tab)[1..].join(", ") == "★ 2 frames, ★ 1 frame, ★ 2 frames"
+}
+
 // A crash, or another tab's save, can undo the latest write.
 type Mishap = undone | removed | cut_short | overwritten
 
