@@ -50,6 +50,12 @@ test "a mangled address opens the first scene that is unfinished" {
   expect needs(tab) == ["Ada needs +5"]
 }
 
+test "a scene stays put when another tab finishes it" {
+  (tab, other) = (open_tab("/"), open_tab("/?scene=1&film=4"))
+  shoot(other, [3])
+  expect tab.texts(css(".set h2")) == ["Scene 1 A Stranger Rolls In"]
+}
+
 test "the sound stays off once it's been turned off" {
   tab = open_tab("/")
   tab.click("Turn sound off")
