@@ -56,6 +56,33 @@ test "a scene stays put when another tab finishes it" {
   expect tab.texts(css(".set h2")) == ["Scene 1 A Stranger Rolls In"]
 }
 
+type Detour = other_tab | help | another_scene
+
+test "after any detour, the scene and its film are as the player left them" {
+  set_time_limit(120s)
+  link = each("/", "/?scene=99&film=2", "/?scene=1&film=21")
+  tab = open_tab(link)
+  on_show = css(".set h2, .strip li, .need")
+  before = tab.texts(on_show)
+  for detour in Detour.all {
+    match detour {
+      :other_tab => shoot(open_tab("/?scene=1&film=4"), [3])
+      :help => {
+        tab.click("How it works")
+        tab.press("escape")
+      }
+      :another_scene => {
+        tab.click("Scenes")
+        tab.click(css(".title", text: "2. The Wrong Way"))
+        shoot(tab, [8])
+        tab.back()
+      }
+    }
+
+    expect tab.texts(on_show) == before
+  }
+}
+
 test "the sound stays off once it's been turned off" {
   tab = open_tab("/")
   tab.click("Turn sound off")
