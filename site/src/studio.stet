@@ -21,14 +21,18 @@ var reels = List<Reel>()
 
 pub live archive = @saved.value.with_reels(@reels)
 
+// The scene for an address that names none. It's settled as the page opens, so that it can't change
+// under the player.
+var first_scene = @archive.first_unfinished()
+
 task read_reels {
   // If the browser refuses access to files, the slot is all that there is.
   files = await Storage.files(reel_folder) else return
   @reels += files.filter_map(((key, _)) => Reel.parse(try key.strip_prefix(reel_folder)))
+  @first_scene = @archive.first_unfinished()
 }
 
-pub live slate =
-  Slate.parse(router.query("scene") else "") else :numbered(@archive.first_unfinished())
+pub live slate = Slate.parse(router.query("scene") else "") else :numbered(@first_scene)
 
 live scene = @slate.scene()
 pub live film = read_film(@scene, router.query("film") else "")

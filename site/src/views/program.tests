@@ -96,6 +96,8 @@ test "finishing a scene makes the films that an earlier version saved safe too" 
   tab.store(:local, "archive", none)
   tab.reload()
   expect records(tab)[1..].join(", ") == "★ 2 frames, ★ 1 frame, ★ 2 frames"
+  tab.visit("/")
+  expect tab.texts(css(".set h2")) == ["Scene 4 End of the Road"]
 }
 
 // A crash, or another tab's save, can undo the latest write.
