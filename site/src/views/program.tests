@@ -28,6 +28,13 @@ test "the best film of each scene is kept, and the next visit goes on from there
     == ["2 of 12 finished, 2 in the fewest frames", "★ 2 frames", "★ 1 frame", "Not finished"]
 }
 
+test "going back to the current scene from the list keeps its film" {
+  tab = open_tab("/?scene=12&film=158")
+  tab.click("Scenes")
+  tab.press("enter")
+  expect tab.count(css("dialog")) == 0 and tab.address() == "/?scene=12&film=158"
+}
+
 test "opening a friend's finished film earns nothing" {
   tab = open_tab("/?scene=1&film=43")
   expect records(tab)[0] == "0 of 12 finished, 0 in the fewest frames"
