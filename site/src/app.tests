@@ -56,7 +56,7 @@ test "a scene stays put when another tab finishes it" {
   expect tab.texts(css(".set h2")) == ["Scene 1 A Stranger Rolls In"]
 }
 
-type Detour = other_tab | help | another_scene
+type Detour = other_tab | help | same_scene | another_scene
 
 test "after any detour, the scene and its film are as the player left them" {
   set_time_limit(120s)
@@ -70,6 +70,10 @@ test "after any detour, the scene and its film are as the player left them" {
       :help => {
         tab.click("How it works")
         tab.press("escape")
+      }
+      :same_scene => {
+        tab.click("Scenes")
+        tab.click(css(".scene[aria-current]"))
       }
       :another_scene => {
         tab.click("Scenes")
