@@ -136,9 +136,10 @@ pub fn cut_to(kept: Size) {
 
 pub fn undo() { cut_to(max(@film.frames.size - 1, 0)) }
 
+// The scene that's already open keeps its film.
 pub fn open(chosen: Slate) {
   close_cinema()
-  router.push("?scene={chosen.code()}")
+  if chosen != @slate { router.push("?scene={chosen.code()}") }
 }
 
 // The films that the cinema is showing. It's closed while there are none.
