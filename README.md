@@ -31,6 +31,11 @@ The brief left these open, so they were decided here:
 - A street ends at a fence, which stops a wagon too. It doesn't reach for the square beyond.
 - A wagon on its mark isn't held there. They all have to be on their marks after the same frame.
 - A scene has one frame more than it needs. Finishing without that one earns a star.
+- In the town and on the film strip, each square that a wagon rolls leaves its spokes looking one
+  step further on. So they show how far it really got, even if it was stopped short.
+- Choosing another scene starts it afresh, and Back returns to the film that was left. Choosing the
+  scene that's open keeps its film.
+- An address that names no scene opens the first that's unfinished, and stays with it.
 - A scene's number or seed always means the same puzzle, since links and saved films depend on it.
 
 ## What's proved
@@ -62,6 +67,8 @@ These hold for every input, whenever the function returns.
 
 - Shooting a frame records the chosen gap, and leaves the wagons where the rules' preview said.
   Drawing that is only tested.
+- The time that's worked out for a roll is at least half a second, so as to outlast a double click.
+  That Shoot is ignored for that long is only tested.
 - A film never has more than its scene's frames, each frame starts where the last one ended, and a
   cut keeps the earlier frames as they were.
 - A scene is finished exactly when every wagon is on its mark, and no frame is shot after that.
@@ -71,16 +78,20 @@ These hold for every input, whenever the function returns.
 
 **Best films**
 
-- No change to the archive loses a scene's best film, or replaces it with a longer one.
+- Offering a film never loses a scene's best film, or replaces it with a longer one.
 - Once a finished film is offered for its scene, that scene has a best film that's no longer, and
   the other scenes' are as they were.
+- Each best film is saved twice: in one text with the others, and as a file of its own. When the
+  two are put together, each scene has a film that's no longer than any finished one in either.
+  Writing the files, and reading their names back, are only tested.
 - The compiler checks that only two functions write to the browser's storage: the one that offers a
   film, and the sound's switch. What those two do, and that a finished film is offered, are only
   tested.
 
-The proofs stop at the browser's storage. It can be full or cleared, and has no lock, so one of two
-tabs that save within a few milliseconds may lose its film. If the saved text is damaged, the
-archive starts afresh.
+The proofs stop at the browser's storage, which can be full or cleared. If a crash, damage or another
+tab's save spoils the saved text, the files bring the films back when the page is next opened. A
+film has only the text if the browser refuses files, or if a version without them saved it and no
+written scene has been finished since.
 
 ## What's checked as it runs
 
@@ -96,13 +107,17 @@ archive starts afresh.
 - Following the hints finishes a written scene after any mistakes, and the solver agrees with trying
   every film on a sample of positions.
 - The order in which wagons are listed makes no difference, and they keep apart while they're drawn.
+- On an open road, a wheel's spokes in the town differ between two frames by its apparent turn. In
+  the written scenes they seem to turn the way that the wagon rolls, at 30, 60 and 144 pictures a
+  second. On a much slower screen they may not.
+- Best films outlast a saved text that's undone, removed, cut short or overwritten.
 - For every gap in the first two frames of each written scene, the ghosts are placed where a shot
   leaves the wagons, and the sentence about each wagon gives the true distance and reason.
 - In a few scenes, pixels are read back: the wagons, ghosts, arrows and stop signs on streets that
   run both ways, their colors, marks and stars, the stills, the count of spokes on wagons, ghosts
   and close-ups, and a wheel's angle in each picture of a roll in the movie.
 - The page's other figures and sentences, undo, keys, links, saving from two tabs, double clicks,
-  and fitting a phone.
+  and fitting screens from 320 pixels wide.
 
 The sound runs in the tests, but nothing checks what it sounds like.
 
