@@ -1,5 +1,5 @@
 import test_tabs { css, open_blank_tab, open_tab, role }
-import ./helpers { needs, shoot }
+import ./helpers { needs, shoot, strip }
 
 with test_tabs
 
@@ -45,9 +45,31 @@ test "an old link to an improvised scene opens the same puzzle and film" {
   }
 }
 
-test "a mangled address opens the first scene that is unfinished" {
-  tab = open_tab("/?scene=99&film=2x")
-  expect needs(tab) == ["Ada needs +5"]
+const apology = "That link doesn't lead to a scene, so here's another."
+
+test "a link to no scene opens the first scene with a blank film, and says so" {
+  tab = open_tab(each("/?scene=99&film=43", "/?scene=i1000&film=15", "/?film=43", "/?scene=0"))
+  expect tab.texts(css(".set h2")) == ["Scene 1 A Stranger Rolls In"]
+  expect strip(tab) == ["start", "1", "2", "spare"] and needs(tab) == ["Ada needs +7"]
+  expect tab.is_visible(apology)
+  shoot(tab, [2])
+  expect tab.address() == "/?scene=1&film=2" and not tab.is_visible(apology)
+}
+
+test "a link to no scene passes over the scenes that are finished" {
+  tab = open_tab("/?scene=1")
+  shoot(tab, [4, 3])
+  tab.visit("/?scene=99&film=8")
+  expect tab.texts(css(".set h2")) == ["Scene 2 The Wrong Way"] and tab.is_visible(apology)
+  expect strip(tab) == ["start", "1", "spare"] and needs(tab) == ["Ada needs +4", "Bess needs −6"]
+}
+
+test "a bare address, or a real scene with a damaged film, gets no apology" {
+  tab = open_tab("/")
+  expect needs(tab) == ["Ada needs +7"] and not tab.is_visible(apology)
+  tab.visit("/?scene=3&film=5x2")
+  expect tab.texts(css(".set h2")) == ["Scene 3 Of Two Minds"] and not tab.is_visible(apology)
+  expect strip(tab) == ["start", "gap 5", "2", "spare"]
 }
 
 test "a scene stays put when another tab finishes it" {

@@ -28,6 +28,10 @@ pub fn shoot(tab: BrowserTab, gaps: [Int]) {
 
 pub fn needs(tab: BrowserTab) -> List<Text> { tab.texts(css(".need")) }
 
+pub fn status(tab: BrowserTab) -> Text { tab.texts(css(".cuts p")).join("") }
+
+pub fn strip(tab: BrowserTab) -> List<Text> { tab.texts(css(".strip li")) }
+
 // The middle of a picture, as x + y and (x - y) * 0.56, and the size at which it shows a square.
 pub data Framing { across: F64, down: F64, zoom: F64 }
 

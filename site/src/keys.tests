@@ -34,7 +34,7 @@ test "the gap stops at its ends, and the browser keeps its own shortcuts" {
 }
 
 test "keys don't reach the film from inside a dialog" {
-  tab = open_tab("/?film=4")
+  tab = open_tab("/?scene=1&film=4")
   tab.click("How it works")
   tab.press("r")
   tab.press("escape")

@@ -50,7 +50,7 @@ test "the movie can be left partway through, or for the next scene" {
 }
 
 test "an unfinished film has no movie" {
-  tab = open_tab("/?film=44")
+  tab = open_tab("/?scene=1&film=44")
   shoot(tab, [1])
   expect not tab.is_visible("Watch the movie")
 }
@@ -69,7 +69,8 @@ test "a copied link shows a friend the same film" {
 
 test "a copied link names its scene, even if the address that opened it didn't" {
   // Without one, a friend would get whichever scene they had yet to finish.
-  tab = open_tab("/?film=43")
+  tab = open_tab("/")
+  shoot(tab, [4, 3])
   tab.click("Watch the movie")
   tab.click("Copy link")
   expect tab.copied()?.ends_with("/?scene=1&film=43") == true

@@ -1,11 +1,7 @@
-import test_tabs { BrowserTab, css, open_tab, wait }
-import ../helpers { color_over, is_red, needs, shoot }
+import test_tabs { css, open_tab, wait }
+import ../helpers { color_over, is_red, needs, shoot, status, strip }
 
 with test_tabs
-
-fn status(tab: BrowserTab) -> Text { tab.texts(css(".cuts p")).join("") }
-
-fn strip(tab: BrowserTab) -> List<Text> { tab.texts(css(".strip li")) }
 
 test "the film runs out, and Undo gives a frame back" {
   tab = open_tab("/")
@@ -22,7 +18,7 @@ test "the film runs out, and Undo gives a frame back" {
 }
 
 test "a frame of the strip cuts the film back to there, and Retake empties it" {
-  tab = open_tab("/?film=211")
+  tab = open_tab("/?scene=1&film=211")
   tab.click("Cut back to frame 1, gap 2")
   expect strip(tab) == ["start", "gap 2", "2", "spare"] and needs(tab) == ["Ada needs +5"]
   tab.click("Retake")
@@ -51,7 +47,7 @@ test "a hint chooses a gap, and goes away with the next frame" {
 }
 
 test "a hint says how far to go back from a dead end" {
-  tab = open_tab("/?film=11")
+  tab = open_tab("/?scene=1&film=11")
   tab.click("Hint")
   expect status(tab) == "A dead end. Cut back to frame 1."
   tab.visit("/?scene=2&film=1")
@@ -60,7 +56,7 @@ test "a hint says how far to go back from a dead end" {
 }
 
 test "each still of the strip shows the town after its own frame" {
-  tab = open_tab("/?film=42")
+  tab = open_tab("/?scene=1&film=42")
   for frame, place in [1, 5, 7] {
     still = css(".strip li:nth-child({frame + 1}) canvas")
     found = [1, 5, 7].filter(at => is_red(color_over(tab, still, F64(at) - 0.3, 5.0, up: 0.76)))

@@ -136,7 +136,7 @@ test "a wagon on the other street is drawn where it has rolled to" {
 }
 
 test "a wagon rolls from its old place to its new one, and gets a star on its mark" {
-  tab = open_tab("/?film=4")
+  tab = open_tab("/?scene=1&film=4")
   has_star =
     [5, 8].map(place => color_over(tab, css("#town"), F64(place) - 0.12, 5.0, up: 1.06) == gold)
   expect has_star == [false, false]
