@@ -6,7 +6,7 @@ import storage
 import ./paint/poses { rolling_milliseconds, rolling_poses, still_poses }
 import ./rules/archive { Archive, Reel }
 import ./rules/film { Film }
-import ./rules/slate { SceneNumber, Slate, film_code, read_film }
+import ./rules/slate { SceneNumber, Slate, film_code, follow_link, read_film }
 import ./rules/solver { Hint }
 import ./rules/traffic { Roll }
 import ./rules/wheel { Gap }
@@ -32,10 +32,13 @@ task read_reels {
   @first_scene = @archive.first_unfinished()
 }
 
-pub live slate = Slate.parse(router.query("scene") else "") else :numbered(@first_scene)
+live destination =
+  follow_link(router.query("scene") else "", router.query("film") else "", @first_scene)
+
+pub live slate = @destination.slate
 
 live scene = @slate.scene()
-pub live film = read_film(@scene, router.query("film") else "")
+pub live film = read_film(@scene, @destination.code)
 
 pub var gap: Gap = 1
 

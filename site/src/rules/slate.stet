@@ -45,6 +45,22 @@ pub fn Slate.next(self) -> Slate {
   }
 }
 
+// Where an address leads: a scene, and the code of the film to show in it.
+pub data Destination { slate: Slate, code: Text, is_astray: Bool = false }
+
+// `scene` and `code` are the address's own, and are empty if it leaves them out.
+pub fn follow_link(scene: Str, code: Str, fallback: SceneNumber) -> Destination {
+  // Gaps are only ever played in the scene that their link names.
+  claim result.code.is_empty() or Slate.parse(scene) == result.slate
+  claim if Slate.parse(scene) is some(named) {
+    result.slate == named and result.code == code and not result.is_astray
+  } else {
+    result.slate == :numbered(fallback) and result.is_astray == (scene.size + code.size > 0)
+  }
+
+  Destination { slate: Slate.parse(scene) else :numbered(fallback), code }
+}
+
 // A film is written with a digit for each frame's gap.
 pub fn film_code(film: Film) -> Text {
   claim result.size == film.frames.size and spells(result, film)
