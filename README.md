@@ -35,7 +35,10 @@ The brief left these open, so they were decided here:
   step further on. So they show how far it really got, even if it was stopped short.
 - Choosing another scene starts it afresh, and Back returns to the film that was left. Choosing the
   scene that's open keeps its film.
-- An address that names no scene opens the first that's unfinished, and stays with it.
+- An address that names no real scene opens the first that's unfinished, with a blank film, and
+  stays with it. Unless its `scene` and `film` are both missing or empty, the page says that the
+  link leads nowhere, until a frame is shot. A real scene with a damaged film keeps the frames up to
+  the first that can't be shot.
 - A scene's number or seed always means the same puzzle, since links and saved films depend on it.
 
 ## What's proved
@@ -75,6 +78,9 @@ These hold for every input, whenever the function returns.
 - The codes in a link read back as the same scene number or seed, and the same gaps. In the same
   scene, those leave the wagons in the same places after every frame. That a number or seed still
   gives the same scene, and that the codes get into the address and out again, are only tested.
+- A link's gaps are only ever played in the scene that it names. One that names no real scene gets
+  none, and is marked as leading nowhere unless it has neither a scene nor a film. Taking those two
+  from the address, and showing the film and the message, are only tested.
 
 **Best films**
 
@@ -131,4 +137,6 @@ The page uses Stet's look, icons, dialogs, toasts and shortcuts. It leaves these
 - extra/data_table, because the chart of gaps is a group of radio buttons, in which you choose a
   column. It has no rows to sort, filter or select.
 - extra/undo, because a film is already the list of its steps, and is kept in the address.
+- toasts for a bad link's message, which has to be there still when a link that was opened in a
+  background tab is looked at.
 - extra/zoomable, because the whole town fits the picture, and the arrow keys choose the gap.

@@ -55,6 +55,10 @@ h1 i {
   font: italic 1rem var(--font-heading);
 }
 
+.studio > .alert {
+  margin: 0.7rem 0 0;
+}
+
 main {
   display: grid;
   grid-template-columns: minmax(0, 1fr) 28rem;

@@ -23,6 +23,11 @@ var notice: Notice? = none
 view Page() {
   <div class="studio dark" on.keydown={keys.press(event)}>
     <Masthead/>
+    if studio.is_astray {
+      <p class="alert warning" role="alert">
+        "That link doesn't lead to a scene, so here's another."
+      </p>
+    }
     <main>
       <div class="set">
         <hgroup>

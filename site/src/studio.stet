@@ -36,6 +36,7 @@ live destination =
   follow_link(router.query("scene") else "", router.query("film") else "", @first_scene)
 
 pub live slate = @destination.slate
+pub live is_astray = @destination.is_astray
 
 live scene = @slate.scene()
 pub live film = read_film(@scene, @destination.code)
@@ -89,7 +90,7 @@ fn keep(changed: Film) {
   router.replace("?scene={@slate.code()}&film={film_code(changed)}")
 }
 
-// An address that names no scene would open a different one for a friend.
+// A link that was mistyped or added to is passed on in its plain form.
 pub fn spell_out_address() { keep(@film) }
 
 // A press is ignored while the wagons roll, so that a double click doesn't use two frames.

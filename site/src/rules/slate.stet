@@ -58,7 +58,9 @@ pub fn follow_link(scene: Str, code: Str, fallback: SceneNumber) -> Destination 
     result.slate == :numbered(fallback) and result.is_astray == (scene.size + code.size > 0)
   }
 
-  Destination { slate: Slate.parse(scene) else :numbered(fallback), code }
+  if Slate.parse(scene) is some(slate) { return Destination { slate, code } }
+  is_bare = scene.is_empty() and code.is_empty()
+  Destination { slate: :numbered(fallback), code: "", is_astray: not is_bare }
 }
 
 // A film is written with a digit for each frame's gap.
