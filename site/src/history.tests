@@ -1,6 +1,10 @@
 // What the browser's Back and Forward do.
+import random
 import test_tabs { BrowserTab, css, open_tab }
 import ./helpers { needs, shoot, status, strip }
+import ./rules/film { Film }
+import ./rules/slate { Slate }
+import ./rules/solver
 
 with test_tabs
 
@@ -52,4 +56,151 @@ test "Back closes a dialog on a page that was opened straight from a link" {
   tab.back()
   expect not has_dialog(tab) and heading(tab) == "Scene 3"
   expect strip(tab) == ["start", "gap 5", "2", "spare"]
+}
+
+data Place { slate: Slate, film: Film }
+
+// A plain model of the history: the places that Back and Forward lead to, and where the player is.
+data Trail {
+  places: List<Place>,
+  at: Int = 0,
+  dialog: Text? = none,
+  // A dialog was closed at the last place, so the browser still offers Forward there.
+  has_closed_dialog: Bool = false,
+}
+
+fn Trail.here(self) -> read Place { @places[@at] }
+
+fn Trail.go_on_to(edit self, place: Place) {
+  @places.truncate(@at + 1)
+  @places.push(place)
+  @at += 1
+  @dialog = none
+  @has_closed_dialog = false
+}
+
+fn Trail.go_on_to_scene(edit self, slate: Slate) {
+  @go_on_to(Place { slate, film: Film(slate.scene()) })
+}
+
+fn Trail.open(edit self, dialog: Str) {
+  @places.truncate(@at + 1)
+  @dialog = Text(dialog)
+}
+
+fn Trail.close(edit self) {
+  if @dialog is not none { @has_closed_dialog = true }
+  @dialog = none
+}
+
+type Move =
+  | back
+  | forward
+  | reload
+  | shoot
+  | open_scenes
+  | open_help
+  | watch
+  | watch_all
+  | close
+  | escape
+  | next_scene
+  | choose_scene
+
+fn Trail.allows(self, move: Move, tab: BrowserTab) -> Bool {
+  is_clear = @dialog is none
+  match move {
+    :back => not is_clear or @at > 0
+    :forward => is_clear and (@at < @places.size - 1 or @has_closed_dialog)
+    :reload => true
+    :shoot => is_clear and @here().film.can_shoot()
+    :open_scenes | :open_help => is_clear
+    :watch => is_clear and @here().film.is_finished()
+    :watch_all => @dialog == "Scenes" and tab.is_enabled("Watch all my scenes")
+    :close | :escape => not is_clear
+    :next_scene => tab.count(next_scene_button(tab)) > 0
+    :choose_scene => @dialog == "Scenes"
+  }
+}
+
+fn next_scene_button(tab: BrowserTab) -> Text {
+  css(if has_dialog(tab) { "dialog button" } else { "button" }, text: "Next scene")
+}
+
+fn dialog_name(tab: BrowserTab) -> Text? {
+  if has_dialog(tab) { tab.name_of(css("dialog")) } else { none }
+}
+
+// Makes a move both in the tab and in the model. `scene` is the one to choose from the list.
+fn Trail.make(edit self, move: Move, tab: BrowserTab, scene: Int) {
+  match move {
+    :back => {
+      tab.back()
+      if @dialog is none { @at -= 1 } else { @close() }
+    }
+    :forward => {
+      tab.forward()
+
+      // Past the last place it may reopen a dialog, or do nothing.
+      if @at < @places.size - 1 { @at += 1 } else { @dialog = dialog_name(tab) }
+    }
+    :reload => {
+      tab.reload()
+      @close()
+    }
+    :shoot => {
+      gap = if solver.hint(@here().film) is some(:try_gap(best)) { best } else { 1 }
+      shoot(tab, [gap])
+      expect @places[@at].film.shoot(gap)
+    }
+    :open_scenes | :open_help => {
+      name = if move == :open_scenes { "Scenes" } else { "How it works" }
+      tab.click(name)
+      @open(name)
+    }
+    :watch | :watch_all => {
+      tab.click(if move == :watch { "Watch the movie" } else { "Watch all my scenes" })
+      @open("The movie")
+    }
+    :close | :escape => {
+      if move == :close { tab.click("Close") } else { tab.press("escape") }
+      @close()
+    }
+    :next_scene => {
+      tab.click(next_scene_button(tab))
+      @go_on_to_scene(@here().slate.next())
+    }
+    :choose_scene => {
+      tab.click(css("li:nth-child({scene}) .scene"))
+      if @here().slate == :numbered(scene) { @close() } else { @go_on_to_scene(:numbered(scene)) }
+    }
+  }
+}
+
+fn Trail.expect_shown(self, tab: BrowserTab) {
+  expect dialog_name(tab) == @dialog
+  expect heading(tab) == @here().slate.label()
+  expect strip(tab).filter(still => still.starts_with("gap"))
+    == @here().film.gaps().map(gap => "gap {gap}")
+}
+
+test "after any moves, Back and Forward lead where the model says" {
+  set_time_limit(120s)
+  var dice = random.new(each(1..=8))
+  tab = open_tab("/?scene=2")
+  var trail = Trail {
+    places: [Place { slate: :numbered(2), film: Film(Slate.numbered(2).scene()) }],
+  }
+
+  for _ in 0..50 {
+    moves = Move.all.filter(move => trail.allows(move, tab))
+    trail.make(moves[dice.below(moves.size)], tab, scene: 1 + dice.below(2))
+    trail.expect_shown(tab)
+  }
+
+  // A step too many, anywhere in the history, shows up on the way back.
+  while trail.allows(:back, tab) {
+    trail.make(:back, tab, scene: 1)
+    trail.expect_shown(tab)
+  }
 }
