@@ -35,6 +35,9 @@ The brief left these open, so they were decided here:
   step further on. So they show how far it really got, even if it was stopped short.
 - Choosing another scene starts it afresh, and Back returns to the film that was left. Choosing the
   scene that's open keeps its film.
+- The movie, Scenes and How it works each have a step in the history, with `#dialog` on its address.
+  Back closes them and does nothing else, and leaving in any other way uses that step up. Forward
+  reopens one unless the film has changed since. A reload closes it, and a link never opens one.
 - An address that names no real scene opens the first that's unfinished, with a blank film, and
   stays with it. Unless its `scene` and `film` are both missing or empty, the page says that the
   link leads nowhere, until a frame is shot. A real scene with a damaged film keeps the frames up to
@@ -122,6 +125,8 @@ written scene has been finished since.
 - In a few scenes, pixels are read back: the wagons, ghosts, arrows and stop signs on streets that
   run both ways, their colors, marks and stars, the stills, the count of spokes on wagons, ghosts
   and close-ups, and a wheel's angle in each picture of a roll in the movie.
+- Back never changes the scene or the film behind the movie or a dialog. Back and Forward are
+  compared with a plain model of the history, over random runs of moves.
 - The page's other figures and sentences, undo, keys, links, saving from two tabs, double clicks,
   and fitting screens from 320 pixels wide.
 
@@ -130,7 +135,8 @@ The sound runs in the tests, but nothing checks what it sounds like.
 ## The code
 
 In site/src, rules/ has the game, with no vars or views. paint/ draws the town, movie/ edits and
-projects the movie, studio.stet has the state, and views/ has the page's parts.
+projects the movie, studio.stet has the state, overlay.stet has what's open over the scene, and
+views/ has the page's parts.
 
 The page uses Stet's look, icons, dialogs, toasts and shortcuts. It leaves these parts:
 

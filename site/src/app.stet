@@ -2,6 +2,7 @@
 import icons { Icon }
 import widgets/toasts
 import ./keys
+import ./overlay
 import ./sound
 import ./studio
 import ./views/camera { Camera }
@@ -15,10 +16,6 @@ import ./views/wheels { Wheels }
 
 // No handler can go round the archive's rule, and so lose a best film.
 claim never uses Storage.set except [studio.offer_to_archive, sound.toggle]
-
-type Notice = program | help
-
-var notice: Notice? = none
 
 view Page() {
   <div class="studio dark" on.keydown={keys.press(event)}>
@@ -42,9 +39,12 @@ view Page() {
         <Wheels/>
       </div>
     </main>
-    if @notice == :program { <Program on.close={@notice = none}/> }
-    if @notice == :help { <Help on.close={@notice = none}/> }
-    if not studio.showing.is_empty() { <Cinema films={studio.showing}/> }
+    match overlay.current {
+      some(:program) => <Program/>
+      some(:help) => <Help/>
+      some(:cinema(films)) => <Cinema films={films}/>
+      none => {}
+    }
     <toasts.ToastList/>
   </div>
 }
@@ -53,10 +53,10 @@ view Masthead() {
   <header>
     <h1>"Wagons " <i>"on"</i> " Film"</h1>
     <p class="motto">"The wagons believe the camera."</p>
-    <button class="ghost" aria-label="Scenes" on.click={@notice = :program}>
+    <button class="ghost" aria-label="Scenes" on.click={overlay.open(:program)}>
       <Icon name={icons.clapperboard}/> <span class="wide-only">"Scenes"</span>
     </button>
-    <button class="ghost" aria-label="How it works" on.click={@notice = :help}>
+    <button class="ghost" aria-label="How it works" on.click={overlay.open(:help)}>
       <Icon name={icons.circle_question_mark}/> <span class="wide-only">"How it works"</span>
     </button>
     <SoundSwitch/>

@@ -58,6 +58,48 @@ test "Back closes a dialog on a page that was opened straight from a link" {
   expect strip(tab) == ["start", "gap 5", "2", "spare"]
 }
 
+test "closing a dialog returns to the very address that it was opened at" {
+  tab = open_tab(each("/", "/?scene=99&film=4", `/?scene=3&film=5x&from=a\b#top`))
+  before = tab.address()
+  tab.click("How it works")
+  tab.click("Close")
+  expect not has_dialog(tab) and tab.address() == before
+}
+
+test "Forward reopens a dialog, but never over a film that has changed since" {
+  tab = open_tab("/?scene=1&film=2")
+  tab.click("Scenes")
+  tab.back()
+  tab.forward()
+  expect dialog_name(tab) == "Scenes"
+  tab.back()
+  shoot(tab, [4])
+  tab.forward()
+  expect not has_dialog(tab) and strip(tab) == ["start", "gap 2", "gap 4", "spare"]
+}
+
+test "an address that was copied during the movie opens its film, with nothing over it" {
+  tab = open_tab("/?scene=1&film=43")
+  tab.click("Watch the movie")
+  friend = open_tab(tab.address(), browser: "friend")
+  expect_first_scene_finished(friend)
+  expect friend.address() == "/?scene=1&film=43"
+}
+
+test "on a phone, closing the movie keeps the player's place, and the next scene starts at the top" {
+  tab = open_tab("/?scene=1&film=43")
+  tab.resize(340, 500)
+  tab.scroll_by(css("html"), 0.0, 200.0)
+  top = tab.bounding_box(css("h1")).y
+  expect top < 0.0
+  tab.click("Watch the movie")
+  tab.back()
+  expect tab.bounding_box(css("h1")).y == top
+  tab.click("Watch the movie")
+  tab.click(next_scene_button(tab))
+  expect tab.bounding_box(css("h1")).y >= 0.0
+}
+
 data Place { slate: Slate, film: Film }
 
 // A plain model of the history: the places that Back and Forward lead to, and where the player is.

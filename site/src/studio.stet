@@ -3,6 +3,7 @@
 import browser
 import router
 import storage
+import ./overlay
 import ./paint/poses { rolling_milliseconds, rolling_poses, still_poses }
 import ./rules/archive { Archive, Reel }
 import ./rules/film { Film }
@@ -86,12 +87,17 @@ pub fn ask_for_hint() {
 
 pub fn choose_gap(chosen: Gap) { @gap = chosen }
 
-fn keep(changed: Film) {
-  router.replace("?scene={@slate.code()}&film={film_code(changed)}")
+fn address_of(shown: Film) -> Href { "?scene={@slate.code()}&film={film_code(shown)}" }
+
+// It has only the scene and the film, whatever else is in the address.
+pub fn link() -> Text {
+  "{window.origin}{window.location.pathname}{address_of(@film)}"
 }
 
-// A link that was mistyped or added to is passed on in its plain form.
-pub fn spell_out_address() { keep(@film) }
+fn keep(changed: Film) {
+  overlay.forget()
+  router.replace(address_of(changed))
+}
 
 // A press is ignored while the wagons roll, so that a double click doesn't use two frames.
 pub fn shoot() {
@@ -142,13 +148,14 @@ pub fn undo() { cut_to(max(@film.frames.size - 1, 0)) }
 
 // The scene that's already open keeps its film.
 pub fn open(chosen: Slate) {
-  close_cinema()
-  if chosen != @slate { router.push("?scene={chosen.code()}") }
+  address: Href = "?scene={chosen.code()}"
+  if overlay.current is none {
+    if chosen != @slate { router.push(address) }
+  } else if chosen == @slate {
+    overlay.close()
+  } else {
+    // The new scene takes over the overlay's step, and starts at the top as it would after a push.
+    router.replace(address)
+    window.scroll_to(0, 0)
+  }
 }
-
-// The films that the cinema is showing. It's closed while there are none.
-pub var showing = List<Film>()
-
-pub fn watch(films: [Film]) { @showing = films }
-
-pub fn close_cinema() { @showing = [] }

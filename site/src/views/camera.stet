@@ -1,5 +1,6 @@
 // The controls that choose a gap and shoot a frame.
 import icons { Icon }
+import ../overlay
 import ../rules/scene { role_of }
 import ../rules/wheel { Gap, all_gaps }
 import ../rules/words
@@ -42,7 +43,7 @@ pub view Camera() {
 // What there is to do once the scene is finished.
 view Wrap() {
   <div class="wrap">
-    <button type="button" class="primary" autofocus on.click={studio.watch([studio.film])}>
+    <button type="button" class="primary" autofocus on.click={overlay.open(:cinema([studio.film]))}>
       <Icon name={icons.projector}/> "Watch the movie"
     </button>
     <button type="button" on.click={studio.open(studio.slate.next())}>

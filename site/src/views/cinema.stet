@@ -6,6 +6,7 @@ import widgets/toasts
 import ../movie/screen { draw_clip, picture_milliseconds }
 import ../movie/script { Clip, clip_at, script_for }
 import ../movie/tune
+import ../overlay
 import ../paint/lens { Pen }
 import ../rules/film { Film }
 import ../sound
@@ -41,7 +42,7 @@ pub view Cinema(films: List<Film>) {
     sound.piano(tune.last_chord, seconds: 2.0)
   }
 
-  <dialog.Dialog class="cinema" aria-label="The movie" on.close={studio.close_cinema()}>
+  <dialog.Dialog class="cinema" aria-label="The movie" on.close={overlay.close()}>
     <div class="theater">
       <div class="screen">
         <canvas
@@ -59,7 +60,7 @@ pub view Cinema(films: List<Film>) {
       <button class="ghost" on.click={@showings += 1}>
         <Icon name={icons.rotate_ccw}/> "Play again"
       </button>
-      <button class="ghost" on.click={studio.close_cinema()}><Icon name={icons.x}/> "Close"</button>
+      <button class="ghost" on.click={overlay.close()}><Icon name={icons.x}/> "Close"</button>
       if films == [studio.film] {
         <button class="ghost" on.click={await copy_link()}>
           <Icon name={icons.link}/> "Copy link"
@@ -73,8 +74,7 @@ pub view Cinema(films: List<Film>) {
 }
 
 fn copy_link() {
-  studio.spell_out_address()
-  if await Clipboard.write(window.location.href) {
+  if await Clipboard.write(studio.link()) {
     toasts.show("Copied. Whoever opens the link can watch this movie.", kind: :success)
   } else {
     toasts.show("This browser wouldn't copy it. The page's own address is the link.", kind: :error)

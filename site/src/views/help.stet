@@ -3,19 +3,20 @@ import icons { Icon }
 import widgets/dialog
 import widgets/shortcuts
 import ../keys
+import ../overlay
 import ../rules/wheel { Gap, Wheel, longest_gap }
 import ../rules/words
 import ./wheels { CloseUps }
 
 const sample = Wheel { spokes: 6, speed: 1 }
 
-pub view Help(on.close) {
+pub view Help() {
   var gap: Gap = 9
 
-  <dialog.Dialog class="help" aria-label="How it works" on.close={on.close()}>
+  <dialog.Dialog class="help" aria-label="How it works" on.close={overlay.close()}>
     <header>
       <h2>"How it works"</h2>
-      <button class="ghost icon" aria-label="Close" on.click={on.close()}>
+      <button class="ghost icon" aria-label="Close" on.click={overlay.close()}>
         <Icon name={icons.x}/>
       </button>
     </header>

@@ -1,6 +1,7 @@
 // The list of scenes, with how well each has been shot.
 import icons { Icon }
 import widgets/dialog
+import ../overlay
 import ../rules/archive { scene_numbers }
 import ../rules/improvise { seed_count }
 import ../rules/scene { role_of }
@@ -8,11 +9,11 @@ import ../rules/scenes { scenes }
 import ../rules/slate { SceneNumber }
 import ../studio
 
-pub view Program(on.close) {
+pub view Program() {
   live finished = studio.archive.finished_films()
   live at_par = @finished.count(film => film.is_at_par())
 
-  <dialog.Dialog class="program" aria-label="Scenes" on.close={on.close()}>
+  <dialog.Dialog class="program" aria-label="Scenes" on.close={overlay.close()}>
     <header>
       <hgroup>
         <h2>"Scenes"</h2>
@@ -20,39 +21,22 @@ pub view Program(on.close) {
           "{@finished.size} of {scenes.size} finished, {@at_par} in the fewest frames"
         </p>
       </hgroup>
-      <button class="ghost icon" aria-label="Close" on.click={on.close()}>
+      <button class="ghost icon" aria-label="Close" on.click={overlay.close()}>
         <Icon name={icons.x}/>
       </button>
     </header>
     <ol>
       for number in scene_numbers() {
         <li>
-          <SceneButton
-            number={number}
-            on.open={
-              on.close()
-              studio.open(:numbered(number))
-            }
-          />
+          <SceneButton number={number} on.open={studio.open(:numbered(number))}/>
         </li>
       }
     </ol>
     <div class="row">
-      <button
-        on.click={
-          on.close()
-          studio.open(:improvised(1 + Random.below(seed_count)))
-        }
-      >
+      <button on.click={studio.open(:improvised(1 + Random.below(seed_count)))}>
         <Icon name={icons.dices}/> "Improvise a scene"
       </button>
-      <button
-        disabled={@finished.is_empty()}
-        on.click={
-          on.close()
-          studio.watch(@finished)
-        }
-      >
+      <button disabled={@finished.is_empty()} on.click={overlay.open(:cinema(@finished))}>
         <Icon name={icons.projector}/> "Watch all my scenes"
       </button>
     </div>
