@@ -1,6 +1,6 @@
 // What the browser's Back and Forward do.
 import random
-import test_tabs { BrowserTab, css, open_tab }
+import test_tabs { BrowserTab, css, open_tab, wait }
 import ./helpers { needs, shoot, status, strip }
 import ./rules/film { Film }
 import ./rules/slate { Slate }
@@ -98,6 +98,42 @@ test "on a phone, closing the movie keeps the player's place, and the next scene
   tab.click("Watch the movie")
   tab.click(next_scene_button(tab))
   expect tab.bounding_box(css("h1")).y >= 0.0
+}
+
+test "Back restores a finished film after a retake, and Forward returns to the newer attempt" {
+  tab = open_tab("/?scene=i500&film=84")
+  tab.press("r")
+  shoot(tab, [1])
+  tab.back()
+  expect strip(tab) == ["start", "gap 8", "gap 4", "spare"] and tab.is_visible("Watch the movie")
+  tab.forward()
+  expect strip(tab) == ["start", "gap 1", "2", "spare"]
+}
+
+test "one Back restores a finished film after several undos" {
+  tab = open_tab("/?scene=12&film=1583")
+  for _ in 0..3 { tab.click("Undo") }
+  expect strip(tab) == ["start", "gap 1", "2", "3", "4", "spare"]
+  tab.back()
+  expect strip(tab) == ["start", "gap 1", "gap 5", "gap 8", "gap 3", "spare"]
+}
+
+test "each finished film that's cut by the keyboard has a step of its own" {
+  tab = open_tab("/?scene=1&film=43")
+  tab.set_frame_rate(4)
+  for key in ["r", "3", "s", "4", "s"] {
+    tab.press(key)
+    wait(3s)
+  }
+
+  tab.press("z")
+  tab.press_in("Scenes", "enter")
+  tab.back()
+  expect not has_dialog(tab) and strip(tab) == ["start", "gap 3", "2", "spare"]
+  tab.back()
+  expect strip(tab) == ["start", "gap 3", "gap 4", "spare"]
+  tab.back()
+  expect strip(tab) == ["start", "gap 4", "gap 3", "spare"]
 }
 
 data Place { slate: Slate, film: Film }
