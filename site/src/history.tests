@@ -161,6 +161,13 @@ fn Trail.go_on_to_scene(edit self, slate: Slate) {
   @go_on_to(Place { slate, film: Film(slate.scene()) })
 }
 
+// Only a finished film is worth a step.
+fn Trail.cut_to(edit self, kept: Size) {
+  var shorter = copy @here()
+  shorter.film.cut_to(kept)
+  if @here().film.is_finished() { @go_on_to(shorter) } else { @places[@at] = shorter }
+}
+
 fn Trail.open(edit self, dialog: Str) {
   @places.truncate(@at + 1)
   @dialog = Text(dialog)
@@ -176,6 +183,9 @@ type Move =
   | forward
   | reload
   | shoot
+  | undo
+  | retake
+  | cut_at_still
   | open_scenes
   | open_help
   | watch
@@ -192,6 +202,7 @@ fn Trail.allows(self, move: Move, tab: BrowserTab) -> Bool {
     :forward => is_clear and (@at < @places.size - 1 or @has_closed_dialog)
     :reload => true
     :shoot => is_clear and @here().film.can_shoot()
+    :undo | :retake | :cut_at_still => is_clear and not @here().film.frames.is_empty()
     :open_scenes | :open_help => is_clear
     :watch => is_clear and @here().film.is_finished()
     :watch_all => @dialog == "Scenes" and tab.is_enabled("Watch all my scenes")
@@ -209,8 +220,8 @@ fn dialog_name(tab: BrowserTab) -> Text? {
   if has_dialog(tab) { tab.name_of(css("dialog")) } else { none }
 }
 
-// Makes a move both in the tab and in the model. `scene` is the one to choose from the list.
-fn Trail.make(edit self, move: Move, tab: BrowserTab, scene: Int) {
+// Makes a move both in the tab and in the model.
+fn Trail.make(edit self, move: Move, tab: BrowserTab, edit dice: random.Rng) {
   match move {
     :back => {
       tab.back()
@@ -231,6 +242,19 @@ fn Trail.make(edit self, move: Move, tab: BrowserTab, scene: Int) {
       shoot(tab, [gap])
       expect @places[@at].film.shoot(gap)
     }
+    :undo => {
+      if dice.below(2) == 0 { tab.click("Undo") } else { tab.press("z") }
+      @cut_to(@here().film.frames.size - 1)
+    }
+    :retake => {
+      if dice.below(2) == 0 { tab.click("Retake") } else { tab.press("r") }
+      @cut_to(0)
+    }
+    :cut_at_still => {
+      kept = dice.below(@here().film.frames.size)
+      tab.click(css(".strip li:nth-child({kept + 1}) button"))
+      @cut_to(kept)
+    }
     :open_scenes | :open_help => {
       name = if move == :open_scenes { "Scenes" } else { "How it works" }
       tab.click(name)
@@ -249,6 +273,7 @@ fn Trail.make(edit self, move: Move, tab: BrowserTab, scene: Int) {
       @go_on_to_scene(@here().slate.next())
     }
     :choose_scene => {
+      scene = 1 + dice.below(2)
       tab.click(css("li:nth-child({scene}) .scene"))
       if @here().slate == :numbered(scene) { @close() } else { @go_on_to_scene(:numbered(scene)) }
     }
@@ -271,14 +296,15 @@ test "after any moves, Back and Forward lead where the model says" {
   }
 
   for _ in 0..50 {
-    moves = Move.all.filter(move => trail.allows(move, tab))
-    trail.make(moves[dice.below(moves.size)], tab, scene: 1 + dice.below(2))
+    // Shooting is made likelier, so that films get finished.
+    moves = (Move.all[..] + [Move.shoot, :shoot]).filter(move => trail.allows(move, tab))
+    trail.make(moves[dice.below(moves.size)], tab, edit dice)
     trail.expect_shown(tab)
   }
 
   // A step too many, anywhere in the history, shows up on the way back.
   while trail.allows(:back, tab) {
-    trail.make(:back, tab, scene: 1)
+    trail.make(:back, tab, edit dice)
     trail.expect_shown(tab)
   }
 }
