@@ -35,6 +35,9 @@ The brief left these open, so they were decided here:
   step further on. So they show how far it really got, even if it was stopped short.
 - Choosing another scene starts it afresh, and Back returns to the film that was left. Choosing the
   scene that's open keeps its film.
+- Back restores a finished film that was cut, even after new frames, and Forward returns to the newer
+  attempt. Shooting, and cutting an unfinished film, add no steps. As in any browser, a new step
+  drops those that were ahead, so opening the movie or a dialog after Back drops the newer attempt.
 - The movie, Scenes and How it works each have a step in the history, with `#dialog` on its address.
   Back closes them and does nothing else, and leaving in any other way uses that step up. Forward
   reopens one unless the film has changed since. A reload closes it, and a link never opens one.
@@ -125,8 +128,8 @@ written scene has been finished since.
 - In a few scenes, pixels are read back: the wagons, ghosts, arrows and stop signs on streets that
   run both ways, their colors, marks and stars, the stills, the count of spokes on wagons, ghosts
   and close-ups, and a wheel's angle in each picture of a roll in the movie.
-- Back never changes the scene or the film behind the movie or a dialog. Back and Forward are
-  compared with a plain model of the history, over random runs of moves.
+- Back never changes the scene or the film behind the movie or a dialog, and restores a finished
+  film that was cut. Back and Forward are compared with a plain model, over random runs of moves.
 - The page's other figures and sentences, undo, keys, links, saving from two tabs, double clicks,
   and fitting screens from 320 pixels wide.
 

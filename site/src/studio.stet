@@ -94,9 +94,12 @@ pub fn link() -> Text {
   "{window.origin}{window.location.pathname}{address_of(@film)}"
 }
 
+// A finished film stays behind in the history, where Back finds it. Other trials are written over.
 fn keep(changed: Film) {
+  if changed == @film { return }
   overlay.forget()
-  router.replace(address_of(changed))
+  address = address_of(changed)
+  if @film.is_finished() { router.step(address) } else { router.replace(address) }
 }
 
 // A press is ignored while the wagons roll, so that a double click doesn't use two frames.

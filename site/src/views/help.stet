@@ -51,6 +51,10 @@ pub view Help() {
         " and go on if the way clears. Two that reach a square together both stay out of it."
       </li>
       <li><b>"The ghosts never lie."</b> " Each stands where its wagon will really stop."</li>
+      <li>
+        <b>"Cut a finished film by mistake?"</b>
+        " Your browser's Back button restores it, even if you've shot new frames since."
+      </li>
     </ul>
     <details>
       <summary>"Keys"</summary>

@@ -9,3 +9,9 @@ test "the help's wheel follows its slider, and leaves the camera alone" with tes
   tab.click("Close")
   expect tab.is_checked("Gap 1")
 }
+
+test "the help says that Back restores a finished film" with test_tabs {
+  tab = open_tab("/")
+  tab.click("How it works")
+  expect tab.has_text(css("li", showing: "Cut a finished film"), "Back button restores it")
+}
