@@ -4,6 +4,7 @@ import widgets/toasts
 import ./keys
 import ./overlay
 import ./sound
+import ./speaker { Speaker, WebAudio }
 import ./studio
 import ./views/camera { Camera }
 import ./views/cinema { Cinema }
@@ -16,6 +17,11 @@ import ./views/wheels { Wheels }
 
 // No handler can go round the archive's rule, and so lose a best film.
 claim never uses Storage.set except [studio.offer_to_archive, sound.toggle]
+
+// No note can go round the sound's switch. package.stet keeps the browser's audio to the speaker.
+claim never uses Speaker.play except [sound.tone]
+
+with Speaker = WebAudio {}
 
 view Page() {
   <div class="studio dark" on.keydown={keys.press(event)}>

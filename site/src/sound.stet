@@ -1,13 +1,10 @@
 // The shutter and the piano, which are synthesized.
-import browser
 import storage
 import ./movie/tune { frequency }
+import ./speaker { Note, Speaker, Wave }
 
 live setting = storage.slot("sound", true)
 pub live is_on = @setting.value
-
-// A browser allows sound only after a click or a key press, so this is made for the first note.
-var audio: AudioContext? = none
 
 pub fn toggle() { @setting.set(not @is_on) }
 
@@ -26,17 +23,9 @@ pub fn fanfare() {
   }
 }
 
-fn tone(pitch: F64, wave: OscillatorType, loudness: F64, seconds: F64, delay: F64 = 0.0) {
+fn tone(pitch: F64, wave: Wave, loudness: F64, seconds: F64, delay: F64 = 0.0) {
+  claim before Speaker.play(_) { @is_on }
+
   if not @is_on { return }
-  if @audio is none and window.supports("AudioContext") { @audio = AudioContext() }
-  context = @audio else return
-  start = context.current_time + delay
-  source = OscillatorNode(context, frequency: pitch, type: wave)
-  volume = GainNode(context)
-  volume.gain.set_value_at_time(loudness, start)
-  volume.gain.exponential_ramp_to_value_at_time(0.0005, start + seconds)
-  source.connect(volume)
-  volume.connect(context.destination)
-  source.start(start)
-  source.stop(start + seconds)
+  Speaker.play(Note { pitch, wave, loudness, seconds, delay })
 }
