@@ -49,3 +49,15 @@ test "the piano follows the switch partway through the movie, and stops when Bac
   tab.back()
   expect notes_during(() => wait(1s)) == 0
 }
+
+test "turning the sound off partway through the fanfare stops the rest of its notes" {
+  tab = open_tab("/?scene=1&film=4")
+  tab.click("Gap 3")
+  tab.click("Shoot at gap 3")
+
+  // The shutter has two notes, and the fanfare's first comes next.
+  while Speaker.play.calls.size < 3 { wait(10ms) }
+  tab.click("Turn sound off")
+  wait(1s)
+  expect Speaker.play.calls.size == 3
+}
