@@ -24,7 +24,7 @@ pub fn fanfare() {
 }
 
 fn tone(pitch: F64, wave: Wave, loudness: F64, seconds: F64, delay: F64 = 0.0) {
-  claim before Speaker.play(_) { @is_on }
+  claim before Speaker.play(note) { @is_on and note.delay == 0.0 }
 
   if not @is_on { return }
   Speaker.play(Note { pitch, wave, loudness, seconds, delay })
