@@ -100,10 +100,18 @@ These hold for every input, whenever the function returns.
   film, and the sound's switch. What those two do, and that a finished film is offered, are only
   tested.
 
-The proofs stop at the browser's storage, which can be full or cleared. If a crash, damage or another
+The proofs stop at the browser's storage, which can be full or cleared. If it's full, the player is
+told, and a film that couldn't be saved may be lost when the tab closes. If a crash, damage or another
 tab's save spoils the saved text, the files bring the films back when the page is next opened. A
 film has only the text if the browser refuses files, or if a version without them saved it and no
 written scene has been finished since.
+
+**Sound**
+
+- No note starts while the sound is off. One function hands notes to the speaker, and does so only
+  while the sound is on. The compiler checks that nothing else calls the speaker, and that no other
+  file uses the browser's audio. That the button sets the switch, and that the shutter, the fanfare
+  and the piano do play while it's on, are only tested. A note that has begun rings out.
 
 ## What's checked as it runs
 
@@ -133,7 +141,8 @@ written scene has been finished since.
 - The page's other figures and sentences, undo, keys, links, saving from two tabs, double clicks,
   and fitting screens from 320 pixels wide.
 
-The sound runs in the tests, but nothing checks what it sounds like.
+The few lines that pass a note to the browser, to start at once, run in the tests. But nothing checks
+what they play, or what it sounds like.
 
 ## The code
 

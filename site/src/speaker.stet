@@ -3,7 +3,8 @@ import browser
 
 pub type Wave = square | triangle
 
-pub data Note { pitch: F64, wave: Wave, loudness: F64, seconds: F64, delay: F64 }
+// A note starts at once. One that was booked for later could start after the sound was turned off.
+pub data Note { pitch: F64, wave: Wave, loudness: F64, seconds: F64 }
 
 pub port Speaker { play(note: Note) }
 
@@ -16,7 +17,7 @@ pub WebAudio is Speaker {
   fn play(self, note: Note) {
     if speaker.audio is none and window.supports("AudioContext") { speaker.audio = AudioContext() }
     context = speaker.audio else return
-    start = context.current_time + note.delay
+    start = context.current_time
     wave: OscillatorType = if note.wave == :square { :square } else { :triangle }
     source = OscillatorNode(context, frequency: note.pitch, type: wave)
     volume = GainNode(context)
