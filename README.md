@@ -101,10 +101,11 @@ These hold for every input, whenever the function returns.
   tested.
 
 The proofs stop at the browser's storage, which can be full or cleared. If it's full, the player is
-told, and a film that couldn't be saved may be lost when the tab closes. If a crash, damage or another
-tab's save spoils the saved text, the files bring the films back when the page is next opened. A
-film has only the text if the browser refuses files, or if a version without them saved it and no
-written scene has been finished since.
+told, and a film that couldn't be saved may be lost when the tab closes.
+
+If a crash, damage or another tab's save spoils the saved text, the files bring the films back when
+the page is next opened. A film has only the text if the browser refuses files, or if a version
+without them saved it and no written scene has been finished since.
 
 **Sound**
 

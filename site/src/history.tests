@@ -58,6 +58,17 @@ test "Back closes a dialog on a page that was opened straight from a link" {
   expect strip(tab) == ["start", "gap 5", "2", "spare"]
 }
 
+test "neither Watch all my scenes nor Improvise a scene costs an extra Back" {
+  tab = watch_second_scene()
+  tab.click("Close")
+  tab.click("Scenes")
+  tab.click(each("Watch all my scenes", "Improvise a scene"))
+  tab.back()
+  expect not has_dialog(tab) and tab.address() == "/?scene=2&film=8"
+  tab.back()
+  expect_first_scene_finished(tab)
+}
+
 test "closing a dialog returns to the very address that it was opened at" {
   tab = open_tab(each("/", "/?scene=99&film=4", `/?scene=3&film=5x&from=a\b#top`))
   before = tab.address()

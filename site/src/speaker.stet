@@ -6,7 +6,9 @@ pub type Wave = square | triangle
 // A note starts at once. One that was booked for later could start after the sound was turned off.
 pub data Note { pitch: F64, wave: Wave, loudness: F64, seconds: F64 }
 
-pub port Speaker { play(note: Note) }
+pub port Speaker {
+  play(note: Note)
+}
 
 // A browser allows sound only after a click or a key press, so this is made for the first note.
 var audio: AudioContext? = none
