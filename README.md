@@ -38,14 +38,47 @@ The brief left these open, so they were decided here:
 - Back restores a finished film that was cut, even after new frames, and Forward returns to the newer
   attempt. Shooting, and cutting an unfinished film, add no steps. As in any browser, a new step
   drops those that were ahead, so opening the movie or a dialog after Back drops the newer attempt.
-- The movie, Scenes and How it works each have a step in the history, with `#dialog` on its address.
-  Back closes them and does nothing else, and leaving in any other way uses that step up. Forward
-  reopens one unless the film has changed since. A reload closes it, and a link never opens one.
+- The movie, Scenes, the workshop and How it works each have a step in the history, with `#dialog` on
+  its address. Back closes them and does nothing else, and leaving in any other way uses that step
+  up. Forward reopens one unless the film has changed since. A reload closes it, and a link never
+  opens one.
 - An address that names no real scene opens the first that's unfinished, with a blank film, and
   stays with it. Unless its `scene` and `film` are both missing or empty, the page says that the
   link leads nowhere, until a frame is shot. A real scene with a damaged film keeps the frames up to
   the first that can't be shot.
-- A scene's number or seed always means the same puzzle, since links and saved films depend on it.
+- A scene's code always means the same puzzle, since links and saved films depend on it.
+- The chart flags each turn whose wagon would be stopped short, from where the wagons now stand.
+- A mark that a ghost or another wagon covers has its letter on a badge, in front of them.
+- The picture of the town shows every building whole. The movie's close-ups still crop it.
+
+## Homemade scenes
+
+**Make a scene**, in Scenes, opens a workshop on a copy of the open scene. A scene has a title, one
+of five maps, and one to four wagons. After each change the workshop says what's wrong with it, or
+else its par and how many films of that length finish it. **Fix the marks** makes it playable by
+moving the marks the fewest squares. **Play** opens it and lists it in Scenes, and **Copy link**
+gives it to a friend.
+
+These must always hold:
+
+- Every homemade scene that opens can be finished in its par and no fewer frames, whatever its link
+  says. A link whose scene is cut short, or isn't playable, leads nowhere.
+- A link gives the very scene and film that were copied, and older links mean what they did.
+- While the browser keeps its storage, only Remove loses a homemade scene or its best film.
+
+These were left open, and decided here:
+
+- A title's 40 characters are Unicode code points, and spaces at its ends are dropped.
+- Pairs are named in the order Ada and Bess, Ada and Clem, Ada and Dot, Bess and Clem, and so on.
+- On another map or street, a start or a mark keeps its place, or takes the nearest that there is.
+  When a wagon is removed, those after it move up a name.
+- A tap only places a start or a mark on the chosen wagon's own street.
+- Each scene has its own draft until the page is reloaded, even after Play.
+- Play always starts a blank film, even of the scene that's open. A scene that's already listed
+  keeps its place in the list.
+- Finishing a friend's scene doesn't list it. The film is kept, and shows if Play lists it later.
+- Watch all my scenes plays the homemade ones in the list's order.
+- Once all twelve are finished, a homemade scene's Next scene is scene 1.
 
 ## What's proved
 
