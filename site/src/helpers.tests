@@ -35,12 +35,12 @@ pub fn strip(tab: BrowserTab) -> List<Text> { tab.texts(css(".strip li")) }
 // The middle of a picture, as x + y and (x - y) * 0.56, and the size at which it shows a square.
 pub data Framing { across: F64, down: F64, zoom: F64 }
 
-// Its streets meet at (5, 5), and with its margins it's 7.9 units high, which fills the 500 of the
-// picture's height.
-const whole_crossroads = Framing { across: 10.0, down: -0.35, zoom: 500.0 / 7.9 }
+// Its streets meet at (5, 5), and with its margins it's 13.8 units wide, which fills the picture's
+// 800.
+const whole_crossroads = Framing { across: 10.0, down: -0.7, zoom: 800.0 / 13.8 }
 
-// This is 14.6 units wide, which fills the picture's 800.
-pub const whole_town_square = Framing { across: 9.0, down: -0.35, zoom: 800.0 / 14.6 }
+// This is 15.8 units wide.
+pub const whole_town_square = Framing { across: 9.0, down: -0.7, zoom: 800.0 / 15.8 }
 
 // The color above a point of the map.
 pub fn color_over(

@@ -55,19 +55,19 @@ pub fn Stance.face_wall(self, pen: Pen, origin: Point) {
 // The middle of the view, and the size at which a square is shown.
 pub data Lens { center: Point, zoom: F64 }
 
-// The closest view that has all of the streets.
+// The closest view that has all of the streets, with room for a building at the end of each.
 pub fn Lens.fitting(streets: [Street]) -> Lens {
-  Lens.framing(
+  ends =
     streets.flat_map(street => [street.first, street.last].map(end => stance_on(street, F64(end))))
-  )
+  Lens.framing(ends, beside: 1.9, above: 2.2)
 }
 
-// The closest view that has room for a wagon at each of these.
-pub fn Lens.framing(stances: [Stance]) -> Lens {
+// The closest view that has this much room round each of these. A wagon needs the usual amount.
+pub fn Lens.framing(stances: [Stance], beside: F64 = 1.3, above: F64 = 1.5) -> Lens {
   ends = stances.map(stance => stance.at(0.0, 0.0))
-  left = (ends.map(end => end.x).min() else 0.0) - 1.3
-  right = (ends.map(end => end.x).max() else 0.0) + 1.3
-  top = (ends.map(end => end.y).min() else 0.0) - 1.5
+  left = (ends.map(end => end.x).min() else 0.0) - beside
+  right = (ends.map(end => end.x).max() else 0.0) + beside
+  top = (ends.map(end => end.y).min() else 0.0) - above
   bottom = (ends.map(end => end.y).max() else 0.0) + 0.8
   Lens {
     center: Point { x: (left + right) / 2.0, y: (top + bottom) / 2.0 },
