@@ -56,7 +56,7 @@ pub fn color_over(
   tab.color_at(canvas, across * scale, down * scale)
 }
 
-fn Framing.locate(self, x: F64, y: F64, up: F64) -> (F64, F64) {
+pub fn Framing.locate(self, x: F64, y: F64, up: F64) -> (F64, F64) {
   (400.0 + (x + y - @across) * @zoom, 250.0 + ((x - y) * 0.56 - up * 1.2 - @down) * @zoom)
 }
 

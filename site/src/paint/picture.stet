@@ -4,7 +4,7 @@ import ../rules/scene { Scene, role_of }
 import ../rules/traffic { Roll }
 import ./backlot { props_for }
 import ./ghost { draw_ghost }
-import ./lens { Lens, Pen, Stance, stance_on }
+import ./lens { Lens, Pen, Point, Stance, stance_on }
 import ./poses { Pose }
 import ./preview { draw_arrow, draw_stop_sign }
 import ./props { draw_prop }
@@ -35,7 +35,8 @@ pub fn draw_scene(
   }
 
   draw_markings(pen, scene, next)
-  for (stance, figure) in figures(scene, poses, next).sorted_by(it => it.0.nearness()) {
+  standing = figures(scene, poses, next)
+  for (stance, figure) in standing.sorted_by(it => it.0.nearness()) {
     match figure {
       :fence => streets.draw_fence(pen, stance)
       :ghost(i, is_crowded) => {
@@ -50,6 +51,11 @@ pub fn draw_scene(
 
   if next is some(roll) {
     for i in 0..scene.wagons.size { draw_stop_sign(pen, roll, i) }
+  }
+
+  for i, wagon in scene.wagons {
+    center = badge_place(i, stance_on(wagon.street, F64(wagon.mark)), standing) else continue
+    streets.draw_badge(pen, role_of(i), center)
   }
 
   pen.restore()
@@ -84,4 +90,20 @@ fn figures(scene: Scene, poses: [Pose], next: Roll?) -> List<(Stance, Figure)> {
   }
 
   found
+}
+
+// Where the badge goes for a wagon's mark, or none if no ghost or other wagon is over its letter.
+fn badge_place(wagon: Int, mark: Stance, standing: [(Stance, Figure)]) -> Point? {
+  letter = mark.at(0.0, 0.0)
+
+  // A wagon hides its own square, and is tall enough to hide the one straight behind it.
+  covering = standing
+    .filter(((_, figure)) => figure != :fence and figure != :wagon(wagon))
+    .map(((stance, _)) => stance.at(0.0, 0.0))
+    .filter(foot => (foot.x - letter.x).abs() < 0.95 and -0.6 < foot.y - letter.y < 1.6)
+  farthest = try covering.map(foot => foot.y).min()
+
+  // It keeps clear of the wheels of one that's on the square, and of the star of one in front.
+  if farthest < letter.y + 0.6 { return Point { ..letter, y: letter.y + 0.48 } }
+  Point { ..letter, x: letter.x + 0.38 }
 }

@@ -4,7 +4,7 @@ import ../rules/scene { Role }
 import ../rules/town { Street }
 import ./lens { Pen, Point, Stance, picture_height, picture_width, stance_on }
 import ./shapes {
-  cream, ink, lettering, line, paint_of, patch, polygon, stroke, timber, trace_path,
+  cream, ink, lettering, line, oval, paint_of, patch, polygon, stroke, timber, trace_path,
 }
 import ./wagon { on_rim }
 
@@ -47,6 +47,14 @@ pub fn draw_mark(pen: Pen, role: Role, stance: Stance) {
   pen.close_path()
   stroke(pen, paint.color(), 0.05)
   lettering(pen, paint.color(light: -8.0), role.initial, stance.at(0.0, 0.0, up: -0.03), 0.5)
+}
+
+// A mark's letter again, for when something hides the one on the ground.
+pub fn draw_badge(pen: Pen, role: Role, center: Point) {
+  paint = paint_of(role)
+  oval(pen, paint.color(light: 40.0), center, 0.26, 0.26)
+  stroke(pen, paint.color(), 0.05)
+  lettering(pen, paint.color(light: -16.0), role.initial, Point { ..center, y: center.y + 0.02 }, 0.42)
 }
 
 // A wagon wears a star while it's on its mark.

@@ -1,6 +1,6 @@
 import test_tabs { BrowserTab, TestColor, css, open_blank_tab, open_tab, wait }
 import ../helpers {
-  Hub, color_over, is_blue, is_pale_wood, is_red, needs, shoot, spokes_round, wagon_hub,
+  Framing, Hub, color_over, is_blue, is_pale_wood, is_red, needs, shoot, spokes_round, wagon_hub,
   whole_town_square,
 }
 
@@ -226,4 +226,36 @@ test "a wagon gets a star on its own mark, and nowhere else" {
       squares.map(((x, y)) => color_over(tab, css("#town"), x, y, 1.06, framing: whole_town_square))
     expect colors.map(color => color == gold) == stars
   }
+}
+
+// Whether there's a disc round this point with nothing on it but a dark letter on a pale ground.
+fn has_badge(
+  tab: BrowserTab,
+  framing: Framing,
+  x: F64,
+  y: F64,
+  is_its_tint: fn(TestColor) -> Bool,
+) -> Bool {
+  scale = tab.bounding_box(css("#town")).width / 800.0
+  (across, down) = framing.locate(x, y, 0.0)
+  colors = List.filled_by(49, i => {
+    step = 0.05 * framing.zoom
+    (right, below) = (F64(i % 7 - 3) * step, F64(i / 7 - 3) * step)
+    tab.color_at(css("#town"), (across + right) * scale, (down + below) * scale)
+  })
+
+  colors.all(is_its_tint) and 8 <= colors.count(is_dark) <= 30
+}
+
+test "the letter of a mark can be read behind a ghost" {
+  tab = open_tab("/?scene=12")
+  tab.click("Gap 5")
+  expect has_badge(tab, whole_town_square, 2.19, 6.19, it => it.b > it.g > it.r)
+}
+
+test "the letter of a mark can be read though another wagon stands on it" {
+  // With its margins, this picture is 10.28 units high. The badge is at the square's near corner.
+  framing = Framing { across: 10.5, down: -0.42, zoom: 500.0 / 10.28 }
+  tab = open_tab("/?scene=11&film=1")
+  expect has_badge(tab, framing, 4.43, 4.57, it => it.r > it.g + 10 and (it.g - it.b).abs() < 20)
 }
