@@ -31,6 +31,13 @@ pub fn illusion(wheel: Wheel, gap: Gap) -> Text {
   "{turned}, which looks like {signed(wheel.apparent_turn(gap))}."
 }
 
+// The chart's flags, for someone who can't see them.
+pub fn stopped_short(roll: Roll) -> Text? {
+  wagons = List.filled_by(roll.goals.size, i => i).filter(i => roll.stopped_by(i) is not none)
+  if wagons.is_empty() { return none }
+  "Stopped short: {wagons.map(i => role_of(i).title).join(", ")}"
+}
+
 // Where a wagon would really end up, and why.
 pub fn outcome(scene: Scene, roll: Roll, wagon: Int) -> Text {
   distance = roll.distance(wagon)

@@ -75,6 +75,43 @@ h2 {
   outline-offset: 1px;
 }
 
+/* The flag is a box, with the cross of the town's stop sign on its corner. */
+.short {
+  position: relative;
+  min-width: min(1.75rem, 100%);
+  border-radius: 3px;
+  box-shadow: inset 0 0 0 1px;
+  line-height: 1.35;
+  text-align: center;
+  pointer-events: none;
+}
+
+.short::after {
+  content: "×";
+  position: absolute;
+  top: -0.38rem;
+  right: -0.2rem;
+  width: 0.62rem;
+  border-radius: 50%;
+  background: var(--foreground);
+  color: var(--panel);
+  font: 700 0.7rem / 0.62rem var(--font-sans);
+}
+
+.legend {
+  display: flex;
+  align-items: center;
+  gap: 0.5rem;
+  margin: -0.25rem 0 0;
+  color: var(--muted-foreground);
+  font-size: 0.75rem;
+}
+
+.legend .short {
+  min-width: 1.3rem;
+  height: 0.8rem;
+}
+
 .wrap {
   display: flex;
   flex-wrap: wrap;

@@ -28,6 +28,10 @@ pub view Camera() {
       </div>
       for gap in all_gaps() { <GapChoice gap={gap}/> }
     </div>
+    <p class="legend">
+      <span class="short" aria-hidden="true"></span>
+      "Stopped short, by a fence or another wagon"
+    </p>
     if studio.film.is_finished() and not studio.is_rolling {
       <Wrap/>
     } else {
@@ -54,18 +58,23 @@ view Wrap() {
 
 // A gap, above the turn that each wheel would seem to make.
 view GapChoice(gap: Gap) {
+  live roll = studio.film.preview(gap)
+
   <label class="gap">
     <input
       type="radio"
       name="gap"
       id="gap-{gap}"
       aria-label="Gap {gap}"
+      aria-description={words.stopped_short(@roll)}
       checked={studio.gap == gap}
       on.change={studio.choose_gap(gap)}
     />
     <b>"{gap}"</b>
     for i, wagon in studio.film.scene.wagons key i {
-      <span class="turn {role_of(i).name}">{words.seeming_turn(wagon.wheel, gap)}</span>
+      <span class="turn {role_of(i).name}" class.short={@roll.stopped_by(i) is not none}>
+        {words.seeming_turn(wagon.wheel, gap)}
+      </span>
     }
   </label>
 }
