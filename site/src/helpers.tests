@@ -1,8 +1,11 @@
 import math { tau }
+import random
 import test_tabs { BrowserTab, TestColor, css, wait }
 import ./rules/film { Film }
+import ./rules/layout { Layout, TownMap }
+import ./rules/scene { Wagon }
 import ./rules/town { Heading }
-import ./rules/wheel { all_gaps }
+import ./rules/wheel { Spokes, Wheel, all_gaps }
 
 // Tries every film of up to this many more frames, without the solver.
 pub fn can_finish_within(film: Film, frames: Int) -> Bool {
@@ -11,6 +14,26 @@ pub fn can_finish_within(film: Film, frames: Int) -> Bool {
     var longer = copy film
     longer.shoot(gap) and can_finish_within(longer, frames - 1)
   })
+}
+
+// Any layout that the workshop allows, whether or not it's playable.
+pub fn random_layout(seed: Int) -> Layout {
+  var dice = random.new(seed)
+  map = TownMap.all[dice.below(TownMap.all.size)]
+  spoke_counts: List<Spokes> = [4, 5, 6, 10, 12]
+  var wagons = List<Wagon>()
+  for _ in 0..=dice.below(4) {
+    street = map.streets[dice.below(map.streets.size)]
+    squares = street.last - street.first + 1
+    wagons.push(Wagon {
+      wheel: Wheel { spokes: spoke_counts[dice.below(5)], speed: 1 + dice.below(9) },
+      street,
+      start: street.first + dice.below(squares),
+      mark: street.first + dice.below(squares),
+    })
+  }
+
+  Layout.checked(map, wagons) else panic("the layout is off its map")
 }
 
 // Shoots a frame at each of these gaps, and lets the wagons come to rest after each. The frame rate

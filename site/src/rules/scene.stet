@@ -16,7 +16,9 @@ pub fn role_of(wagon: Int) -> Role { Role.all[wagon] }
 pub data Wagon { wheel: Wheel, street: Street, start: Int, mark: Int }
 
 // The fewest frames in which a scene can be finished.
-pub type Par = Int where 1 <= it <= 4
+pub type Par = Int where 1 <= it <= highest_par
+
+pub const highest_par = 4
 
 pub type Scene {
   pub readonly title: Text,
@@ -54,6 +56,8 @@ pub fn Scene.frames(self) -> Int { @par + 1 }
 
 pub fn Scene.marks(self) -> List<Int> { @wagons.map(wagon => wagon.mark) }
 
+pub fn Scene.wheels(self) -> List<Wheel> { @wagons.map(wagon => wagon.wheel) }
+
 // Whether every wagon is on its mark.
 pub spec fn Scene.is_parked(self, town: Town) -> Bool {
   every i in 0..@wagons.size { town.spots[i].place == @wagons[i].mark }
@@ -77,7 +81,10 @@ pub fn Scene.roll(self, town: Town, gap: Gap) -> Roll {
     if @wagons[i].wheel.is_tie(gap) { result.end().spots[i] == town.spots[i] }
   }
 
-  goals =
-    List.filled_by(@wagons.size, i => town.spots[i].place + @wagons[i].wheel.apparent_turn(gap))
-  Roll(town, goals)
+  roll_on(@wheels(), town, gap)
+}
+
+// The wheels are all that a roll needs of a scene.
+pub fn roll_on(wheels: [Wheel], town: Town, gap: Gap) -> Roll {
+  Roll(town, List.filled_by(wheels.size, i => town.spots[i].place + wheels[i].apparent_turn(gap)))
 }

@@ -1,8 +1,9 @@
 // What the page says about the wagons.
 import ./film { Film }
-import ./scene { Scene, role_of }
+import ./scene { Scene, highest_par, role_of }
 import ./solver { Hint }
 import ./traffic { Obstacle, Roll }
+import ./verdict { Verdict }
 import ./wheel { Gap, Wheel }
 
 pub fn signed(number: Int) -> Text {
@@ -79,3 +80,15 @@ pub fn advice(hint: Hint) -> Text {
     :cut_to(kept) => "A dead end. Cut back to frame {kept}."
   }
 }
+
+pub fn ruling(verdict: Verdict) -> Text {
+  match verdict {
+    :same_start(one, other) => "{pair(one, other)} start on the same square."
+    :same_mark(one, other) => "{pair(one, other)} have the same mark."
+    :parked => "Everyone is already parked."
+    :out_of_reach => "This can't be finished in {highest_par} frames."
+    :playable(par, ways) => "Par {par}, in {ways.with_noun("way", "ways")}."
+  }
+}
+
+fn pair(one: Int, other: Int) -> Text { "{role_of(one).title} and {role_of(other).title}" }
