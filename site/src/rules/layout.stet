@@ -57,6 +57,14 @@ pub fn Layout.place(edit self, wagon: Int, piece: Piece, place: Int) {
   }
 }
 
+pub fn Layout.with_marks(self, marks: [Spot]) -> Layout {
+  require marks.size == @wagons.size
+  require every i, wagon in @wagons { wagon.street.has(marks[i].place) }
+
+  wagons = List.filled_by(marks.size, i => Wagon { ..@wagons[i], mark: marks[i].place })
+  Layout { map: @map, wagons }
+}
+
 pub fn Layout.set_wheel(edit self, wagon: Int, wheel: Wheel) { @wagons[wagon].wheel = wheel }
 
 // The position of a wagon's street among the map's.

@@ -38,3 +38,24 @@ fn first_clash(spots: [Spot]) -> (Int, Int)? {
 
   none
 }
+
+pub fn Verdict.blames_marks(self) -> Bool { self is :same_mark(_, _) | :parked | :out_of_reach }
+
+// The playable layout that takes the least moving of marks, or none if no marks would do.
+pub fn fix_marks(layout: Layout) -> Layout? {
+  opening = try Town.checked(layout.starts())
+  var endings = Endings(layout.wheels(), opening)
+  var choices = List<Town>()
+  for _ in 0..highest_par {
+    endings.add_frame()
+    choices += endings.ways.keys().filter(town => town != opening)
+  }
+
+  marks = layout.marks()
+  nearest = try choices.min_by(town => squares_between(marks, town.spots))
+  layout.with_marks(nearest.spots)
+}
+
+fn squares_between(from: [Spot], to: [Spot]) -> Int {
+  List.filled_by(from.size, i => (to[i].place - from[i].place).abs()).sum()
+}

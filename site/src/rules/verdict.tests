@@ -2,7 +2,7 @@ import ../helpers { random_layout }
 import ./layout { Piece }
 import ./scene { Scene }
 import ./scenes { scenes }
-import ./wheel { all_gaps }
+import ./wheel { Wheel, all_gaps }
 import ./words
 
 // What's said of a written scene once these starts and marks have been moved.
@@ -80,5 +80,41 @@ test "the verdict agrees with trying every film" {
 
   for kind in ["same square", "same mark", "parked", "can't", "Par 1", "Par 2", "Par 3", "Par 4"] {
     expect rulings.any(ruling => ruling.contains(kind))
+  }
+}
+
+fn with_ada_at_speed_five(number: Int) -> Layout {
+  var layout = Layout.copying(scenes[number - 1])
+  layout.set_wheel(0, Wheel { ..layout.wagons[0].wheel, speed: 5 })
+  layout
+}
+
+test "fixing the marks finds the nearest that can be reached, if any wagon can move" {
+  expect judge(with_ada_at_speed_five(11)) == :out_of_reach
+  fixed = fix_marks(with_ada_at_speed_five(11)) else panic("it wasn't fixed")
+  expect judge(fixed) == :playable(4, 1)
+  expect fixed.wagons.map(wagon => wagon.mark - wagon.start) == [2, -2, 5, -4]
+  expect fix_marks(with_ada_at_speed_five(1)) is none
+}
+
+fn marks_moved(layout: Layout, places: [Int]) -> Int {
+  List.filled_by(places.size, i => (layout.wagons[i].mark - places[i]).abs()).sum()
+}
+
+test "a fix is playable, changes only marks, and moves them no further than any film's ending" {
+  set_time_limit(120s)
+  for seed in 0..150 {
+    layout = random_layout(seed)
+    if not judge(layout).blames_marks() { continue }
+    starts = layout.wagons.map(wagon => wagon.start)
+    least = [1, 2, 3, 4]
+      .flat_map(frames => every_ending(layout, frames).map(town => town.places()))
+      .filter(places => places != starts)
+      .map(places => marks_moved(layout, places))
+      .min()
+    expect fix_marks(layout).map(it => marks_moved(layout, it.wagons.map(w => w.mark))) == least
+    fixed = fix_marks(layout) else continue
+    expect verdict_by_trying(fixed) is :playable(_, _)
+    expect fixed.with_marks(layout.marks()) == layout
   }
 }
