@@ -3,6 +3,7 @@
 // tests, it has broken people's links: give the new scenes new codes, and leave these as they are.
 import codec
 import sha256 { sha256 }
+import ./layout { TownMap }
 import ./slate { Slate }
 
 // The title and par, then each wagon's spokes and speed, street, start and mark.
@@ -47,5 +48,19 @@ test "each improvised scene is still the same puzzle" {
   expect parts.map(codes => fingerprint(codes)) == [
     "65fcbc216f00", "134e07fc9030", "34fb10af1047", "4d9bd83bddde", "9bc37542684f", "d99fc0f80af3",
     "b6984c9f6ef2", "a10ec4041a53", "03ce0cdc2103",
+  ]
+}
+
+test "each number in a homemade scene's code is still the same map and street" {
+  maps = TownMap.all.map(map => {
+    map.streets.map(it => "{it.heading.name} {it.line} ({it.first} to {it.last})").join(", ")
+  })
+
+  expect maps == [
+    "east 5 (0 to 10), north 5 (0 to 10)",
+    "east 5 (0 to 11), north 3 (1 to 9), north 8 (1 to 9)",
+    "east 3 (0 to 10), east 7 (0 to 10), north 5 (0 to 10)",
+    "east 5 (0 to 11), north 6 (0 to 10)",
+    "east 3 (0 to 9), east 6 (0 to 9), north 3 (0 to 9), north 6 (0 to 9)",
   ]
 }

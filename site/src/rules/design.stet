@@ -1,0 +1,68 @@
+// All that someone chooses when they make a scene, and how that's written in a link.
+import codec
+import unicode
+import ./layout { Layout, TownMap }
+import ./scene { Wagon }
+import ./wheel { Speed, Spokes, Wheel }
+
+pub const longest_title = 40
+
+pub type Title = Text where 1 <= it.char_count() <= longest_title and unicode.trim(it) == it
+
+pub fn title_from(typed: Str) -> Title {
+  trimmed = unicode.trim(typed)
+  if trimmed.is_empty() { "Untitled" } else { trimmed }
+}
+
+// Two that are equal are one scene.
+pub data Design { title: Title, layout: Layout }
+
+// A code is "h", some bytes in hex, and "z". Nothing in it needs escaping, and one that has been
+// cut short lacks its last letter.
+pub fn Design.code(self) -> Text { "h{codec.hex(@bytes())}z" }
+
+pub fn Design.parse(code: Str) -> Design? {
+  digits = try (try code.strip_prefix("h")).strip_suffix("z")
+  read_design(try codec.from_hex(digits))
+}
+
+const header_size = 2
+const wagon_size = 5
+
+// The map, the number of wagons, each wagon, and then the title.
+fn Design.bytes(self) -> List<u8> {
+  var bytes: List<u8> = [u8(Int(@layout.map)), u8(@layout.wagons.size)]
+  for i, wagon in @layout.wagons {
+    (street, wheel) = (@layout.street_number(i), wagon.wheel)
+    bytes.extend([u8(street), u8(wheel.spokes), u8(wheel.speed), u8(wagon.start), u8(wagon.mark)])
+  }
+
+  bytes.extend(@title)
+  bytes
+}
+
+fn read_design(bytes: [u8]) -> Design? {
+  map = try TownMap.all.get(try bytes.get(0))
+  count = Int(try bytes.get(1))
+  title_at = header_size + count * wagon_size
+  if bytes.size < title_at { return none }
+
+  var wagons = List<Wagon>()
+  for i in 0..count {
+    wagons.push(try read_wagon(map, bytes, header_size + i * wagon_size))
+  }
+
+  Design {
+    title: try Title.of(try bytes[title_at..].utf8()),
+    layout: try Layout.checked(map, wagons),
+  }
+}
+
+fn read_wagon(map: TownMap, bytes: [u8], at: Int) -> Wagon? {
+  Wagon {
+    street: try map.streets.get(bytes[at]),
+    wheel: Wheel { spokes: try Spokes.of(bytes[at + 1]), speed: try Speed.of(bytes[at + 2]) },
+    start: bytes[at + 3],
+    mark: bytes[at + 4],
+  }
+}
