@@ -76,6 +76,8 @@ main {
 
 .set h2 {
   font-size: 1.35rem;
+  white-space: pre-wrap;
+  overflow-wrap: anywhere;
 }
 
 .set h2 small {

@@ -1,5 +1,5 @@
-import test_tabs { css, open_blank_tab, open_tab, role }
-import ./helpers { needs, shoot, strip }
+import test_tabs { becomes_true, css, open_blank_tab, open_tab, role }
+import ./helpers { homemade_code, needs, shoot, status, strip }
 
 with test_tabs
 
@@ -70,6 +70,58 @@ test "a bare address, or a real scene with a damaged film, gets no apology" {
   tab.visit("/?scene=3&film=5x2")
   expect tab.texts(css(".set h2")) == ["Scene 3 Of Two Minds"] and not tab.is_visible(apology)
   expect strip(tab) == ["start", "gap 5", "2", "spare"]
+}
+
+test "a homemade scene's link has its title, its spare frame, hints and its movie" {
+  tab = open_tab("/?scene={homemade_code("Hay & Oats")}")
+  expect tab.texts(css(".set h2")) == ["Homemade Hay & Oats"]
+  expect strip(tab) == ["start", "1", "2", "spare"]
+  expect needs(tab) == ["Ada needs +4", "Bess needs −5"]
+  tab.click("Hint")
+  expect status(tab) == "Try gap 4."
+  shoot(tab, [4, 4])
+  tab.click("Watch the movie")
+  tab.click("Copy link")
+  link = "/?scene={homemade_code("Hay & Oats")}&film=44"
+  expect tab.copied()?.ends_with(link) == true
+  expect status(open_tab(link, browser: "friend")) == "All parked in 2 frames, the fewest possible!"
+}
+
+test "a homemade scene's Next scene is the first written one that's unfinished" {
+  tab = open_tab("/?scene=1&film=4")
+  shoot(tab, [3])
+  tab.visit("/?scene={homemade_code("Hay")}&film=44")
+  tab.click("Next scene")
+  expect tab.address() == "/?scene=2"
+}
+
+test "a link to a homemade scene that's cut short, or isn't playable, leads nowhere" {
+  // The last two have both marks on the crossing, and a wheel that never seems to turn.
+  code = each(
+    homemade_code("Hay").replace("z", ""),
+    "h00020006030305010403080541z",
+    "h0001000c05010841z",
+  )
+  tab = open_tab("/?scene={code}&film=44")
+  expect tab.texts(css(".set h2")) == ["Scene 1 A Stranger Rolls In"] and tab.is_visible(apology)
+  expect strip(tab) == ["start", "1", "2", "spare"]
+}
+
+test "the widest title fits a phone, and its card in the movie" {
+  tab = open_tab("/?scene={homemade_code("W".repeat(40))}&film=44")
+  tab.resize(320, 640)
+  expect not tab.overflows_horizontally(css("html"))
+  tab.resize(1280, 800)
+  tab.set_reduced_motion(true)
+  tab.click("Watch the movie")
+  screen = css("#screen")
+  expect becomes_true(5s, () => tab.name_of(screen).starts_with("WWW"))
+  scale = tab.bounding_box(screen).width / 800.0
+  lit = List
+    .filled_by(60, i => 56.0 + F64(i))
+    .filter(x => { tab.color_at(screen, x * scale, 205.0 * scale).r > 128 })
+
+  expect lit.first() is some(left) and left >= 70.0
 }
 
 test "a scene stays put when another tab finishes it" {

@@ -1,3 +1,4 @@
+import codec
 import math { tau }
 import random
 import test_tabs { BrowserTab, TestColor, css, wait }
@@ -35,6 +36,9 @@ pub fn random_layout(seed: Int) -> Layout {
 
   Layout.checked(map, wagons) else panic("the layout is off its map")
 }
+
+// The code of scene 2 with Bess's mark a square further forward. Gaps 4 and 4 finish it at par.
+pub fn homemade_code(title: Str) -> Text { "h000200060303070104030803{codec.hex(title)}z" }
 
 // Shoots a frame at each of these gaps, and lets the wagons come to rest after each. The frame rate
 // is lowered meanwhile, since painting the town is most of what a test costs.

@@ -281,7 +281,7 @@ fn Trail.make(edit self, move: Move, tab: BrowserTab, edit dice: random.Rng) {
     }
     :next_scene => {
       tab.click(next_scene_button(tab))
-      @go_on_to_scene(@here().slate.next())
+      @go_on_to_scene(@here().slate.next(1))
     }
     :choose_scene => {
       scene = 1 + dice.below(2)

@@ -162,3 +162,5 @@ pub fn open(chosen: Slate) {
     window.scroll_to(0, 0)
   }
 }
+
+pub fn open_next() { open(@slate.next(@archive.first_unfinished())) }

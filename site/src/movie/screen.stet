@@ -5,7 +5,7 @@ import random
 import ../paint/lens { Lens, Pen, Point, picture_height, picture_width, stance_on, start_picture }
 import ../paint/picture { draw_scene }
 import ../paint/poses { Pose, rolling_poses, still_poses }
-import ../paint/shapes { cream, lettering, line, oval, stroke }
+import ../paint/shapes { cream, lettering, line, oval, size_to_fit, stroke }
 import ../rules/film { Frame }
 import ../rules/scene { Scene }
 import ../rules/town { Town }
@@ -73,7 +73,8 @@ fn draw_card(pen: Pen, card: Card) {
     pen.stroke_rect(inset, inset, picture_width - 2.0 * inset, picture_height - 2.0 * inset)
   }
 
-  lettering(pen, cream, card.heading, Point { ..middle, y: 205.0 }, 50.0)
+  size = size_to_fit(pen, card.heading, 50.0, width: 660.0)
+  lettering(pen, cream, card.heading, Point { ..middle, y: 205.0 }, size)
   line(pen, cream, 1.0, [Point { x: 290.0, y: 262.0 }, Point { x: 510.0, y: 262.0 }])
   oval(pen, cream, Point { ..middle, y: 262.0 }, 5.0, 5.0)
   pen.font = "italic 27px Georgia, 'Liberation Serif', serif"

@@ -84,12 +84,20 @@ pub fn block(
   polygon(pen, paint.color(light: 8.0), patch(stance, half_length, half_width, up: high))
 }
 
+const lettering_font = "bold 40px Georgia, 'Liberation Serif', serif"
+
+// The largest lettering, up to `size`, in which this text is no wider than `width`.
+pub fn size_to_fit(pen: Pen, text: Str, size: F64, width: F64) -> F64 {
+  pen.font = lettering_font
+  min(size, 40.0 * width / pen.measure_text(text).width)
+}
+
 // Browsers mangle very small fonts, so this shrinks a large one.
 pub fn lettering(pen: Pen, color: Str, text: Str, center: Point, size: F64) {
   pen.save()
   pen.translate(center.x, center.y)
   pen.scale(size / 40.0, size / 40.0)
-  pen.font = "bold 40px Georgia, 'Liberation Serif', serif"
+  pen.font = lettering_font
   pen.text_align = :center
   pen.text_baseline = :middle
   pen.fill_style = color

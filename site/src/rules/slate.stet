@@ -1,5 +1,7 @@
 // Which scene is being shot, and how that and the film so far are written in the page's address.
+import ./design { Design }
 import ./film { Film }
+import ./homemade { Homemade }
 import ./improvise { Seed, improvise, seed_count }
 import ./scene { Scene }
 import ./scenes { scenes }
@@ -7,10 +9,11 @@ import ./wheel { Gap }
 
 pub type SceneNumber = Int where 1 <= it <= scenes.size
 
-pub type Slate = numbered(SceneNumber) | improvised(Seed)
+pub type Slate = numbered(SceneNumber) | improvised(Seed) | homemade(Homemade)
 
 pub fn Slate.parse(text: Str) -> Slate? {
   if text.strip_prefix("i") is some(seed) { return :improvised(try Seed.of(try seed.to_int())) }
+  if Design.parse(text) is some(design) { return :homemade(try Homemade.checked(design)) }
   :numbered(try SceneNumber.of(try text.to_int()))
 }
 
@@ -18,6 +21,7 @@ pub fn Slate.code(self) -> Text {
   match self {
     :numbered(number) => "{number}"
     :improvised(seed) => "i{seed}"
+    :homemade(made) => made.design.code()
   }
 }
 
@@ -27,6 +31,7 @@ pub fn Slate.label(self) -> Text {
   match self {
     :numbered(number) => "Scene {number}"
     :improvised(seed) => "Improvisation {seed}"
+    :homemade(_) => "Homemade"
   }
 }
 
@@ -34,14 +39,16 @@ pub fn Slate.scene(self) -> Scene {
   match self {
     :numbered(number) => scenes[number - 1]
     :improvised(seed) => improvise(seed)
+    :homemade(made) => made.scene()
   }
 }
 
-pub fn Slate.next(self) -> Slate {
+pub fn Slate.next(self, first_unfinished: SceneNumber) -> Slate {
   match self {
     :numbered(number) if number < scenes.size => :numbered(number + 1)
     :numbered(_) => :improvised(1)
     :improvised(seed) => :improvised(seed % seed_count + 1)
+    :homemade(_) => :numbered(first_unfinished)
   }
 }
 

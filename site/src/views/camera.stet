@@ -50,7 +50,7 @@ view Wrap() {
     <button type="button" class="primary" autofocus on.click={overlay.open(:cinema([studio.film]))}>
       <Icon name={icons.projector}/> "Watch the movie"
     </button>
-    <button type="button" on.click={studio.open(studio.slate.next())}>
+    <button type="button" on.click={studio.open_next()}>
       "Next scene" <Icon name={icons.arrow_right}/>
     </button>
   </div>

@@ -65,7 +65,7 @@ pub view Cinema(films: List<Film>) {
         <button class="ghost" on.click={await copy_link()}>
           <Icon name={icons.link}/> "Copy link"
         </button>
-        <button class="primary" autofocus on.click={studio.open(studio.slate.next())}>
+        <button class="primary" autofocus on.click={studio.open_next()}>
           "Next scene" <Icon name={icons.arrow_right}/>
         </button>
       }
