@@ -14,6 +14,7 @@ import ./views/sound_switch { SoundSwitch }
 import ./views/stage { Stage }
 import ./views/strip { Strip }
 import ./views/wheels { Wheels }
+import ./views/workshop { Workshop }
 
 // No handler can go round the archive's rule, and so lose a best film.
 claim never uses Storage.set except [studio.offer_to_archive, sound.toggle]
@@ -47,6 +48,7 @@ view Page() {
     </main>
     match overlay.current {
       some(:program) => <Program/>
+      some(:workshop) => <Workshop key={studio.slate.code()}/>
       some(:help) => <Help/>
       some(:cinema(films)) => <Cinema films={films}/>
       none => {}

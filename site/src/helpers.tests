@@ -1,7 +1,7 @@
 import codec
 import math { tau }
 import random
-import test_tabs { BrowserTab, TestColor, css, wait }
+import test_tabs { BrowserTab, TestColor, css, role, wait }
 import ./rules/film { Film }
 import ./rules/layout { Layout, TownMap }
 import ./rules/scene { Wagon }
@@ -52,6 +52,19 @@ pub fn shoot(tab: BrowserTab, gaps: [Int]) {
 
   tab.set_frame_rate(60)
 }
+
+pub fn open_workshop(tab: BrowserTab) {
+  tab.click("Scenes")
+  tab.click("Make a scene")
+}
+
+// Moves a wagon's "Start" or "Mark" by the keyboard, forward or else back.
+pub fn nudge(tab: BrowserTab, wagon: Str, piece: Str, squares: Int) {
+  tab.click(role(:tab, wagon))
+  for _ in 0..squares.abs() { tab.press_in(piece, if squares > 0 { "right" } else { "left" }) }
+}
+
+pub fn ruling(tab: BrowserTab) -> Text { tab.texts(css(".verdict p")).join("") }
 
 pub fn needs(tab: BrowserTab) -> List<Text> { tab.texts(css(".need")) }
 

@@ -3,7 +3,7 @@
 import router
 import ./rules/film { Film }
 
-pub type Overlay = program | help | cinema(List<Film>)
+pub type Overlay = program | workshop | help | cinema(List<Film>)
 
 const mark = "dialog"
 live is_marked = router.fragment() == mark

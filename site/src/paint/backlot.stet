@@ -35,15 +35,19 @@ fn paved_squares(streets: [Street]) -> Set<Square> {
   )
 }
 
-// A scene always gets the same props. They're listed from the farthest to the nearest.
+// A scene always gets the same props.
 pub fn props_for(scene: Scene) -> List<Placed> {
-  var rng =
-    random.new(scene.wagons.sum(wagon => wagon.wheel.spokes * 97 + wagon.start * 13 + wagon.mark))
-  paved = paved_squares(scene.streets)
+  seed = scene.wagons.sum(wagon => wagon.wheel.spokes * 97 + wagon.start * 13 + wagon.mark)
+  props_round(scene.streets, seed)
+}
+
+// They're listed from the farthest to the nearest.
+pub fn props_round(streets: [Street], seed: Int) -> List<Placed> {
+  var rng = random.new(seed)
+  paved = paved_squares(streets)
   var built_on = Set<Square>()
-  props =
-    buildings(scene.streets, paved, edit built_on, edit rng) + plants(paved, built_on, edit rng)
-  camera = Lens.fitting(scene.streets)
+  props = buildings(streets, paved, edit built_on, edit rng) + plants(paved, built_on, edit rng)
+  camera = Lens.fitting(streets)
   props
     .filter(placed => camera.shows(placed.stance.at(0.0, 0.0)))
     .sorted_by(placed => placed.stance.nearness())

@@ -1,11 +1,13 @@
 // Paints a whole scene at one moment.
 import browser
-import ../rules/scene { Scene, role_of }
+import ../rules/layout { Layout }
+import ../rules/scene { Scene, Wagon, role_of }
+import ../rules/town { Street }
 import ../rules/traffic { Roll }
-import ./backlot { props_for }
+import ./backlot { props_for, props_round }
 import ./ghost { draw_ghost }
 import ./lens { Lens, Pen, Point, Stance, stance_on }
-import ./poses { Pose }
+import ./poses { Pose, pose_at }
 import ./preview { draw_arrow, draw_stop_sign }
 import ./props { draw_prop }
 import ./streets
@@ -23,62 +25,81 @@ pub fn draw_scene(
   camera: Lens? = none,
   has_props: Bool = true,
 ) {
-  streets.draw_desert(pen)
   pen.save()
-  chosen = camera else Lens.fitting(scene.streets)
-  chosen.aim(pen)
-  streets.draw_streets(pen, scene.streets)
+  draw_ground(pen, scene.streets, camera else Lens.fitting(scene.streets))
 
   // Props are kept clear of the streets, so they can all be painted before the wagons.
   if has_props {
     for placed in props_for(scene) { draw_prop(pen, placed) }
   }
 
-  draw_markings(pen, scene, next)
-  standing = figures(scene, poses, next)
+  draw_cast(pen, scene.streets, scene.wagons, poses, next)
+  pen.restore()
+}
+
+// The workshop's town, with one wagon's street outlined. Its props stay put as the wagons change.
+pub fn draw_layout(pen: Pen, layout: Layout, chosen: Int) {
+  roads = layout.map.streets
+  pen.save()
+  draw_ground(pen, roads, Lens.fitting(roads))
+  streets.draw_outline(pen, role_of(chosen), layout.wagons[chosen].street)
+  for placed in props_round(roads, Int(layout.map)) { draw_prop(pen, placed) }
+  poses = layout.wagons.map(wagon => pose_at(wagon.wheel, F64(wagon.start)))
+  draw_cast(pen, roads, layout.wagons, poses, none)
+  pen.restore()
+}
+
+// This leaves the pen aimed by the camera.
+fn draw_ground(pen: Pen, roads: [Street], camera: Lens) {
+  streets.draw_desert(pen)
+  camera.aim(pen)
+  streets.draw_streets(pen, roads)
+}
+
+fn draw_cast(pen: Pen, roads: [Street], wagons: [Wagon], poses: [Pose], next: Roll?) {
+  draw_markings(pen, wagons, next)
+  standing = figures(roads, wagons, poses, next)
   for (stance, figure) in standing.sorted_by(it => it.0.nearness()) {
     match figure {
       :fence => streets.draw_fence(pen, stance)
       :ghost(i, is_crowded) => {
-        draw_ghost(pen, role_of(i), stance, scene.wagons[i].wheel.spokes, is_crowded)
+        draw_ghost(pen, role_of(i), stance, wagons[i].wheel.spokes, is_crowded)
       }
       :wagon(i) => {
-        draw_wagon(pen, role_of(i), stance, scene.wagons[i].wheel.spokes, poses[i].turn)
-        if poses[i].place == F64(scene.wagons[i].mark) { streets.draw_star(pen, stance) }
+        draw_wagon(pen, role_of(i), stance, wagons[i].wheel.spokes, poses[i].turn)
+        if poses[i].place == F64(wagons[i].mark) { streets.draw_star(pen, stance) }
       }
     }
   }
 
   if next is some(roll) {
-    for i in 0..scene.wagons.size { draw_stop_sign(pen, roll, i) }
+    for i in 0..wagons.size { draw_stop_sign(pen, roll, i) }
   }
 
-  for i, wagon in scene.wagons {
+  for i, wagon in wagons {
     center = badge_place(i, stance_on(wagon.street, F64(wagon.mark)), standing) else continue
     streets.draw_badge(pen, role_of(i), center)
   }
-
-  pen.restore()
 }
 
-fn draw_markings(pen: Pen, scene: Scene, next: Roll?) {
-  for i, wagon in scene.wagons {
+fn draw_markings(pen: Pen, wagons: [Wagon], next: Roll?) {
+  for i, wagon in wagons {
     streets.draw_mark(pen, role_of(i), stance_on(wagon.street, F64(wagon.mark)))
   }
 
   if next is some(roll) {
-    for i in 0..scene.wagons.size { draw_arrow(pen, roll, i) }
+    for i in 0..wagons.size { draw_arrow(pen, roll, i) }
   }
 }
 
-fn figures(scene: Scene, poses: [Pose], next: Roll?) -> List<(Stance, Figure)> {
+fn figures(roads: [Street], wagons: [Wagon], poses: [Pose], next: Roll?) -> List<(Stance, Figure)> {
   var found = List<(Stance, Figure)>()
-  for street in scene.streets {
+  for street in roads {
     found.push((stance_on(street, F64(street.first) - 0.58), :fence))
     found.push((stance_on(street, F64(street.last) + 0.58), :fence))
   }
 
-  for i, wagon in scene.wagons {
+  for i, wagon in wagons {
     found.push((stance_on(wagon.street, poses[i].place), :wagon(i)))
   }
 

@@ -4,15 +4,19 @@ import ../rules/slate { read_film }
 import ../rules/wheel { all_gaps }
 import ./poses { still_poses }
 
+fn figures_of(film: Film, next: Roll?) -> List<(Stance, Figure)> {
+  figures(film.scene.streets, film.scene.wagons, still_poses(film.scene, film.town()), next)
+}
+
 // Each wagon's number and where it's drawn.
 fn wagons_drawn(film: Film) -> List<(Int, Stance)> {
-  figures(film.scene, still_poses(film.scene, film.town()), none).filter_map(((stance, figure)) => {
+  figures_of(film, none).filter_map(((stance, figure)) => {
     if figure is :wagon(i) { some((i, stance)) } else { none }
   })
 }
 
 fn ghosts_drawn(film: Film, next: Roll) -> List<(Int, Stance)> {
-  figures(film.scene, still_poses(film.scene, film.town()), next).filter_map(((stance, figure)) => {
+  figures_of(film, next).filter_map(((stance, figure)) => {
     if figure is :ghost(i, _) { some((i, stance)) } else { none }
   })
 }
@@ -32,15 +36,14 @@ test "in each scene's first two frames, the ghosts are where a shot leaves the w
 }
 
 test "a fence stands just past each end of each street" {
-  drawn =
-    figures(scenes[1], still_poses(scenes[1], scenes[1].opening), none).filter(it => it.1 == :fence)
+  drawn = figures_of(Film(scenes[1]), none).filter(it => it.1 == :fence)
   expect drawn.map(((at, _)) => "{at.heading.name} {at.x.to_fixed(1)} {at.y.to_fixed(1)}")
     == ["east -0.6 5.0", "east 10.6 5.0", "north 5.0 -0.6", "north 5.0 10.6"]
 }
 
 // The wagons whose marks have a badge.
 fn badges(film: Film, next: Roll?) -> List<Int> {
-  standing = figures(film.scene, still_poses(film.scene, film.town()), next)
+  standing = figures_of(film, next)
   List.filled_by(film.scene.wagons.size, i => i).filter(i => {
     wagon = film.scene.wagons[i]
     badge_place(i, stance_on(wagon.street, F64(wagon.mark)), standing) is not none

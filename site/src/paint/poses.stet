@@ -10,7 +10,7 @@ pub data Pose { place: F64, turn: F64 }
 // Each square leaves the spokes looking one step further on, as the rules have it. The wheel gets
 // there by way of a whole spoke, or it would seem to skid. Much more than that, and a slow screen
 // would show it spinning against its wagon.
-fn pose_at(wheel: Wheel, place: F64) -> Pose {
+pub fn pose_at(wheel: Wheel, place: F64) -> Pose {
   Pose { place, turn: place * F64(wheel.spacing() + 1) }
 }
 

@@ -15,10 +15,7 @@ pub fn draw_desert(pen: Pen) {
 
 // The squares are checkered, so that they can be counted.
 pub fn draw_streets(pen: Pen, streets: [Street]) {
-  for street in streets {
-    middle = stance_on(street, F64(street.first + street.last) / 2.0)
-    polygon(pen, "#b57d46", patch(middle, F64(street.last - street.first) / 2.0 + 0.56, 0.56))
-  }
+  for street in streets { polygon(pen, "#b57d46", verge(street)) }
 
   for street in streets {
     for place in street.first..=street.last {
@@ -26,6 +23,18 @@ pub fn draw_streets(pen: Pen, streets: [Street]) {
       polygon(pen, color, patch(stance_on(street, F64(place)), 0.5, 0.5))
     }
   }
+}
+
+// A line round a street, in a wagon's paint.
+pub fn draw_outline(pen: Pen, role: Role, street: Street) {
+  trace_path(pen, verge(street))
+  pen.close_path()
+  stroke(pen, paint_of(role).color(), 0.1)
+}
+
+fn verge(street: Street) -> List<Point> {
+  middle = stance_on(street, F64(street.first + street.last) / 2.0)
+  patch(middle, F64(street.last - street.first) / 2.0 + 0.56, 0.56)
 }
 
 pub fn draw_fence(pen: Pen, stance: Stance) {
@@ -54,7 +63,13 @@ pub fn draw_badge(pen: Pen, role: Role, center: Point) {
   paint = paint_of(role)
   oval(pen, paint.color(light: 40.0), center, 0.26, 0.26)
   stroke(pen, paint.color(), 0.05)
-  lettering(pen, paint.color(light: -16.0), role.initial, Point { ..center, y: center.y + 0.02 }, 0.42)
+  lettering(
+    pen,
+    paint.color(light: -16.0),
+    role.initial,
+    Point { ..center, y: center.y + 0.02 },
+    0.42,
+  )
 }
 
 // A wagon wears a star while it's on its mark.

@@ -17,7 +17,9 @@ pub fn Endings.new(take wheels: List<Wheel>, opening: Town) -> Endings {
 pub fn Endings.add_frame(edit self) {
   var next = Map<Town, Int>()
   for town, films in @ways {
-    for gap in all_gaps() { next.get_or_insert(roll_on(@wheels, town, gap).end(), 0) += films }
+    for gap in all_gaps() {
+      next.get_or_insert(roll_on(@wheels, town, gap).end(), 0) += films
+    }
   }
 
   @ways = next

@@ -46,7 +46,10 @@ pub fn Layout.marks(self) -> List<Spot> {
 }
 
 // The two things that a wagon has on its street.
-pub type Piece = start | mark
+pub table Piece | title: Str {
+  start         | "Start"
+  mark          | "Mark"
+}
 
 pub fn Layout.place(edit self, wagon: Int, piece: Piece, place: Int) {
   require @wagons[wagon].street.has(place)

@@ -72,4 +72,8 @@ spec fn Wheel.is_smallest(self, turn: Int, gap: Gap) -> Bool {
   }
 }
 
+pub fn all_spokes() -> List<Spokes> { [4, 5, 6, 10, 12] }
+
+pub fn all_speeds() -> List<Speed> { [1, 2, 3, 4, 5, 6, 7, 8, 9] }
+
 pub fn all_gaps() -> List<Gap> { [1, 2, 3, 4, 5, 6, 7, 8, 9] }

@@ -1,5 +1,6 @@
 // What the page says about the wagons.
 import ./film { Film }
+import ./layout { TownMap }
 import ./scene { Scene, highest_par, role_of }
 import ./solver { Hint }
 import ./traffic { Obstacle, Roll }
@@ -92,3 +93,10 @@ pub fn ruling(verdict: Verdict) -> Text {
 }
 
 fn pair(one: Int, other: Int) -> Text { "{role_of(one).title} and {role_of(other).title}" }
+
+// The arrow is the way that a wagon faces there, in the picture.
+pub fn street_name(map: TownMap, number: Int) -> Text {
+  heading = map.streets[number].heading
+  order = ["First", "Second"][map.streets[..number].count(street => street.heading == heading)]
+  if heading == :east { "{order} Street ↘" } else { "{order} Avenue ↗" }
+}

@@ -36,6 +36,7 @@ pub view Program() {
       <button on.click={studio.open(:improvised(1 + Random.below(seed_count)))}>
         <Icon name={icons.dices}/> "Improvise a scene"
       </button>
+      <button on.click={overlay.open(:workshop)}><Icon name={icons.hammer}/> "Make a scene"</button>
       <button disabled={@finished.is_empty()} on.click={overlay.open(:cinema(@finished))}>
         <Icon name={icons.projector}/> "Watch all my scenes"
       </button>

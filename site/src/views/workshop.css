@@ -1,0 +1,111 @@
+/* It hangs from the top, so that the town doesn't move when a wagon is added. */
+.workshop {
+  width: min(100vw - 1rem, 72rem);
+  max-width: none;
+  max-height: calc(100dvh - 1rem);
+  margin-top: max(0.5rem, (100dvh - 42rem) / 2);
+  padding: 0 1rem 1rem;
+  background: var(--panel);
+}
+
+header {
+  display: flex;
+  align-items: center;
+  justify-content: space-between;
+  margin: 0.6rem 0;
+}
+
+.benches {
+  display: grid;
+  grid-template-columns: minmax(0, 1fr) 24rem;
+  align-items: start;
+  gap: 0 1rem;
+  margin: 0;
+}
+
+/* The town and its verdict stay in sight while the controls scroll, if there's room for both. */
+@media (min-height: 32rem) {
+  .lot {
+    position: sticky;
+    top: 0;
+    z-index: 1;
+    background: var(--panel);
+  }
+}
+
+canvas {
+  display: block;
+  width: 100%;
+  margin-inline: auto;
+  border-radius: 10px;
+}
+
+.verdict {
+  display: flex;
+  align-items: center;
+  gap: 0.5rem;
+  min-height: 3.25rem;
+}
+
+.verdict p {
+  flex: 1;
+  margin: 0;
+  font: 700 1.1rem / 1.2 var(--font-heading);
+}
+
+.controls {
+  display: grid;
+  grid-template-columns: minmax(0, 1fr);
+  gap: 0.75rem;
+}
+
+.billing {
+  display: grid;
+  grid-template-columns: minmax(0, 1fr) 9rem;
+  gap: 0.5rem;
+}
+
+.turns {
+  width: 100%;
+  table-layout: fixed;
+  font-size: 0.875rem;
+  font-variant-numeric: tabular-nums;
+}
+
+.turns :is(th, td) {
+  height: auto;
+  padding: 0.15rem 0;
+  color: inherit;
+  text-align: center;
+}
+
+.turns th[scope="row"] {
+  width: 2.8rem;
+  text-align: left;
+}
+
+@media (max-width: 50rem) {
+  .workshop {
+    margin-top: 0.5rem;
+    padding-inline: 0.6rem;
+  }
+
+  .benches {
+    display: block;
+  }
+
+  canvas {
+    max-width: max(20rem, 40dvh * 1.6);
+  }
+
+  .verdict p {
+    font-size: 0.95rem;
+  }
+}
+
+/* A control that takes the focus is scrolled out from under the town. */
+@media (max-width: 50rem) and (min-height: 32rem) {
+  .workshop {
+    scroll-padding-top: calc(min(62.5vw, 40dvh) + 3.5rem);
+  }
+}

@@ -1,0 +1,92 @@
+import test_tabs { BrowserTab, css, open_tab, role }
+import ../helpers { nudge, open_workshop, ruling, strip }
+
+with test_tabs
+
+fn workshop_over(link: Str) -> BrowserTab {
+  tab = open_tab(link)
+  open_workshop(tab)
+  tab
+}
+
+test "the verdict follows a mark as it's moved" {
+  tab = workshop_over("/?scene=1")
+  expect ruling(tab) == "Par 2, in 2 ways."
+  nudge(tab, "Ada", "Mark", -3)
+  expect ruling(tab) == "Par 1, in 1 way."
+  tab.press("end")
+  expect ruling(tab) == "Par 3, in 20 ways."
+  nudge(tab, "Ada", "Mark", -9)
+  expect ruling(tab) == "Everyone is already parked."
+}
+
+test "the workshop opens on a copy of the scene at its start" {
+  tab = workshop_over("/?scene=8&film=9")
+  expect ruling(tab) == "Par 3, in 4 ways." and tab.value("Title") == "The Standoff"
+  tab.visit("/?scene=12")
+  open_workshop(tab)
+  expect ruling(tab) == "Par 4, in 6 ways." and tab.value("Map") == "town_square"
+  tab.click(role(:tab, "Clem"))
+  expect ["Street", "Spokes", "Speed", "Start", "Mark"].map(field => tab.value(field))
+    == ["2", "5", "1", "0", "5"]
+}
+
+test "each wheel's turns follow its spokes and speed, as wagons come and go" {
+  tab = workshop_over("/?scene=1")
+  expect tab.is_disabled("Remove Ada")
+  tab.click("Add a wagon")
+  tab.type("Spokes", "4")
+  tab.type("Speed", "2")
+  expect tab.texts(css(".turns tbody tr"))
+    == ["Ada +1 +2 +3 +4 tie −4 −3 −2 −1", "Bess +2 +4 +6 −7 −5 −3 −1 +1 +3"]
+  for _ in 0..2 { tab.click("Add a wagon") }
+  expect tab.is_disabled("Add a wagon")
+  for name in ["Dot", "Clem", "Ada"] {
+    tab.click(role(:tab, name))
+    tab.click("Remove {name}")
+  }
+
+  expect tab.texts(css(".turns tbody tr")) == ["Ada +2 +4 +6 −7 −5 −3 −1 +1 +3"]
+}
+
+test "another map or street keeps a wagon's start and mark on it" {
+  tab = workshop_over("/?scene=7")
+  expect tab.texts(css(".fittings label:first-child option"))
+    == ["First Street ↘", "First Avenue ↗"]
+  tab.type("Map", "Town Square")
+  expect (tab.value("Start"), tab.value("Mark")) == ("7", "9")
+  tab.type("Map", "High Street")
+  tab.press_in("Mark", "end")
+  expect tab.value("Mark") == "11"
+  tab.type("Street", "Second Avenue ↗")
+  expect tab.texts(css(".place small")) == ["square 7", "square 9"]
+}
+
+test "a title stops at forty characters, however long each is" {
+  tab = workshop_over("/")
+  letter = each("x", "🐴")
+  tab.type("Title", letter.repeat(42))
+  expect tab.value("Title") == letter.repeat(40)
+}
+
+test "Back closes the workshop, and each scene's draft lasts until a reload" {
+  tab = workshop_over("/?scene=2&film=1")
+  nudge(tab, "Bess", "Mark", 1)
+  expect ruling(tab) == "Par 2, in 1 way."
+  tab.back()
+  expect tab.count(css("dialog")) == 0 and strip(tab) == ["start", "gap 1", "spare"]
+
+  tab.click("Scenes")
+  tab.click(css(".title", text: "8. The Standoff"))
+  open_workshop(tab)
+  expect ruling(tab) == "Par 3, in 4 ways."
+  tab.type("Title", "Another")
+  tab.back()
+  tab.back()
+  open_workshop(tab)
+  expect ruling(tab) == "Par 2, in 1 way." and tab.value("Title") == "The Wrong Way"
+
+  tab.reload()
+  open_workshop(tab)
+  expect ruling(tab) == "Par 1, in 1 way."
+}
