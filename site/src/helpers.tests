@@ -77,7 +77,7 @@ pub data Framing { across: F64, down: F64, zoom: F64 }
 
 // Its streets meet at (5, 5), and with its margins it's 13.8 units wide, which fills the picture's
 // 800.
-const whole_crossroads = Framing { across: 10.0, down: -0.7, zoom: 800.0 / 13.8 }
+pub const whole_crossroads = Framing { across: 10.0, down: -0.7, zoom: 800.0 / 13.8 }
 
 // This is 15.8 units wide.
 pub const whole_town_square = Framing { across: 9.0, down: -0.7, zoom: 800.0 / 15.8 }

@@ -81,6 +81,25 @@ pub fn Lens.shows(self, foot: Point) -> Bool {
     and (foot.y - @center.y).abs() < picture_height / 2.0 / @zoom + 1.5
 }
 
+// The ground that's seen at this point of the picture.
+pub fn Lens.ground_at(self, seen: Point) -> Stance {
+  across = (seen.x - picture_width / 2.0) / @zoom + @center.x
+  nearness = ((seen.y - picture_height / 2.0) / @zoom + @center.y) / slope
+  Stance { x: (across + nearness) / 2.0, y: (across - nearness) / 2.0 }
+}
+
+// A square reaches half way to the next, but a finger on a phone can land a little off the street.
+const tap_reach = 0.9
+
+// The place on a street that a tap on this ground is meant for, or none if it's too far off.
+pub fn place_tapped(street: Street, ground: Stance) -> Int? {
+  along = if street.heading == :east { ground.x } else { ground.y }
+  place = along.round().to_int_clamped(street.first, street.last)
+  middle = stance_on(street, F64(place))
+  if max((ground.x - middle.x).abs(), (ground.y - middle.y).abs()) > tap_reach { return none }
+  place
+}
+
 pub fn Lens.aim(self, pen: Pen) {
   pen.translate(picture_width / 2.0, picture_height / 2.0)
   pen.scale(@zoom, @zoom)

@@ -8,6 +8,16 @@
   margin-left: auto;
 }
 
+.tapping {
+  display: grid;
+  grid-template-columns: minmax(0, 1fr) auto;
+  align-items: center;
+  gap: 0.5rem;
+  margin-top: 0.6rem;
+  font-size: 0.875rem;
+  line-height: 1.25;
+}
+
 .fittings {
   display: grid;
   grid-template-columns: minmax(0, 1fr) 4.3rem 4rem;

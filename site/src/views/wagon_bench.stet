@@ -7,7 +7,8 @@ import ../rules/scene { role_of }
 import ../rules/wheel { Wheel, all_speeds, all_spokes }
 import ../rules/words
 
-pub view WagonBench(edit chosen: Int) {
+// `tapped` is what a tap on the town places.
+pub view WagonBench(edit chosen: Int, edit tapped: Piece) {
   live count = draft.layout.wagons.size
 
   fn add_wagon() {
@@ -50,6 +51,14 @@ pub view WagonBench(edit chosen: Int) {
       </button>
     </div>
     <tabs.Panel id="wagons">
+      <div class="tapping" role="group" aria-labelledby="tapping">
+        <span id="tapping">"Tap the outlined street to place {role_of(@chosen).title}'s"</span>
+        <div class="segmented">
+          for piece in Piece.all {
+            <button aria-pressed={@tapped == piece} on.click={@tapped = piece}>{piece.name}</button>
+          }
+        </div>
+      </div>
       <Build number={@chosen}/>
       for piece in Piece.all { <PlaceSlider number={@chosen} piece={piece}/> }
     </tabs.Panel>

@@ -33,10 +33,15 @@ header {
   }
 }
 
+.town {
+  margin-inline: auto;
+  cursor: pointer;
+  touch-action: manipulation;
+}
+
 canvas {
   display: block;
   width: 100%;
-  margin-inline: auto;
   border-radius: 10px;
 }
 
@@ -94,7 +99,7 @@ canvas {
     display: block;
   }
 
-  canvas {
+  .town {
     max-width: max(20rem, 40dvh * 1.6);
   }
 

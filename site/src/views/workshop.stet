@@ -4,9 +4,9 @@ import icons { Icon }
 import widgets/dialog
 import ../draft
 import ../overlay
-import ../paint/lens { Pen }
+import ../paint/lens { Lens, Pen, Point, picture_width, place_tapped }
 import ../paint/picture
-import ../rules/layout { TownMap }
+import ../rules/layout { Piece, TownMap }
 import ../rules/scene { role_of }
 import ../rules/verdict { judge }
 import ../rules/wheel { all_gaps }
@@ -15,6 +15,7 @@ import ./wagon_bench { WagonBench }
 
 pub view Workshop() {
   var chosen = 0
+  var piece = Piece.mark
   live verdict = judge(draft.layout)
 
   <dialog.Dialog class="workshop" aria-label="Workshop" on.close={overlay.close()}>
@@ -26,7 +27,7 @@ pub view Workshop() {
     </header>
     <div class="benches">
       <div class="lot">
-        <Town chosen={@chosen}/>
+        <Town chosen={@chosen} piece={@piece}/>
         <div class="verdict"><p role="status">{words.ruling(@verdict)}</p></div>
       </div>
       <div class="controls">
@@ -42,14 +43,15 @@ pub view Workshop() {
             </select>
           </label>
         </div>
-        <WagonBench chosen={edit @chosen}/>
+        <WagonBench chosen={edit @chosen} tapped={edit @piece}/>
         <Turns/>
       </div>
     </div>
   </dialog.Dialog>
 }
 
-view Town(chosen: Int) {
+// A tap puts the chosen wagon's piece on a square of its street.
+view Town(chosen: Int, piece: Piece) {
   var canvas_pen: Pen? = none
 
   task paint {
@@ -60,14 +62,25 @@ view Town(chosen: Int) {
     picture.draw_layout(pen, draft.layout, chosen)
   }
 
-  <canvas
-    id="lot"
-    width="1600"
-    height="1000"
-    role="img"
-    aria-label="The town, on the map {draft.layout.map.title}"
-    on.mount={@canvas_pen = element.get_context("2d")}
-  ></canvas>
+  fn tap(event: PointerEvent) {
+    scale = picture_width / event.width
+    camera = Lens.fitting(draft.layout.map.streets)
+    ground = camera.ground_at(Point { x: event.x * scale, y: event.y * scale })
+    place = place_tapped(draft.layout.wagons[chosen].street, ground) else return
+    draft.change(it => it.place(chosen, piece, place))
+  }
+
+  // The keyboard has sliders for this.
+  <div class="town" role="presentation" on.click={tap(event)}>
+    <canvas
+      id="lot"
+      width="1600"
+      height="1000"
+      role="img"
+      aria-label="The town, on the map {draft.layout.map.title}"
+      on.mount={@canvas_pen = element.get_context("2d")}
+    ></canvas>
+  </div>
 }
 
 // The turn that each wheel seems to make at each gap.

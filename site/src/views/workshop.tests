@@ -1,5 +1,7 @@
-import test_tabs { BrowserTab, css, open_tab, role }
-import ../helpers { nudge, open_workshop, ruling, strip }
+import test_tabs { BrowserTab, css, open_blank_tab, open_tab, role }
+import ../helpers {
+  color_over, is_blue, is_red, nudge, open_workshop, ruling, strip, whole_crossroads,
+}
 
 with test_tabs
 
@@ -89,4 +91,44 @@ test "Back closes the workshop, and each scene's draft lasts until a reload" {
   tab.reload()
   open_workshop(tab)
   expect ruling(tab) == "Par 1, in 1 way."
+}
+
+// Touches a point of the crossroads' map.
+fn touch(tab: BrowserTab, x: F64, y: F64) {
+  scale = tab.bounding_box(css("#lot")).width / 800.0
+  (across, down) = whole_crossroads.locate(x, y, 0.0)
+  tab.finger_down(css("#lot"), across * scale, down * scale)
+  tab.finger_up()
+}
+
+test "on a phone, a tap places the chosen wagon's mark or start, on its own street" {
+  tab = open_blank_tab()
+  tab.add_touch_screen()
+  tab.resize(340, 640)
+  tab.visit("/?scene=2")
+  open_workshop(tab)
+  touch(tab, 5.0, 9.0)
+  expect ruling(tab) == "Par 1, in 1 way." and tab.value("Mark") == "7"
+
+  touch(tab, 5.0, 5.0)
+  tab.tap(role(:tab, "Bess"))
+  touch(tab, 5.3, 4.7)
+  expect ruling(tab) == "Ada and Bess have the same mark."
+  tab.tap("start")
+  touch(tab, 5.0, 5.0)
+  tab.tap(role(:tab, "Ada"))
+  touch(tab, 4.7, 5.0)
+  expect ruling(tab) == "Ada and Bess start on the same square."
+}
+
+test "the workshop's town shows each start and mark where it was put" {
+  tab = workshop_over("/?scene=2")
+  lot = css("#lot")
+  touch(tab, 9.0, 5.0)
+  expect is_red(color_over(tab, lot, 9.44, 5.0)) and not is_red(color_over(tab, lot, 7.44, 5.0))
+  tab.click(role(:tab, "Bess"))
+  tab.click("start")
+  touch(tab, 5.0, 0.0)
+  expect is_blue(color_over(tab, lot, 5.0, 0.1, up: 0.8))
+  expect not is_blue(color_over(tab, lot, 5.0, 8.1, up: 0.8))
 }
