@@ -198,12 +198,14 @@ test "nothing spills sideways at any stage of a shoot, or in any dialog, on any 
     ("/?scene=12&film=1583", "Watch the movie", "dialog .lobby"),
     ("/?scene=7", "Scenes", "dialog"),
     ("/?scene=7", "How it works", "dialog"),
+    ("/?scene=12", "Make a scene", "dialog .roster .tapping .fittings .turns"),
   ] {
     tab.visit(link)
+    if button == "Make a scene" { tab.click("Scenes") }
     tab.click(button)
 
-    // The layout changes just above 480 and 896.
-    for width in [320, 360, 480, 481, 896, 897, 1280] {
+    // The layout changes just above 480, 800 and 896.
+    for width in [320, 360, 480, 481, 801, 896, 897, 1280] {
       tab.resize(width, 640)
       spilling = "html {parts}".split(' ').list().filter(it => tab.overflows_horizontally(css(it)))
       expect spilling.is_empty()

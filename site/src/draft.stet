@@ -1,6 +1,7 @@
 // What's being made in the workshop. Each scene has a draft of its own, which starts as a copy of
 // it and lasts until the page is reloaded.
-import ./rules/design { longest_title }
+import ./rules/design { Design, longest_title, title_from }
+import ./rules/homemade { Homemade }
 import ./rules/layout { Layout }
 import ./studio
 
@@ -24,4 +25,9 @@ pub fn change(make_change: fn(edit Layout)) {
   var changed = copy @current
   make_change(edit changed.layout)
   @drafts[studio.slate.code()] = changed
+}
+
+// Returns none if it isn't playable.
+pub fn finished() -> Homemade? {
+  Homemade.checked(Design { title: title_from(@title), layout: @layout })
 }

@@ -87,18 +87,18 @@ pub fn ask_for_hint() {
 
 pub fn choose_gap(chosen: Gap) { @gap = chosen }
 
-fn address_of(shown: Film) -> Href { "?scene={@slate.code()}&film={film_code(shown)}" }
+fn address_of(named: Slate, code: Str) -> Href { "?scene={named.code()}&film={code}" }
 
 // It has only the scene and the film, whatever else is in the address.
-pub fn link() -> Text {
-  "{window.origin}{window.location.pathname}{address_of(@film)}"
+pub fn link(named: Slate, code: Str) -> Text {
+  "{window.origin}{window.location.pathname}{address_of(named, code)}"
 }
 
 // A finished film stays behind in the history, where Back finds it. Other trials are written over.
 fn keep(changed: Film) {
   if changed == @film { return }
   overlay.forget()
-  address = address_of(changed)
+  address = address_of(@slate, film_code(changed))
   if @film.is_finished() { router.step(address) } else { router.replace(address) }
 }
 
@@ -149,18 +149,21 @@ pub fn cut_to(kept: Size) {
 
 pub fn undo() { cut_to(max(@film.frames.size - 1, 0)) }
 
-// The scene that's already open keeps its film.
-pub fn open(chosen: Slate) {
+// Opens a scene with a blank film. One Back returns to the scene and film that were left.
+pub fn start(chosen: Slate) {
   address: Href = "?scene={chosen.code()}"
   if overlay.current is none {
-    if chosen != @slate { router.push(address) }
-  } else if chosen == @slate {
-    overlay.close()
+    router.push(address)
   } else {
     // The new scene takes over the overlay's step, and starts at the top as it would after a push.
     router.replace(address)
     window.scroll_to(0, 0)
   }
+}
+
+// The scene that's already open keeps its film.
+pub fn open(chosen: Slate) {
+  if chosen != @slate { start(chosen) } else if overlay.current is not none { overlay.close() }
 }
 
 pub fn open_next() { open(@slate.next(@archive.first_unfinished())) }

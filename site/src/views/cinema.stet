@@ -9,6 +9,7 @@ import ../movie/tune
 import ../overlay
 import ../paint/lens { Pen }
 import ../rules/film { Film }
+import ../rules/slate { film_code }
 import ../sound
 import ../studio
 import ./sound_switch { SoundSwitch }
@@ -74,7 +75,7 @@ pub view Cinema(films: List<Film>) {
 }
 
 fn copy_link() {
-  if await Clipboard.write(studio.link()) {
+  if await Clipboard.write(studio.link(studio.slate, film_code(studio.film))) {
     toasts.show("Copied. Whoever opens the link can watch this movie.", kind: :success)
   } else {
     toasts.show("This browser wouldn't copy it. The page's own address is the link.", kind: :error)

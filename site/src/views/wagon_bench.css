@@ -32,6 +32,10 @@
   min-height: 2.25rem;
 }
 
+.place > * {
+  grid-column: auto;
+}
+
 .place small {
   text-align: right;
 }

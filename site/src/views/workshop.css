@@ -52,8 +52,20 @@ canvas {
   min-height: 3.25rem;
 }
 
-.verdict p {
+.verdict > div {
   flex: 1;
+}
+
+.verdict small {
+  display: block;
+  color: var(--muted-foreground);
+}
+
+.fair {
+  color: var(--gold);
+}
+
+.verdict p {
   margin: 0;
   font: 700 1.1rem / 1.2 var(--font-heading);
 }
@@ -87,6 +99,16 @@ canvas {
 .turns th[scope="row"] {
   width: 2.8rem;
   text-align: left;
+}
+
+.finish {
+  display: grid;
+  grid-template-columns: 1fr 1fr;
+  gap: 0.5rem;
+}
+
+.finish button {
+  min-height: 2.75rem;
 }
 
 @media (max-width: 50rem) {

@@ -2,21 +2,24 @@
 import browser
 import icons { Icon }
 import widgets/dialog
+import widgets/toasts
 import ../draft
 import ../overlay
 import ../paint/lens { Lens, Pen, Point, picture_width, place_tapped }
 import ../paint/picture
-import ../rules/layout { Piece, TownMap }
+import ../rules/layout { Layout, Piece, TownMap }
 import ../rules/scene { role_of }
-import ../rules/verdict { judge }
+import ../rules/verdict { Verdict, fix_marks, judge }
 import ../rules/wheel { all_gaps }
 import ../rules/words
+import ../studio
 import ./wagon_bench { WagonBench }
 
 pub view Workshop() {
   var chosen = 0
   var piece = Piece.mark
   live verdict = judge(draft.layout)
+  live is_playable = @verdict is :playable(_, _)
 
   <dialog.Dialog class="workshop" aria-label="Workshop" on.close={overlay.close()}>
     <header>
@@ -28,7 +31,7 @@ pub view Workshop() {
     <div class="benches">
       <div class="lot">
         <Town chosen={@chosen} piece={@piece}/>
-        <div class="verdict"><p role="status">{words.ruling(@verdict)}</p></div>
+        <Ruling verdict={@verdict}/>
       </div>
       <div class="controls">
         <div class="billing">
@@ -45,9 +48,56 @@ pub view Workshop() {
         </div>
         <WagonBench chosen={edit @chosen} tapped={edit @piece}/>
         <Turns/>
+        <div class="finish">
+          <button disabled={not @is_playable} on.click={await copy_link()}>
+            <Icon name={icons.link}/> "Copy link"
+          </button>
+          <button class="primary" disabled={not @is_playable} on.click={play()}>
+            <Icon name={icons.play}/> "Play"
+          </button>
+        </div>
       </div>
     </div>
   </dialog.Dialog>
+}
+
+fn play() { studio.start(:homemade(draft.finished() else return)) }
+
+fn copy_link() {
+  made = draft.finished() else return
+  if await Clipboard.write(studio.link(:homemade(made), "")) {
+    toasts.show("Copied. Whoever opens the link can play this scene.", kind: :success)
+  } else {
+    toasts.show(
+      "This browser wouldn't copy it. Play it, and its address is the link.",
+      kind: :error,
+    )
+  }
+}
+
+view Ruling(verdict: Verdict) {
+  // The last layout that no marks could fix.
+  var hopeless: Layout? = none
+
+  fn fix() {
+    fixed = fix_marks(draft.layout) else {
+      @hopeless = draft.layout
+      return
+    }
+
+    draft.change((edit layout) => layout = fixed)
+  }
+
+  // This takes the focus when a fix has done away with the button.
+  <div class="verdict" tabindex="-1">
+    <div role="status">
+      <p class.fair={verdict is :playable(_, _)}>{words.ruling(verdict)}</p>
+      if @hopeless == draft.layout { <small>"No gap moves any wagon."</small> }
+    </div>
+    if verdict.blames_marks() {
+      <button class="small" on.click={fix()}>"Fix the marks"</button>
+    }
+  </div>
 }
 
 // A tap puts the chosen wagon's piece on a square of its street.

@@ -1,6 +1,7 @@
 import test_tabs { BrowserTab, css, open_blank_tab, open_tab, role }
 import ../helpers {
-  color_over, is_blue, is_red, nudge, open_workshop, ruling, strip, whole_crossroads,
+  color_over, homemade_code, is_blue, is_red, needs, nudge, open_workshop, ruling, shoot, status,
+  strip, whole_crossroads,
 }
 
 with test_tabs
@@ -114,11 +115,16 @@ test "on a phone, a tap places the chosen wagon's mark or start, on its own stre
   tab.tap(role(:tab, "Bess"))
   touch(tab, 5.3, 4.7)
   expect ruling(tab) == "Ada and Bess have the same mark."
+  expect tab.is_disabled("Play")
+    and tab.is_disabled("Copy link")
+    and tab.is_visible("Fix the marks")
   tab.tap("start")
   touch(tab, 5.0, 5.0)
   tab.tap(role(:tab, "Ada"))
   touch(tab, 4.7, 5.0)
   expect ruling(tab) == "Ada and Bess start on the same square."
+  expect tab.is_disabled("Play") and tab.is_disabled("Copy link")
+  expect not tab.is_visible("Fix the marks")
 }
 
 test "the workshop's town shows each start and mark where it was put" {
@@ -131,4 +137,75 @@ test "the workshop's town shows each start and mark where it was put" {
   touch(tab, 5.0, 0.0)
   expect is_blue(color_over(tab, lot, 5.0, 0.1, up: 0.8))
   expect not is_blue(color_over(tab, lot, 5.0, 8.1, up: 0.8))
+}
+
+test "a scene with a new wagon can be played to its end" {
+  tab = workshop_over("/?scene=1")
+  tab.click("Add a wagon")
+  for (field, choice) in [("Spokes", "4"), ("Speed", "3"), ("Start", "8"), ("Mark", "2")] {
+    tab.type(field, choice)
+  }
+
+  expect ruling(tab) == "Par 2, in 1 way." and not tab.is_visible("Fix the marks")
+  tab.type("Title", " ")
+  tab.click("Play")
+  expect tab.texts(css(".set h2")) == ["Homemade Untitled"]
+  expect needs(tab) == ["Ada needs +7", "Bess needs −6"] and status(tab) == "3 frames left."
+  tab.click("Hint")
+  expect status(tab) == "Try gap 4."
+  shoot(tab, [4, 4])
+  expect status(tab) == "All parked in 2 frames, the fewest possible!"
+}
+
+test "Fix the marks makes a scene playable" {
+  tab = workshop_over("/?scene=11")
+  tab.type("Speed", "5")
+  expect ruling(tab) == "This can't be finished in 4 frames." and tab.is_disabled("Play")
+  tab.click("Fix the marks")
+  expect ruling(tab) == "Par 4, in 1 way."
+  tab.click("Play")
+  expect needs(tab) == ["Ada needs +2", "Bess needs −2", "Clem needs +5", "Dot needs −4"]
+}
+
+test "Fix the marks changes nothing if no marks would do, and says so until the next change" {
+  tab = workshop_over("/?scene=1")
+  tab.type("Speed", "5")
+  tab.click("Fix the marks")
+  expect tab.is_visible("No gap moves any wagon.") and tab.value("Mark") == "8"
+  tab.type("Speed", "2")
+  expect not tab.is_visible("No gap moves any wagon.")
+}
+
+test "Play starts a blank film, and one Back returns to the film that was left" {
+  tab = workshop_over("/?scene=2&film=1")
+  nudge(tab, "Bess", "Mark", 1)
+  tab.back()
+  open_workshop(tab)
+  tab.click("Play")
+  expect needs(tab) == ["Ada needs +4", "Bess needs −5"]
+
+  // That goes for the very scene that's open too.
+  shoot(tab, [4])
+  open_workshop(tab)
+  tab.click("Play")
+  expect strip(tab) == ["start", "1", "2", "spare"]
+  tab.back()
+  expect tab.count(css("dialog")) == 0 and strip(tab) == ["start", "gap 4", "2", "spare"]
+  tab.back()
+  expect tab.count(css("dialog")) == 0 and tab.address() == "/?scene=2&film=1"
+}
+
+test "the workshop's link gives a friend the very title, and a blank film" {
+  title = "Hay & Oats #1, 50% ¡olé!"
+  tab = workshop_over("/?scene=2&film=1")
+  nudge(tab, "Bess", "Mark", 1)
+  tab.type("Title", title)
+  tab.click("Copy link")
+  link = "/?scene={homemade_code(title)}&film="
+  expect tab.copied()?.ends_with(link) == true and tab.has_text(css(".toast"), "Copied.")
+
+  friend = open_tab(link, browser: "friend")
+  expect friend.texts(css(".set h2")) == ["Homemade {title}"]
+  expect strip(friend) == ["start", "1", "2", "spare"]
+  expect needs(friend) == ["Ada needs +4", "Bess needs −5"]
 }
