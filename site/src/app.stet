@@ -1,8 +1,10 @@
 // Wagons on Film: a puzzle in which wagons roll whichever way their spokes appear to turn.
 import icons { Icon }
+import widgets/dialog
 import widgets/toasts
 import ./keys
 import ./overlay
+import ./shelf
 import ./sound
 import ./speaker { Speaker, WebAudio }
 import ./studio
@@ -17,7 +19,10 @@ import ./views/wheels { Wheels }
 import ./views/workshop { Workshop }
 
 // No handler can go round the archive's rule, and so lose a best film.
-claim never uses Storage.set except [studio.offer_to_archive, sound.toggle]
+claim never uses Storage.set except [studio.offer_to_archive, sound.toggle, shelf.save, shelf.remove]
+
+// A homemade scene is only removed once the player has said yes.
+claim before shelf.remove(_) { dialog.confirm returned true }
 
 // No note can go round the sound's switch. package.stet keeps the browser's audio to the speaker.
 claim never uses Speaker.play except [sound.tone]
@@ -53,6 +58,7 @@ view Page() {
       some(:cinema(films)) => <Cinema films={films}/>
       none => {}
     }
+    <dialog.ConfirmDialog/>
     <toasts.ToastList/>
   </div>
 }

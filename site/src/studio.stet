@@ -11,6 +11,7 @@ import ./rules/slate { SceneNumber, Slate, film_code, follow_link, read_film }
 import ./rules/solver { Hint }
 import ./rules/traffic { Roll }
 import ./rules/wheel { Gap }
+import ./shelf
 import ./sound
 
 // The slot is there as soon as the page opens, and other tabs hear of it. But it's one text, which
@@ -109,7 +110,14 @@ pub fn shoot() {
   if not longer.shoot(@gap) { return }
   shot_slate = @slate
   keep(longer)
-  if longer.is_finished() and shot_slate is :numbered(number) { offer_to_archive(number, longer) }
+  if longer.is_finished() {
+    match shot_slate {
+      :numbered(number) => offer_to_archive(number, longer)
+      :homemade(made) => shelf.offer(made, longer)
+      :improvised(_) => {}
+    }
+  }
+
   sound.shutter()
   play_out(longer, rolling_milliseconds(roll))
 }

@@ -47,6 +47,8 @@ li {
 .title {
   grid-column: 1 / -1;
   font: 700 1rem var(--font-heading);
+  white-space: pre-wrap;
+  overflow-wrap: anywhere;
 }
 
 .cast {
@@ -61,4 +63,10 @@ li {
 
 .earned {
   color: var(--gold);
+}
+
+.homemade li {
+  display: grid;
+  grid-template: 1fr auto / minmax(0, 1fr);
+  justify-items: end;
 }

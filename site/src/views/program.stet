@@ -3,15 +3,20 @@ import icons { Icon }
 import widgets/dialog
 import ../overlay
 import ../rules/archive { scene_numbers }
+import ../rules/film { Film }
 import ../rules/improvise { seed_count }
+import ../rules/keepsakes { Entry, entries }
 import ../rules/scene { role_of }
 import ../rules/scenes { scenes }
-import ../rules/slate { SceneNumber }
+import ../rules/slate { Slate }
+import ../shelf
 import ../studio
 
 pub view Program() {
   live finished = studio.archive.finished_films()
   live at_par = @finished.count(film => film.is_at_par())
+  live homemade = entries(shelf.kept)
+  live all_films = @finished + @homemade.filter_map(entry => entry.best)
 
   <dialog.Dialog class="program" aria-label="Scenes" on.close={overlay.close()}>
     <header>
@@ -28,7 +33,11 @@ pub view Program() {
     <ol>
       for number in scene_numbers() {
         <li>
-          <SceneButton number={number} on.open={studio.open(:numbered(number))}/>
+          <SceneButton
+            slate={:numbered(number)}
+            title="{number}. {scenes[number - 1].title}"
+            best={studio.archive.best(number)}
+          />
         </li>
       }
     </ol>
@@ -37,30 +46,61 @@ pub view Program() {
         <Icon name={icons.dices}/> "Improvise a scene"
       </button>
       <button on.click={overlay.open(:workshop)}><Icon name={icons.hammer}/> "Make a scene"</button>
-      <button disabled={@finished.is_empty()} on.click={overlay.open(:cinema(@finished))}>
+      <button disabled={@all_films.is_empty()} on.click={overlay.open(:cinema(@all_films))}>
         <Icon name={icons.projector}/> "Watch all my scenes"
       </button>
     </div>
+    <HomemadeList homemade={@homemade}/>
   </dialog.Dialog>
 }
 
-view SceneButton(number: SceneNumber, on.open) {
-  live scene = scenes[number - 1]
-  live best = studio.archive.best(number)
-  live is_current = studio.slate == :numbered(number)
+view HomemadeList(homemade: List<Entry>) {
+  // This takes the focus when an entry is removed.
+  <section class="homemade" aria-label="Homemade" tabindex="-1">
+    <h3>"Homemade"</h3>
+    if homemade.is_empty() {
+      <p class="muted">"Make a scene and play it, and it's kept here."</p>
+    }
+    <ol>
+      for entry in homemade {
+        title = entry.made.design.title
+        <li>
+          <SceneButton slate={:homemade(entry.made)} title={title} best={entry.best}/>
+          <button class="ghost small" aria-label="Remove {title}" on.click={await remove(entry)}>
+            <Icon name={icons.trash_2}/> "Remove"
+          </button>
+        </li>
+      }
+    </ol>
+  </section>
+}
+
+fn remove(entry: Entry) {
+  is_sure = await dialog.confirm(
+    "Remove “{entry.made.design.title}”?",
+    detail: "Its best film goes with it. Links to it will still work.",
+    accept: "Remove",
+    is_destructive: true,
+  )
+  if is_sure { shelf.remove(entry.code) }
+}
+
+view SceneButton(slate: Slate, title: Text, best: Film?) {
+  live cast = slate.scene().wagons.size
+  live is_current = studio.slate == slate
 
   <button
     class="plain scene"
     aria-current={if @is_current { "true" }}
     autofocus={@is_current}
-    on.click={on.open()}
+    on.click={studio.open(slate)}
   >
-    <span class="title">"{number}. {@scene.title}"</span>
+    <span class="title">{title}</span>
     <span class="cast" aria-hidden="true">
-      for i in 0..@scene.wagons.size { <b class="{role_of(i).name}">{role_of(i).initial}</b> }
+      for i in 0..@cast { <b class="{role_of(i).name}">{role_of(i).initial}</b> }
     </span>
-    <small class="record" class.earned={@best is not none}>
-      match @best {
+    <small class="record" class.earned={best is not none}>
+      match best {
         some(
           film
         ) => "{if film.is_at_par() { "★" } else { "✓" }} {film.frames.size.with_noun("frame", "frames")}"

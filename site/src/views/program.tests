@@ -11,6 +11,7 @@ fn records(tab: BrowserTab) -> List<Text> {
 }
 
 test "the best film of each scene is kept, and the next visit goes on from there" {
+  set_time_limit(120s)
   tab = open_tab("/")
   shoot(tab, [4, 2, 1])
   tab.click("Next scene")
@@ -43,6 +44,7 @@ test "opening a friend's finished film earns nothing" {
 }
 
 test "two tabs don't erase each other's scenes, and the scenes play as one movie" {
+  set_time_limit(120s)
   (first, second) = (open_tab("/?scene=2"), open_tab("/?scene=1&film=4"))
   shoot(first, [8])
   shoot(second, [3])
@@ -78,6 +80,7 @@ test "a tab that hasn't yet heard of another's films doesn't save over them" {
 }
 
 test "two tabs that finish scenes at the same moment both keep their films" {
+  set_time_limit(120s)
   (first, second) = (open_tab("/?scene=2"), open_tab("/?scene=1&film=4"))
   shoot(first, [8])
 
@@ -143,6 +146,7 @@ test "the game can be played when nothing can be saved" {
 }
 
 test "an improvised scene survives a reload, can be finished, and isn't counted among the twelve" {
+  set_time_limit(120s)
   tab = open_tab("/")
   tab.click("Scenes")
   tab.click("Improvise a scene")

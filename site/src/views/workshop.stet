@@ -12,6 +12,7 @@ import ../rules/scene { role_of }
 import ../rules/verdict { Verdict, fix_marks, judge }
 import ../rules/wheel { all_gaps }
 import ../rules/words
+import ../shelf
 import ../studio
 import ./wagon_bench { WagonBench }
 
@@ -61,7 +62,11 @@ pub view Workshop() {
   </dialog.Dialog>
 }
 
-fn play() { studio.start(:homemade(draft.finished() else return)) }
+fn play() {
+  made = draft.finished() else return
+  shelf.list(made)
+  studio.start(:homemade(made))
+}
 
 fn copy_link() {
   made = draft.finished() else return

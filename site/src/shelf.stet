@@ -1,0 +1,71 @@
+// The homemade scenes that are kept in this browser, and their films. Each keepsake is an empty
+// file with its name. Saving only adds one, so no tab can undo another's work.
+import browser
+import storage
+import widgets/toasts
+import ./rules/film { Film }
+import ./rules/homemade { Homemade }
+import ./rules/keepsakes { Keepsake, listing_for }
+import ./rules/slate { film_code }
+
+const folder = "homemade/"
+
+var saved = List<Keepsake>()
+
+// These show at once. One that the browser refuses is tried again with the next.
+var unsaved = List<Keepsake>()
+
+pub live kept = @saved + @unsaved
+
+live other_tabs = storage.watch(folder, on.outside_change: read())
+
+task first_read { read() }
+
+action read() {
+  restart if running
+
+  files = await Storage.files(folder) else return
+  @saved = files.filter_map(((key, _)) => Keepsake.parse(try key.strip_prefix(folder)))
+}
+
+pub fn list(made: Homemade) {
+  save(listing_for(@kept, made.design.code(), Clock.now().ms()))
+}
+
+// It's kept even if the scene isn't listed, since the list may not have been read yet.
+pub fn offer(made: Homemade, finished: Film) {
+  save(:film(made.design.code(), film_code(finished)))
+}
+
+action save(newest: Keepsake) {
+  overlap if running
+
+  claim before Storage.set_file(_, file) { file is not none }
+
+  @unsaved.push(newest)
+  for keepsake in copy @unsaved {
+    if not await Storage.set_file(folder + keepsake.name(), File([""], "keepsake")) {
+      toasts.show("That couldn't be saved in this browser. Copy its link to keep it.", kind: :error)
+      return
+    }
+
+    @unsaved.retain(it => it != keepsake)
+    @saved.push(keepsake)
+  }
+}
+
+// The scene's films go with it, even any that this tab has yet to hear of.
+pub action remove(code: Text) {
+  overlap if running
+
+  @unsaved.retain(it => it.scene() != code)
+  files = await Storage.files(folder + code) else []
+  for (key, _) in files {
+    if not await Storage.set_file(key, none) {
+      toasts.show("This browser wouldn't remove it.", kind: :error)
+      break
+    }
+  }
+
+  read()
+}

@@ -1,0 +1,154 @@
+import test_tabs { BrowserTab, becomes_true, css, open_tab, wait }
+import ./helpers { homemade_code, needs, nudge, open_workshop, ruling, shoot }
+
+with test_tabs
+
+// Each homemade scene's title and best film.
+fn shelved(tab: BrowserTab) -> List<Text> {
+  tab.click("Scenes")
+  (titles, records) = (tab.texts(css(".homemade .title")), tab.texts(css(".homemade .record")))
+  tab.click("Close")
+  List.filled_by(titles.size, i => "{titles[i]}: {records[i]}")
+}
+
+// Gaps 4 and 4 finish it at par, and 1, 3 and 4 with the spare frame.
+fn make_and_play(tab: BrowserTab, title: Str) {
+  tab.visit("/?scene=2")
+  open_workshop(tab)
+  nudge(tab, "Bess", "Mark", 1)
+  tab.type("Title", title)
+  tab.click("Play")
+}
+
+fn remove_first(tab: BrowserTab, answer: Str = "Remove") {
+  tab.click("Scenes")
+  tab.click(css(".homemade li:first-child .ghost"))
+  tab.click(css(".confirm button", text: answer))
+  tab.click("Close")
+}
+
+test "a scene is listed once with its best film, and any change makes another" {
+  set_time_limit(120s)
+  tab = open_tab("/")
+  make_and_play(tab, "Hay")
+  shoot(tab, [1, 3, 4])
+  tab.reload()
+  expect shelved(tab) == ["Hay: ✓ 3 frames"]
+  tab.click("Scenes")
+  expect tab.texts(css(".tally")) == ["0 of 12 finished, 0 in the fewest frames"]
+  tab.click("Close")
+  tab.click("Retake")
+  shoot(tab, [4, 4])
+  open_workshop(tab)
+  tab.click("Play")
+  shoot(tab, [1, 3, 4])
+  expect shelved(tab) == ["Hay: ★ 2 frames"]
+
+  open_workshop(tab)
+  nudge(tab, "Bess", "Mark", 1)
+  expect ruling(tab) == "Par 3, in 1 way."
+  tab.click("Play")
+  expect shelved(tab) == ["Hay: Not finished", "Hay: ★ 2 frames"]
+  remove_first(tab)
+  tab.reload()
+  expect shelved(tab) == ["Hay: ★ 2 frames"]
+  tab.click("Scenes")
+  tab.click(css(".homemade .scene"))
+  expect needs(tab) == ["Ada needs +4", "Bess needs −5"]
+}
+
+test "Remove asks first, and takes the best film too" {
+  set_time_limit(120s)
+  tab = open_tab("/")
+  make_and_play(tab, "Hay")
+  shoot(tab, [4, 4])
+  remove_first(tab, answer: "Cancel")
+  tab.click("Scenes")
+  tab.click("Remove Hay")
+  tab.back()
+  expect tab.count(css("dialog")) == 0 and shelved(tab) == ["Hay: ★ 2 frames"]
+  remove_first(tab)
+  expect shelved(tab) == []
+  make_and_play(tab, "Hay")
+  expect shelved(tab) == ["Hay: Not finished"]
+}
+
+test "a friend's link lists nothing and earns nothing, and nor does Copy link" {
+  set_time_limit(120s)
+  tab = open_tab("/?scene={homemade_code("Hay")}&film=44")
+  open_workshop(tab)
+  tab.click("Copy link")
+  tab.click("Close")
+  expect shelved(tab) == []
+  make_and_play(tab, "Hay")
+  expect shelved(tab) == ["Hay: Not finished"]
+}
+
+test "finishing a friend's scene doesn't list it, and its film shows once Play does" {
+  set_time_limit(120s)
+  tab = open_tab("/?scene={homemade_code("Hay")}&film=4")
+  shoot(tab, [4])
+  expect shelved(tab) == []
+  open_workshop(tab)
+  tab.click("Play")
+  expect shelved(tab) == ["Hay: ★ 2 frames"]
+}
+
+test "two tabs keep each other's scenes, and the shorter of two films shot at the same moment" {
+  set_time_limit(120s)
+  (first, second) = (open_tab("/"), open_tab("/"))
+  make_and_play(first, "Hay")
+  make_and_play(second, "Oats")
+  first.visit("/?scene={homemade_code("Hay")}&film=4")
+  second.visit("/?scene={homemade_code("Hay")}&film=13")
+  for tab in [first, second] { tab.press("4") }
+  for tab in [first, second] { tab.press("s") }
+  expect shelved(first) == ["Oats: Not finished", "Hay: ★ 2 frames"]
+  second.reload()
+  expect shelved(second) == ["Oats: Not finished", "Hay: ★ 2 frames"]
+}
+
+test "a file that makes no sense loses no other, and a listing that's found is shown" {
+  tab = open_tab("/")
+  make_and_play(tab, "Hay")
+  shoot(tab, [4, 4])
+  for name in ["", "h00z@1", "{homemade_code("Hay")}-1", "{homemade_code("Oats")}@1"] {
+    tab.store_file("homemade/{name}", "".bytes)
+  }
+
+  expect shelved(tab) == ["Hay: ★ 2 frames", "Oats: Not finished"]
+}
+
+test "the player is told of a scene that can't be saved, and it's saved once there's room" {
+  tab = open_tab("/?scene=2")
+  tab.set_storage_full(true)
+  open_workshop(tab)
+  tab.click("Play")
+  expect tab.has_text(css(".toast"), "couldn't be saved")
+  expect shelved(tab) == ["The Wrong Way: Not finished"]
+  tab.set_storage_full(false)
+  shoot(tab, [8])
+  tab.reload()
+  expect shelved(tab) == ["The Wrong Way: ★ 1 frame"]
+}
+
+test "Watch all my scenes plays the finished homemade ones after the written ones" {
+  set_time_limit(120s)
+  tab = open_tab("/")
+  make_and_play(tab, "Hay")
+  shoot(tab, [4, 4])
+  make_and_play(tab, "Oats")
+  tab.click("Scenes")
+  expect tab.is_enabled("Watch all my scenes")
+  tab.visit("/?scene=2")
+  shoot(tab, [8])
+  tab.click("Scenes")
+  tab.click("Watch all my scenes")
+  for card in [
+    "The Wrong Way starring Ada and Bess",
+    "Hay starring Ada and Bess",
+    "The End Shot in 3 frames. No wagon was harmed.",
+  ] {
+    expect becomes_true(30s, () => tab.name_of(css("#screen")) == card)
+  }
+}
