@@ -19,7 +19,12 @@ import ./views/wheels { Wheels }
 import ./views/workshop { Workshop }
 
 // No handler can go round the archive's rule, and so lose a best film.
-claim never uses Storage.set except [studio.offer_to_archive, sound.toggle, shelf.save, shelf.remove]
+claim never uses Storage.set except [
+  studio.offer_to_archive,
+  sound.toggle,
+  shelf.save,
+  shelf.remove,
+]
 
 // A homemade scene is only removed once the player has said yes.
 claim before shelf.remove(_) { dialog.confirm returned true }

@@ -1,5 +1,5 @@
 import test_tabs { becomes_true, css, open_blank_tab, open_tab, role }
-import ./helpers { homemade_code, needs, shoot, status, strip }
+import ./helpers { homemade_code, needs, open_workshop, shoot, status, strip }
 
 with test_tabs
 
@@ -218,4 +218,15 @@ test "random use never breaks the page" {
   tab = open_tab("/?scene=7")
   tab.set_frame_rate(4)
   tab.run_random_steps(60)
+}
+
+test "random use never breaks the workshop" {
+  set_time_limit(120s)
+  tab = open_blank_tab()
+  tab.set_frame_rate(4)
+  for _ in 0..4 {
+    tab.visit("/?scene=7")
+    open_workshop(tab)
+    tab.run_random_steps(20)
+  }
 }

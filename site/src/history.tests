@@ -2,7 +2,10 @@
 import random
 import test_tabs { BrowserTab, css, open_tab, wait }
 import ./helpers { needs, shoot, status, strip }
+import ./rules/design { Design }
 import ./rules/film { Film }
+import ./rules/homemade { Homemade }
+import ./rules/layout { Layout }
 import ./rules/slate { Slate }
 import ./rules/solver
 
@@ -156,6 +159,11 @@ data Trail {
   dialog: Text? = none,
   // A dialog was closed at the last place, so the browser still offers Forward there.
   has_closed_dialog: Bool = false,
+  finished: List<Slate> = [],
+}
+
+fn Trail.first_unfinished(self) -> Int {
+  List.filled_by(12, i => i + 1).first_where(number => not @finished.has(:numbered(number))) else 1
 }
 
 fn Trail.here(self) -> read Place { @places[@at] }
@@ -205,6 +213,8 @@ type Move =
   | escape
   | next_scene
   | choose_scene
+  | open_workshop
+  | play
 
 fn Trail.allows(self, move: Move, tab: BrowserTab) -> Bool {
   is_clear = @dialog is none
@@ -219,7 +229,8 @@ fn Trail.allows(self, move: Move, tab: BrowserTab) -> Bool {
     :watch_all => @dialog == "Scenes" and tab.is_enabled("Watch all my scenes")
     :close | :escape => not is_clear
     :next_scene => tab.count(next_scene_button(tab)) > 0
-    :choose_scene => @dialog == "Scenes"
+    :choose_scene | :open_workshop => @dialog == "Scenes"
+    :play => @dialog == "Workshop"
   }
 }
 
@@ -252,6 +263,7 @@ fn Trail.make(edit self, move: Move, tab: BrowserTab, edit dice: random.Rng) {
       gap = if solver.hint(@here().film) is some(:try_gap(best)) { best } else { 1 }
       shoot(tab, [gap])
       expect @places[@at].film.shoot(gap)
+      if @here().film.is_finished() { @finished.push(copy @here().slate) }
     }
     :undo => {
       if dice.below(2) == 0 { tab.click("Undo") } else { tab.press("z") }
@@ -281,12 +293,22 @@ fn Trail.make(edit self, move: Move, tab: BrowserTab, edit dice: random.Rng) {
     }
     :next_scene => {
       tab.click(next_scene_button(tab))
-      @go_on_to_scene(@here().slate.next(1))
+      @go_on_to_scene(@here().slate.next(@first_unfinished()))
     }
     :choose_scene => {
       scene = 1 + dice.below(2)
-      tab.click(css("li:nth-child({scene}) .scene"))
+      tab.click(css("dialog > ol li:nth-child({scene}) .scene"))
       if @here().slate == :numbered(scene) { @close() } else { @go_on_to_scene(:numbered(scene)) }
+    }
+    :open_workshop => {
+      tab.click("Make a scene")
+      @open("Workshop")
+    }
+    :play => {
+      tab.click("Play")
+      scene = copy @here().film.scene
+      made = Homemade.checked(Design { title: scene.title, layout: Layout.copying(scene) })
+      @go_on_to_scene(:homemade(made else panic("a copy isn't playable")))
     }
   }
 }
@@ -307,8 +329,10 @@ test "after any moves, Back and Forward lead where the model says" {
   }
 
   for _ in 0..50 {
-    // Shooting is made likelier, so that films get finished.
-    moves = (Move.all[..] + [Move.shoot, :shoot]).filter(move => trail.allows(move, tab))
+    // Shooting and playing are made likelier, so that films get finished and scenes get made.
+    moves = (Move.all[..] + [Move.shoot, :shoot, :open_workshop, :play, :play]).filter(
+      move => trail.allows(move, tab)
+    )
     trail.make(moves[dice.below(moves.size)], tab, edit dice)
     trail.expect_shown(tab)
   }

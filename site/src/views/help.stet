@@ -55,6 +55,10 @@ pub view Help() {
         <b>"Cut a finished film by mistake?"</b>
         " Your browser's Back button restores it, even if you've shot new frames since."
       </li>
+      <li>
+        <b>"Set a friend your own puzzle."</b>
+        " Make a scene, in Scenes, opens a workshop that checks it can be finished and gives you its link."
+      </li>
     </ul>
     <details>
       <summary>"Keys"</summary>

@@ -15,3 +15,9 @@ test "the help says that Back restores a finished film" with test_tabs {
   tab.click("How it works")
   expect tab.has_text(css("li", showing: "Cut a finished film"), "Back button restores it")
 }
+
+test "the help says where the workshop is" with test_tabs {
+  tab = open_tab("/")
+  tab.click("How it works")
+  expect tab.has_text(css("li", showing: "workshop"), "Make a scene, in Scenes")
+}
