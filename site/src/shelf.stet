@@ -17,13 +17,17 @@ var unsaved = List<Keepsake>()
 
 pub live kept = @saved + @unsaved
 
-live other_tabs = storage.watch(folder, on.outside_change: read())
+live other_tabs = storage.watch(folder, on.outside_change: read_again())
 
-task first_read { read() }
+task first_read { await read_files() }
 
-action read() {
+action read_again() {
   restart if running
 
+  await read_files()
+}
+
+fn read_files() {
   files = await Storage.files(folder) else return
   @saved = files.filter_map(((key, _)) => Keepsake.parse(try key.strip_prefix(folder)))
 }
@@ -59,13 +63,13 @@ pub action remove(code: Text) {
   overlap if running
 
   @unsaved.retain(it => it.scene() != code)
-  files = await Storage.files(folder + code) else []
-  for (key, _) in files {
-    if not await Storage.set_file(key, none) {
+  await read_files()
+  for keepsake in @saved.filter(it => it.scene() == code) {
+    if not await Storage.set_file(folder + keepsake.name(), none) {
       toasts.show("This browser wouldn't remove it.", kind: :error)
-      break
+      return
     }
-  }
 
-  read()
+    @saved.retain(it => it != keepsake)
+  }
 }
