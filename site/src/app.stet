@@ -26,9 +26,6 @@ claim never uses Storage.set except [
   shelf.remove,
 ]
 
-// A homemade scene is only removed once the player has said yes.
-claim before shelf.remove(_) { dialog.confirm returned true }
-
 // No note can go round the sound's switch. package.stet keeps the browser's audio to the speaker.
 claim never uses Speaker.play except [sound.tone]
 

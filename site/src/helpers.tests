@@ -61,7 +61,9 @@ pub fn open_workshop(tab: BrowserTab) {
 // Moves a wagon's "Start" or "Mark" by the keyboard, forward or else back.
 pub fn nudge(tab: BrowserTab, wagon: Str, piece: Str, squares: Int) {
   tab.click(role(:tab, wagon))
-  for _ in 0..squares.abs() { tab.press_in(piece, if squares > 0 { "right" } else { "left" }) }
+  for _ in 0..squares.abs() {
+    tab.press_in(piece, if squares > 0 { "right" } else { "left" })
+  }
 }
 
 pub fn ruling(tab: BrowserTab) -> Text { tab.texts(css(".verdict p")).join("") }

@@ -2,6 +2,7 @@
 // file with its name. Saving only adds one, so no tab can undo another's work.
 import browser
 import storage
+import widgets/dialog
 import widgets/toasts
 import ./rules/film { Film }
 import ./rules/homemade { Homemade }
@@ -59,8 +60,16 @@ action save(newest: Keepsake) {
 }
 
 // The scene's films go with it, even any that this tab has yet to hear of.
-pub action remove(code: Text) {
+pub action remove(code: Text, title: Text) {
   overlap if running
+
+  is_sure = await dialog.confirm(
+    "Remove “{title}”?",
+    detail: "Its best film goes with it. Links to it will still work.",
+    accept: "Remove",
+    is_destructive: true,
+  )
+  if not is_sure { return }
 
   @unsaved.retain(it => it.scene() != code)
   await read_files()

@@ -13,7 +13,7 @@ pub type Slate = numbered(SceneNumber) | improvised(Seed) | homemade(Homemade)
 
 pub fn Slate.parse(text: Str) -> Slate? {
   if text.strip_prefix("i") is some(seed) { return :improvised(try Seed.of(try seed.to_int())) }
-  if Design.parse(text) is some(design) { return :homemade(try Homemade.checked(design)) }
+  if Design.parse(text) is some(named) { return :homemade(try Homemade.checked(named)) }
   :numbered(try SceneNumber.of(try text.to_int()))
 }
 
@@ -25,7 +25,11 @@ pub fn Slate.code(self) -> Text {
   }
 }
 
-pub proof fn a_code_names_its_scene(slate: Slate) { claim Slate.parse(slate.code()) == slate }
+pub proof fn a_code_names_its_scene(slate: Slate) {
+  claim Slate.parse(slate.code()) == slate
+
+  if slate is :homemade(made) { design.a_code_names_its_design(made.design) }
+}
 
 pub fn Slate.label(self) -> Text {
   match self {

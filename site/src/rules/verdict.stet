@@ -1,5 +1,5 @@
 // Whether a layout makes a fair puzzle.
-import ./endings { Endings }
+import ./endings { Endings, can_reach }
 import ./layout { Layout }
 import ./scene { Par, highest_par }
 import ./town { Spot, Town }
@@ -12,7 +12,45 @@ pub type Verdict =
   | out_of_reach
   | playable(par: Par, ways: Int)
 
+// Whether some film of just this many frames leaves every wagon on its mark.
+pub spec fn finishes_in(layout: Layout, frames: Int) -> Bool {
+  can_reach(layout.wheels(), layout.starts(), layout.marks(), frames)
+}
+
+pub spec fn has_par(layout: Layout, par: Int) -> Bool {
+  are_apart(layout.starts())
+    and are_apart(layout.marks())
+    and finishes_in(layout, par)
+    and every fewer in 0..par { not finishes_in(layout, fewer) }
+}
+
+spec fn are_apart(spots: [Spot]) -> Bool {
+  every i in 0..spots.size {
+    every j in i + 1..spots.size { spots[i].square() != spots[j].square() }
+  }
+}
+
+spec fn is_first_clash(spots: [Spot], one: Int, other: Int) -> Bool {
+  0 <= one < other < spots.size
+    and spots[one].square() == spots[other].square()
+    and every i in 0..=one {
+      every j in i + 1..spots.size {
+        (i == one and j >= other) or spots[i].square() != spots[j].square()
+      }
+    }
+}
+
 pub fn judge(layout: Layout) -> Verdict {
+  spec is_clear = are_apart(layout.starts()) and are_apart(layout.marks())
+  claim match result {
+    :same_start(one, other) => is_first_clash(layout.starts(), one, other)
+    :same_mark(one, other) =>
+      are_apart(layout.starts()) and is_first_clash(layout.marks(), one, other)
+    :parked => is_clear and layout.starts() == layout.marks()
+    :out_of_reach => is_clear and every frames in 0..=4 { not finishes_in(layout, frames) }
+    :playable(par, _) => has_par(layout, par)
+  }
+
   (starts, marks) = (layout.starts(), layout.marks())
   if first_clash(starts) is some((one, other)) { return :same_start(one, other) }
   if first_clash(marks) is some((one, other)) { return :same_mark(one, other) }
@@ -20,7 +58,11 @@ pub fn judge(layout: Layout) -> Verdict {
 
   parked = Town(marks)
   var endings = Endings(layout.wheels(), Town(starts))
-  for frames in 1..=highest_par {
+  for frames in 1..highest_par + 1 {
+    invariant endings.wheels == layout.wheels() and endings.opening.spots == layout.starts()
+    invariant endings.frames == frames - 1
+    invariant every fewer in 0..frames { not finishes_in(layout, fewer) }
+
     endings.add_frame()
     if endings.ways.get(parked) is some(ways) { return :playable(frames, ways) }
   }
@@ -30,6 +72,12 @@ pub fn judge(layout: Layout) -> Verdict {
 
 // The first two that are on one square.
 fn first_clash(spots: [Spot]) -> (Int, Int)? {
+  claim if result is some((one, other)) {
+    is_first_clash(spots, one, other)
+  } else {
+    are_apart(spots)
+  }
+
   for one in 0..spots.size {
     for other in one + 1..spots.size {
       if spots[one].square() == spots[other].square() { return (one, other) }

@@ -66,23 +66,17 @@ view HomemadeList(homemade: List<Entry>) {
         title = entry.made.design.title
         <li>
           <SceneButton slate={:homemade(entry.made)} title={title} best={entry.best}/>
-          <button class="ghost small" aria-label="Remove {title}" on.click={await remove(entry)}>
+          <button
+            class="ghost small"
+            aria-label="Remove {title}"
+            on.click={shelf.remove(entry.code, title)}
+          >
             <Icon name={icons.trash_2}/> "Remove"
           </button>
         </li>
       }
     </ol>
   </section>
-}
-
-fn remove(entry: Entry) {
-  is_sure = await dialog.confirm(
-    "Remove “{entry.made.design.title}”?",
-    detail: "Its best film goes with it. Links to it will still work.",
-    accept: "Remove",
-    is_destructive: true,
-  )
-  if is_sure { shelf.remove(entry.code) }
 }
 
 view SceneButton(slate: Slate, title: Text, best: Film?) {
