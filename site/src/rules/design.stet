@@ -10,6 +10,8 @@ pub const longest_title = 40
 pub type Title = Text where 1 <= it.char_count() <= longest_title and unicode.trim(it) == it
 
 pub fn title_from(typed: Str) -> Title {
+  require typed.char_count() <= longest_title
+
   trimmed = unicode.trim(typed)
   if trimmed.is_empty() { "Untitled" } else { trimmed }
 }

@@ -46,29 +46,60 @@ pub data Entry { key code: Text, made: Homemade, made_at: Int, best: Film? }
 
 // The scenes that are listed, newest first. One that two tabs both listed is there once.
 pub fn entries(kept: [Keepsake]) -> List<Entry> {
+  // A listing is only passed over if its code isn't a playable scene.
+  claim every keepsake in kept {
+    if keepsake is :listing(code, _) and scene_named(code) is not none {
+      any entry in result { entry.code == code }
+    }
+  }
+
+  claim every entry in result {
+    entry.best == best_film(entry.made.scene(), entry.code, kept)
+  }
+
+  var found = List<Entry>()
+  listed = first_listings(kept)
+  for code, made_at in listed {
+    invariant every done, _ in listed {
+      if not _rest.has(done) and scene_named(done) is not none {
+        any entry in found { entry.code == done }
+      }
+    }
+
+    made = scene_named(code) else continue
+    found.push(Entry { code, made, made_at, best: best_film(made.scene(), code, kept) })
+  }
+
+  found.sorted_by(entry => -entry.made_at)
+}
+
+// When each scene was first listed.
+fn first_listings(kept: [Keepsake]) -> Map<Text, Int> {
+  claim every keepsake in kept {
+    if keepsake is :listing(code, _) { result.has(code) }
+  }
+
   var listed = Map<Text, Int>()
   for keepsake in kept {
     :listing(code, made_at) = keepsake else continue
     listed[code] = min(made_at, listed.get(code) else made_at)
   }
 
-  var found = List<Entry>()
-  for code, made_at in listed {
-    if entry_for(code, made_at, kept) is some(entry) { found.push(entry) }
-  }
-
-  found.sorted_by(entry => entry.made_at).reversed()
+  listed
 }
 
-fn entry_for(code: Str, made_at: Int, kept: [Keepsake]) -> Entry? {
-  made = try Homemade.checked(try Design.parse(code))
-  Entry { code, made, made_at, best: best_film(made.scene(), code, kept) }
-}
+fn scene_named(code: Str) -> Homemade? { Homemade.checked(try Design.parse(code)) }
 
 // A film is replayed, and only counts if it finishes the scene.
 fn best_film(scene: Scene, code: Str, kept: [Keepsake]) -> Film? {
+  claim if result is some(film) { film.scene == scene and film.is_finished() }
+  claim every keepsake in kept { is_as_good(result, scene, code, keepsake) }
+
   var best: Film? = none
-  for keepsake in kept {
+  for done, keepsake in kept {
+    invariant if best is some(film) { film.scene == scene and film.is_finished() }
+    invariant every i in 0..done { is_as_good(best, scene, code, kept[i]) }
+
     :film(of, gaps) = keepsake else continue
     if of != code { continue }
     film = read_film(scene, gaps)
@@ -78,4 +109,12 @@ fn best_film(scene: Scene, code: Str, kept: [Keepsake]) -> Film? {
   }
 
   best
+}
+
+// Whether `best` is no longer than this keepsake, if that's a film that finishes the scene.
+spec fn is_as_good(best: Film?, scene: Scene, code: Str, keepsake: Keepsake) -> Bool {
+  :film(of, gaps) = keepsake else return true
+  if of == code and read_film(scene, gaps) returns film and film.is_finished() {
+    best is some(shortest) and shortest.frames.size <= film.frames.size
+  }
 }

@@ -1,5 +1,5 @@
 // Whether a layout makes a fair puzzle.
-import ./endings { Endings, can_reach }
+import ./endings { Endings, can_reach, has_same_streets }
 import ./layout { Layout }
 import ./scene { Par, highest_par }
 import ./town { Spot, Town }
@@ -89,21 +89,73 @@ fn first_clash(spots: [Spot]) -> (Int, Int)? {
 
 pub fn Verdict.blames_marks(self) -> Bool { self is :same_mark(_, _) | :parked | :out_of_reach }
 
+// Whether marks on this town's spots would make the layout playable.
+spec fn would_do(layout: Layout, town: Town) -> Bool {
+  town.spots != layout.starts() and any frames in 1..=4 {
+    can_reach(layout.wheels(), layout.starts(), town.spots, frames)
+  }
+}
+
+spec fn squares_moved(from: [Spot], to: [Spot]) -> Int {
+  range_list(0, from.size).sum(i => (to[i].place - from[i].place).abs())
+}
+
 // The playable layout that takes the least moving of marks, or none if no marks would do.
 pub fn fix_marks(layout: Layout) -> Layout? {
-  opening = try Town.checked(layout.starts())
-  var endings = Endings(layout.wheels(), opening)
-  var choices = List<Town>()
-  for _ in 0..highest_par {
-    endings.add_frame()
-    choices += endings.ways.keys().filter(town => town != opening)
+  claim if result is some(fixed) {
+    fixed.map == layout.map
+      and fixed.wheels() == layout.wheels()
+      and fixed.starts() == layout.starts()
+      and are_apart(fixed.starts())
+      and are_apart(fixed.marks())
+      and fixed.marks() != fixed.starts()
+      and any frames in 1..=4 { finishes_in(fixed, frames) }
   }
 
+  claim every town: Town {
+    if are_apart(layout.starts()) and would_do(layout, town) {
+      result is some(fixed)
+        and squares_moved(layout.marks(), fixed.marks())
+          <= squares_moved(layout.marks(), town.spots)
+    }
+  }
+
+  opening = try Town.checked(layout.starts())
   marks = layout.marks()
-  nearest = try choices.min_by(town => squares_between(marks, town.spots))
+  nearest = try possible_marks(layout, opening).min_by(town => squares_between(marks, town.spots))
   layout.with_marks(nearest.spots)
 }
 
+fn possible_marks(layout: Layout, opening: Town) -> List<Town> {
+  require opening.spots == layout.starts()
+  claim every town: Town { result.has(town) == would_do(layout, town) }
+  claim every town in result { has_same_streets(opening, town) }
+
+  var endings = Endings(layout.wheels(), opening)
+  var found = List<Town>()
+  for done in 0..highest_par {
+    invariant endings.wheels == layout.wheels()
+      and endings.opening == opening
+      and endings.frames == done
+    invariant every town in found { has_same_streets(opening, town) }
+    invariant every town: Town {
+      found.has(town)
+        == (town != opening and any frames in 1..=done {
+          can_reach(layout.wheels(), layout.starts(), town.spots, frames)
+        })
+    }
+
+    endings.add_frame()
+    found += endings.ways.keys().filter(town => town != opening)
+  }
+
+  found
+}
+
 fn squares_between(from: [Spot], to: [Spot]) -> Int {
-  List.filled_by(from.size, i => (to[i].place - from[i].place).abs()).sum()
+  claim result == squares_moved(from, to)
+
+  var squares = 0
+  for i in 0..from.size { squares += (to[i].place - from[i].place).abs() }
+  squares
 }
