@@ -36,8 +36,6 @@ pub proof fn a_cut_code_names_nothing(design: Design, cut: Str) {
   claim if design.code() returns code and cut.size < code.size and code.starts_with(cut) {
     Design.parse(cut) is none
   }
-
-  if design.bytes() returns bytes { codec.hex_digits_match_bytes(bytes) }
 }
 
 const header_size = 2
@@ -96,7 +94,6 @@ fn read_design(bytes: [u8]) -> Design? {
 
   var wagons = List<Wagon>()
   for i in 0..count {
-    invariant wagons.size == i
     invariant every j in 0..i {
       spells_wagon(bytes, header_size + j * wagon_size, map, wagons[j])
     }

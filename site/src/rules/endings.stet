@@ -93,10 +93,6 @@ fn next_towns(wheels: [Wheel], town: Town) -> List<Town> {
 
   var towns = List<Town>()
   for gap in 1..longest_gap + 1 {
-    invariant every ending in towns {
-      leads_to(wheels, town, ending) and has_same_streets(town, ending)
-    }
-
     invariant every other: Roll {
       every earlier: Gap {
         if earlier < gap and other.start() == town and follows_gap(wheels, earlier, other) {
@@ -106,7 +102,6 @@ fn next_towns(wheels: [Wheel], town: Town) -> List<Town> {
     }
 
     roll = roll_on(wheels, town, gap)
-    prove follows_gap(wheels, gap, roll)
     prove every other: Roll {
       if other.start() == town and follows_gap(wheels, gap, other) { other.end() == roll.end() }
     } by {

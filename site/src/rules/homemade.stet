@@ -44,7 +44,6 @@ pub proof fn no_film_beats_par(made: Homemade, film: Film) {
   spec layout = made.design.layout
   a_film_reaches_its_towns(film, layout.wheels(), film.frames.size)
   prove film.scene.opening.spots == layout.starts()
-  prove film.town().spots == layout.marks()
 }
 
 proof fn a_film_reaches_its_towns(film: Film, wheels: [Wheel], frames: Int) {

@@ -96,10 +96,7 @@ fn best_film(scene: Scene, code: Str, kept: [Keepsake]) -> Film? {
   claim every keepsake in kept { is_as_good(result, scene, code, keepsake) }
 
   var best: Film? = none
-  for done, keepsake in kept {
-    invariant if best is some(film) { film.scene == scene and film.is_finished() }
-    invariant every i in 0..done { is_as_good(best, scene, code, kept[i]) }
-
+  for keepsake in kept {
     :film(of, gaps) = keepsake else continue
     if of != code { continue }
     film = read_film(scene, gaps)

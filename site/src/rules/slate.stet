@@ -28,6 +28,7 @@ pub fn Slate.code(self) -> Text {
 pub proof fn a_code_names_its_scene(slate: Slate) {
   claim Slate.parse(slate.code()) == slate
 
+  // The design reads back, and it can only have one par.
   if slate is :homemade(made) { design.a_code_names_its_design(made.design) }
 }
 

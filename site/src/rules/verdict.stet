@@ -137,7 +137,6 @@ fn possible_marks(layout: Layout, opening: Town) -> List<Town> {
     invariant endings.wheels == layout.wheels()
       and endings.opening == opening
       and endings.frames == done
-    invariant every town in found { has_same_streets(opening, town) }
     invariant every town: Town {
       found.has(town)
         == (town != opening and any frames in 1..=done {
