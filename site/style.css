@@ -59,6 +59,11 @@ h1 i {
   margin: 0.7rem 0 0;
 }
 
+/* The question may have a title that's one long word. */
+dialog.confirm {
+  overflow-wrap: anywhere;
+}
+
 main {
   display: grid;
   grid-template-columns: minmax(0, 1fr) 28rem;

@@ -204,8 +204,8 @@ test "nothing spills sideways at any stage of a shoot, or in any dialog, on any 
     if button == "Make a scene" { tab.click("Scenes") }
     tab.click(button)
 
-    // The layout changes just above 480, 800 and 896.
-    for width in [320, 360, 480, 481, 801, 896, 897, 1280] {
+    // The layout changes just above 480, 608 and 896.
+    for width in [320, 360, 480, 481, 609, 896, 897, 1280] {
       tab.resize(width, 640)
       spilling = "html {parts}".split(' ').list().filter(it => tab.overflows_horizontally(css(it)))
       expect spilling.is_empty()

@@ -1,4 +1,4 @@
-import test_tabs { BrowserTab, becomes_true, css, open_tab, wait }
+import test_tabs { BrowserTab, becomes_true, css, open_tab }
 import ./helpers { homemade_code, needs, nudge, open_workshop, ruling, shoot }
 
 with test_tabs
@@ -71,6 +71,15 @@ test "Remove asks first, and takes the best film too" {
   expect shelved(tab) == []
   make_and_play(tab, "Hay")
   expect shelved(tab) == ["Hay: Not finished"]
+}
+
+test "the widest title fits a phone, in the list and in Remove's question" {
+  tab = open_tab("/")
+  tab.resize(320, 640)
+  tab.store_file("homemade/{homemade_code("W".repeat(40))}@1", "".bytes)
+  tab.click("Scenes")
+  tab.click(css(".homemade .ghost"))
+  expect tab.count(css("dialog")) == 2 and not tab.overflows_horizontally(css("dialog"))
 }
 
 test "a friend's link lists nothing and earns nothing, and nor does Copy link" {

@@ -17,14 +17,14 @@ header {
 
 .benches {
   display: grid;
-  grid-template-columns: minmax(0, 1fr) 24rem;
+  grid-template-columns: minmax(0, 1fr) min(24rem, 52%);
   align-items: start;
   gap: 0 1rem;
   margin: 0;
 }
 
 /* The town and its verdict stay in sight while the controls scroll, if there's room for both. */
-@media (min-height: 32rem) {
+@media (min-height: 32rem), (width > 38rem) {
   .lot {
     position: sticky;
     top: 0;
@@ -34,6 +34,7 @@ header {
 }
 
 .town {
+  max-width: calc((100dvh - 7.25rem) * 1.6);
   margin-inline: auto;
   cursor: pointer;
   touch-action: manipulation;
@@ -111,7 +112,7 @@ canvas {
   min-height: 2.75rem;
 }
 
-@media (max-width: 50rem) {
+@media (max-width: 38rem) {
   .workshop {
     margin-top: 0.5rem;
     padding-inline: 0.6rem;
@@ -131,7 +132,7 @@ canvas {
 }
 
 /* A control that takes the focus is scrolled out from under the town. */
-@media (max-width: 50rem) and (min-height: 32rem) {
+@media (max-width: 38rem) and (min-height: 32rem) {
   .workshop {
     scroll-padding-top: calc(min(62.5vw, 40dvh) + 3.5rem);
   }
