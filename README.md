@@ -5,9 +5,9 @@ choose the gap between two frames, and every wagon rolls whichever way its spoke
 Park them all on their marks before the film runs out, and then watch the result as a silent movie.
 
 Choose a gap from 1 to 9, see where the pale ghosts land, and press **Shoot**. Undo, Retake and Hint
-are free. There are twelve written scenes and 999 improvised ones. The address holds the scene and
-your film, so a link shows a friend your movie. Your best film of each written scene is kept in the
-browser.
+are free. There are twelve written scenes and 999 improvised ones, and you can make your own. The
+address holds the scene and your film, so a link shows a friend your movie. Your homemade scenes are
+kept in the browser, and so is your best film of each written or homemade one.
 
     stet run --watch    # serves it at http://127.0.0.1:8080
     stet test           # runs the tests, for which it needs Chromium
@@ -114,14 +114,30 @@ These hold for every input, whenever the function returns.
 - A film never has more than its scene's frames, each frame starts where the last one ended, and a
   cut keeps the earlier frames as they were.
 - A scene is finished exactly when every wagon is on its mark, and no frame is shot after that.
-- The codes in a link read back as the same scene number or seed, and the same gaps. In the same
-  scene, those leave the wagons in the same places after every frame. That a number or seed still
-  gives the same scene, and that the codes get into the address and out again, are only tested.
+- The codes in a link read back as the same scene number, seed or homemade scene, and the same gaps.
+  In the same scene, those leave the wagons in the same places after every frame. That an old code
+  still gives the same scene, and that the codes get into the address and out again, are only tested.
 - A link's gaps are only ever played in the scene that it names. One that names no real scene gets
   none, and is marked as leading nowhere unless it has neither a scene nor a film. Taking those two
   from the address, and showing the film and the message, are only tested.
 
-**Best films**
+**Homemade scenes**
+
+- For every homemade scene, from any link, some run of as many gaps as its par leaves every wagon
+  on its mark, and no finished film is shorter. Every design that has a par from 1 to 4 is accepted.
+- A homemade scene's code reads back as the same title, map and wagons, and one that's cut short
+  anywhere reads as no design at all.
+- The verdict is the first of the five that's true, names the first such pair, and gives the true
+  par. The number of ways, and putting the verdict into words, are only tested.
+- A fix changes only marks, and leaves a scene that takes one to four frames. No other such marks
+  are fewer squares away in all. If the starts are apart, it only finds none when there are none.
+- Of the saved names that were read, each listing of a playable scene gets an entry, whose best film
+  is finished and is no longer than any finished one under that scene's code. The list's order, that
+  a scene is there only once, and writing and reading the names, are only tested.
+- Saving a homemade scene or its film never deletes a file. That Remove asks first, and takes only
+  its own scene, is only tested.
+
+**Best films of written scenes**
 
 - Offering a film never loses a scene's best film, or replaces it with a longer one.
 - Once a finished film is offered for its scene, that scene has a best film that's no longer, and
@@ -129,9 +145,9 @@ These hold for every input, whenever the function returns.
 - Each best film is saved twice: in one text with the others, and as a file of its own. When the
   two are put together, each scene has a film that's no longer than any finished one in either.
   Writing the files, and reading their names back, are only tested.
-- The compiler checks that only two functions write to the browser's storage: the one that offers a
-  film, and the sound's switch. What those two do, and that a finished film is offered, are only
-  tested.
+- The compiler checks that only four functions write to the browser's storage: the one that offers a
+  written scene's film, the two that save and remove homemade scenes, and the sound's switch. What
+  they write, and that a finished film is offered, are only tested.
 
 The proofs stop at the browser's storage, which can be full or cleared. If it's full, the player is
 told, and a film that couldn't be saved may be lost when the tab closes.
@@ -139,6 +155,9 @@ told, and a film that couldn't be saved may be lost when the tab closes.
 If a crash, damage or another tab's save spoils the saved text, the files bring the films back when
 the page is next opened. A film has only the text if the browser refuses files, or if a version
 without them saved it and no written scene has been finished since.
+
+Homemade scenes and their films are only kept as files. If the browser refuses one, the player is
+told, and it's tried again at the next save in that tab.
 
 **Sound**
 
@@ -158,6 +177,11 @@ without them saved it and no written scene has been finished since.
   film finds none that does. That also shows that the generator comes to an end for each seed.
 - Every scene still has the title, par, streets, wheels, starts and marks that it first had.
   rules/links.tests has their fingerprints, which mustn't be updated to make a change pass.
+- The verdict, with its number of ways, and the fix agree with trying every film on 150 random
+  layouts. Those that are playable can be shot at par, and in no fewer frames.
+- The workshop's controls, taps and drafts, Play and Copy link, and the Homemade list across reloads
+  and two tabs.
+- Which turns the chart flags, which marks get a badge, and that buildings fit the picture.
 - Following the hints finishes a written scene after any mistakes, and the solver agrees with trying
   every film on a sample of positions.
 - The order in which wagons are listed makes no difference, and they keep apart while they're drawn.
@@ -181,13 +205,16 @@ what they play, or what it sounds like.
 ## The code
 
 In site/src, rules/ has the game, with no vars or views. paint/ draws the town, movie/ edits and
-projects the movie, studio.stet has the state, overlay.stet has what's open over the scene, and
-views/ has the page's parts.
+projects the movie, studio.stet has the state, overlay.stet has what's open over the scene,
+draft.stet has the workshop's drafts, shelf.stet keeps homemade scenes, and views/ has the page's
+parts.
 
-The page uses Stet's look, icons, dialogs, toasts and shortcuts. It leaves these parts:
+The page uses Stet's look, icons, dialogs, tabs, toasts and shortcuts. It leaves these parts:
 
 - extra/data_table, because the chart of gaps is a group of radio buttons, in which you choose a
-  column. It has no rows to sort, filter or select.
+  column. It has no rows to sort, filter or select. Nor has the workshop's chart of turns, whose ten
+  narrow columns have to stay side by side on a phone.
+- storage.records for homemade scenes, because the claim about who writes to storage can't cover it.
 - extra/undo, because a film is already the list of its steps, and is kept in the address.
 - toasts for a bad link's message, which has to be there still when a link that was opened in a
   background tab is looked at.
