@@ -48,7 +48,8 @@ The brief left these open, so they were decided here:
   the first that can't be shot.
 - A scene's code always means the same puzzle, since links and saved films depend on it.
 - The chart flags each turn whose wagon would be stopped short, from where the wagons now stand.
-- A mark that a ghost or another wagon covers has its letter on a badge, in front of them.
+- A mark that a ghost or another wagon covers has its letter on a badge, in front of them, and not
+  on the ground.
 - The picture of the town shows every building whole. The movie's close-ups still crop it.
 
 ## Homemade scenes
@@ -59,12 +60,18 @@ else its par and how many films of that length finish it. **Fix the marks** make
 moving the marks the fewest squares. **Play** opens it and lists it in Scenes, and **Copy link**
 gives it to a friend.
 
+**Rename**, beside Remove in the list, gives a scene another title by the workshop's rules. It keeps
+its place and its best film. If it's open, the page and its address take the title, and the film so
+far stays. Changing a title in the workshop makes another scene.
+
 These must always hold:
 
 - Every homemade scene that opens can be finished in its par and no fewer frames, whatever its link
   says. A link whose scene is cut short, or isn't playable, leads nowhere.
-- A link gives the very scene and film that were copied, and older links mean what they did.
+- A link gives the very scene and film that were copied, and older links mean what they did. So it
+  has the title that it had when it was copied.
 - While the browser keeps its storage, only Remove loses a homemade scene or its best film.
+- Renaming never changes a scene's map, wagons or par.
 
 These were left open, and decided here:
 
@@ -79,6 +86,14 @@ These were left open, and decided here:
 - Finishing a friend's scene doesn't list it. The film is kept, and shows if Play lists it later.
 - Watch all my scenes plays the homemade ones in the list's order.
 - Once all twelve are finished, a homemade scene's Next scene is scene 1.
+- Renaming a scene to the title of a listed copy of the same puzzle makes them one entry. It's in
+  the renamed one's place, and has the better of their films.
+- After a renaming, the old title is another scene, like a friend's. A film that's finished from an
+  old link, or in another tab that still has it open, is kept for that title. Play lists it afresh.
+- Renaming adds no step to the history. Back from its question closes Scenes too, as from Remove's.
+  Until the page is reloaded, earlier steps of a renamed scene take the new title when Back or
+  Forward comes to them. After that they're like old links.
+- A scene's draft stays with it when it's renamed, and takes the new title unless it has its own.
 
 ## What's proved
 
