@@ -57,8 +57,12 @@ fn draw_ground(pen: Pen, roads: [Street], camera: Lens) {
 }
 
 fn draw_cast(pen: Pen, roads: [Street], wagons: [Wagon], poses: [Pose], next: Roll?) {
-  draw_markings(pen, wagons, next)
   standing = figures(roads, wagons, poses, next)
+  badges = List.filled_by(wagons.size, i => {
+    badge_place(i, stance_on(wagons[i].street, F64(wagons[i].mark)), standing)
+  })
+
+  draw_markings(pen, wagons, badges, next)
   for (stance, figure) in standing.sorted_by(it => it.0.nearness()) {
     match figure {
       :fence => streets.draw_fence(pen, stance)
@@ -76,15 +80,15 @@ fn draw_cast(pen: Pen, roads: [Street], wagons: [Wagon], poses: [Pose], next: Ro
     for i in 0..wagons.size { draw_stop_sign(pen, roll, i) }
   }
 
-  for i, wagon in wagons {
-    center = badge_place(i, stance_on(wagon.street, F64(wagon.mark)), standing) else continue
-    streets.draw_badge(pen, role_of(i), center)
+  for i, badge in badges {
+    if badge is some(center) { streets.draw_badge(pen, role_of(i), center) }
   }
 }
 
-fn draw_markings(pen: Pen, wagons: [Wagon], next: Roll?) {
+fn draw_markings(pen: Pen, wagons: [Wagon], badges: [Point?], next: Roll?) {
   for i, wagon in wagons {
-    streets.draw_mark(pen, role_of(i), stance_on(wagon.street, F64(wagon.mark)))
+    mark = stance_on(wagon.street, F64(wagon.mark))
+    streets.draw_mark(pen, role_of(i), mark, badges[i] is none)
   }
 
   if next is some(roll) {

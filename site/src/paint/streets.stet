@@ -50,15 +50,17 @@ pub fn draw_fence(pen: Pen, stance: Stance) {
   }
 }
 
-pub fn draw_mark(pen: Pen, role: Role, stance: Stance) {
+pub fn draw_mark(pen: Pen, role: Role, stance: Stance, has_letter: Bool) {
   paint = paint_of(role)
   polygon(pen, paint.color(light: 30.0), patch(stance, 0.44, 0.44))
   pen.close_path()
   stroke(pen, paint.color(), 0.05)
-  lettering(pen, paint.color(light: -8.0), role.initial, stance.at(0.0, 0.0, up: -0.03), 0.5)
+  if has_letter {
+    lettering(pen, paint.color(light: -8.0), role.initial, stance.at(0.0, 0.0, up: -0.03), 0.5)
+  }
 }
 
-// A mark's letter again, for when something hides the one on the ground.
+// A mark's letter goes here when something would hide it on the ground.
 pub fn draw_badge(pen: Pen, role: Role, center: Point) {
   paint = paint_of(role)
   oval(pen, paint.color(light: 40.0), center, 0.26, 0.26)

@@ -259,3 +259,21 @@ test "the letter of a mark can be read though another wagon stands on it" {
   tab = open_tab("/?scene=11&film=1")
   expect has_badge(tab, framing, 4.43, 4.57, it => it.r > it.g + 10 and (it.g - it.b).abs() < 20)
 }
+
+// Whether any of a mark's letter is on the ground, in the half of it that's away from the badge.
+fn has_ground_letter(tab: BrowserTab, x: F64, y: F64) -> Bool {
+  scale = tab.bounding_box(css("#town")).width / 800.0
+  (across, down) = whole_town_square.locate(x, y, 0.0)
+  step = 0.04 * whole_town_square.zoom
+  List.filled_by(15, i => (F64(-(i % 5)) * step, F64(-(i / 5)) * step)).any(((right, below)) => {
+    is_dark(tab.color_at(css("#town"), (across + right) * scale, (down + below) * scale))
+  })
+}
+
+test "a mark that has a badge has no letter on the ground, and the others keep theirs" {
+  tab = open_tab("/?scene=12")
+  ada_bess_dot = [(7.0, 3.0), (2.0, 6.0), (6.0, 8.0)]
+  expect ada_bess_dot.all(((x, y)) => has_ground_letter(tab, x, y))
+  tab.click("Gap 5")
+  expect ada_bess_dot.map(((x, y)) => has_ground_letter(tab, x, y)) == [true, false, true]
+}
