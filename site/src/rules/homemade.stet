@@ -1,6 +1,6 @@
 // A design that has been judged playable. Its par is always worked out, and never read from a link
 // or from storage.
-import ./design { Design }
+import ./design { Design, Title }
 import ./endings { can_reach, follows_gap, has_same_streets }
 import ./film { Film }
 import ./scene { Par, Scene }
@@ -20,6 +20,13 @@ pub fn Homemade.checked(take design: Design) -> Homemade? {
 
   :playable(par, _) = judge(design.layout) else return none
   Homemade { design, par }
+}
+
+pub fn Homemade.retitled(self, take title: Title) -> Homemade {
+  claim result.design.title == title
+  claim result.design.layout == @design.layout and result.par == @par
+
+  Homemade { design: Design { ..@design, title }, par: @par }
 }
 
 pub fn Homemade.scene(self) -> Scene {

@@ -42,6 +42,28 @@ pub fn listing_for(kept: [Keepsake], scene: Str, now: Int) -> Keepsake {
   :listing(scene, made_at)
 }
 
+// The same place in the list, or the same gaps, for another scene.
+fn Keepsake.moved_to(self, scene: Str) -> Keepsake {
+  match self {
+    :listing(_, made_at) => :listing(scene, made_at)
+    :film(_, gaps) => :film(scene, gaps)
+  }
+}
+
+fn Keepsake.lists(self, scene: Str) -> Bool { self is :listing(code, _) and code == scene }
+
+// A title is part of a scene's code, so a renaming moves the scene's keepsakes to another code.
+pub data Renaming { added: List<Keepsake> = [], superseded: List<Keepsake> = [] }
+
+// A scene that already has the new code keeps its films, and gives up its place in the list.
+pub fn renaming(kept: [Keepsake], from: Str, to: Str) -> Renaming {
+  if not kept.any(it => it.lists(from)) { return Renaming {} }
+
+  added = kept.filter(it => it.scene() == from).map(it => it.moved_to(to))
+  superseded = kept.filter(it => (it.scene() == from or it.lists(to)) and not added.has(it))
+  Renaming { added, superseded }
+}
+
 pub data Entry { key code: Text, made: Homemade, made_at: Int, best: Film? }
 
 // The scenes that are listed, newest first. One that two tabs both listed is there once.

@@ -35,6 +35,40 @@ test "a new scene goes first whatever the clock says, and a listed one keeps its
   expect listing_for(kept, homemade_code("Older"), 900) == kept[1]
 }
 
+fn renamed(kept: [Keepsake], from: Str, to: Str) -> List<Keepsake> {
+  change = renaming(kept, homemade_code(from), homemade_code(to))
+  (kept + change.added[..]).filter(it => not change.superseded.has(it))
+}
+
+fn three_scenes() -> List<Keepsake> {
+  [
+    listing("Corn", 9),
+    listing("Hay", 5),
+    listing("Hay", 12),
+    film("Hay", "134"),
+    listing("Rye", 1),
+    film("Rye", "44"),
+  ]
+}
+
+test "a renamed scene keeps its place and its films, and leaves none under its old title" {
+  kept = renamed(three_scenes(), "Hay", "Oats")
+  expect listed(kept) == [("Corn", none), ("Oats", 3), ("Rye", 2)]
+  expect not kept.any(it => it.scene() == homemade_code("Hay"))
+  expect listed(renamed(kept, "Oats", "Hay")) == listed(three_scenes())
+}
+
+test "two copies of a puzzle under one title are one, in the renamed one's place" {
+  expect listed(renamed(three_scenes(), "Corn", "Rye")) == [("Rye", 2), ("Hay", 3)]
+  expect listed(renamed(three_scenes(), "Rye", "Hay")) == [("Corn", none), ("Hay", 2)]
+  expect listed(renamed([listing("Hay", 1), listing("Rye", 1)], "Hay", "Rye")) == [("Rye", none)]
+}
+
+test "nothing changes if the title is the same, or the scene isn't listed" {
+  kept = three_scenes() + [film("Friend", "44")]
+  expect listed(renamed(kept, each("Hay", "Friend"), "Hay")) == listed(kept)
+}
+
 // People have files with such names, so their form mustn't change.
 expect Keepsake.parse("h00z@1500") == :listing("h00z", 1500)
 expect Keepsake.parse("h00z-44") == :film("h00z", "44")
