@@ -23,6 +23,7 @@ claim never uses Storage.set except [
   studio.offer_to_archive,
   sound.toggle,
   shelf.save,
+  shelf.delete_superseded,
   shelf.remove,
 ]
 

@@ -66,6 +66,23 @@ pub fn nudge(tab: BrowserTab, wagon: Str, piece: Str, squares: Int) {
   }
 }
 
+// Each homemade scene's title and best film.
+pub fn shelved(tab: BrowserTab) -> List<Text> {
+  tab.click("Scenes")
+  (titles, records) = (tab.texts(css(".homemade .title")), tab.texts(css(".homemade .record")))
+  tab.click("Close")
+  List.filled_by(titles.size, i => "{titles[i]}: {records[i]}")
+}
+
+// Gaps 4 and 4 finish it at par, and 1, 3 and 4 with the spare frame.
+pub fn make_and_play(tab: BrowserTab, title: Str) {
+  tab.visit("/?scene=2")
+  open_workshop(tab)
+  nudge(tab, "Bess", "Mark", 1)
+  tab.type("Title", title)
+  tab.click("Play")
+}
+
 pub fn ruling(tab: BrowserTab) -> Text { tab.texts(css(".verdict p")).join("") }
 
 pub fn needs(tab: BrowserTab) -> List<Text> { tab.texts(css(".need")) }

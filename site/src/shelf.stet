@@ -6,7 +6,7 @@ import widgets/dialog
 import widgets/toasts
 import ./rules/film { Film }
 import ./rules/homemade { Homemade }
-import ./rules/keepsakes { Keepsake, listing_for }
+import ./rules/keepsakes { Keepsake, listing_for, renaming }
 import ./rules/slate { film_code }
 
 const folder = "homemade/"
@@ -16,7 +16,11 @@ var saved = List<Keepsake>()
 // These show at once. One that the browser refuses is tried again with the next.
 var unsaved = List<Keepsake>()
 
-pub live kept = @saved + @unsaved
+// A renaming hides these at once. Their files stay until those that replace them are saved, so
+// that a refusal or a crash can't lose the scene.
+var superseded = List<Keepsake>()
+
+pub live kept = (@saved + @unsaved).filter(it => not @superseded.has(it))
 
 live other_tabs = storage.watch(folder, on.outside_change: read_again())
 
@@ -34,21 +38,39 @@ fn read_files() {
 }
 
 pub fn list(made: Homemade) {
-  save(listing_for(@kept, made.design.code(), Clock.now().ms()))
+  keep([listing_for(@kept, made.design.code(), Clock.now().ms())])
 }
 
 // It's kept even if the scene isn't listed, since the list may not have been read yet.
 pub fn offer(made: Homemade, finished: Film) {
-  save(:film(made.design.code(), film_code(finished)))
+  keep([:film(made.design.code(), film_code(finished))])
 }
 
-action save(newest: Keepsake) {
-  overlap if running
+pub fn rename(from: Homemade, to: Homemade) {
+  change = renaming(@kept, from.design.code(), to.design.code())
+  @unsaved.retain(it => not change.superseded.has(it))
+  @superseded += change.superseded
+  keep(change.added)
+}
 
+fn keep(newest: [Keepsake]) {
+  @superseded.retain(it => not newest.has(it))
+  @unsaved += newest
+  update_files()
+}
+
+// One runs at a time, or it could write a file that the next has just deleted.
+action update_files() {
+  queue if running
+
+  await save()
+  await delete_superseded()
+}
+
+fn save() {
   claim before Storage.set_file(_, file) { file is not none }
 
-  @unsaved.push(newest)
-  for keepsake in copy @unsaved {
+  while copy @unsaved.first() is some(keepsake) {
     if not await Storage.set_file(folder + keepsake.name(), File([""], "keepsake")) {
       toasts.show("That couldn't be saved in this browser. Copy its link to keep it.", kind: :error)
       return
@@ -56,6 +78,18 @@ action save(newest: Keepsake) {
 
     @unsaved.retain(it => it != keepsake)
     @saved.push(keepsake)
+  }
+}
+
+fn delete_superseded() {
+  while @unsaved.is_empty() and copy @superseded.first() is some(keepsake) {
+    if not await Storage.set_file(folder + keepsake.name(), none) {
+      toasts.show("This browser wouldn't remove the old title.", kind: :error)
+      return
+    }
+
+    @saved.retain(it => it != keepsake)
+    @superseded.retain(it => it != keepsake)
   }
 }
 
@@ -73,7 +107,7 @@ pub action remove(code: Text, title: Text) {
 
   @unsaved.retain(it => it.scene() != code)
   await read_files()
-  for keepsake in @saved.filter(it => it.scene() == code) {
+  for keepsake in @kept.filter(it => it.scene() == code) {
     if not await Storage.set_file(folder + keepsake.name(), none) {
       toasts.show("This browser wouldn't remove it.", kind: :error)
       return
@@ -81,4 +115,7 @@ pub action remove(code: Text, title: Text) {
 
     @saved.retain(it => it != keepsake)
   }
+
+  // If its renaming was never saved, it still has files under the old title.
+  if not @superseded.is_empty() { update_files() }
 }

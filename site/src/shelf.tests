@@ -1,28 +1,13 @@
 import test_tabs { BrowserTab, becomes_true, css, open_tab }
-import ./helpers { homemade_code, needs, nudge, open_workshop, ruling, shoot }
+import ./helpers {
+  homemade_code, make_and_play, needs, nudge, open_workshop, ruling, shelved, shoot,
+}
 
 with test_tabs
 
-// Each homemade scene's title and best film.
-fn shelved(tab: BrowserTab) -> List<Text> {
-  tab.click("Scenes")
-  (titles, records) = (tab.texts(css(".homemade .title")), tab.texts(css(".homemade .record")))
-  tab.click("Close")
-  List.filled_by(titles.size, i => "{titles[i]}: {records[i]}")
-}
-
-// Gaps 4 and 4 finish it at par, and 1, 3 and 4 with the spare frame.
-fn make_and_play(tab: BrowserTab, title: Str) {
-  tab.visit("/?scene=2")
-  open_workshop(tab)
-  nudge(tab, "Bess", "Mark", 1)
-  tab.type("Title", title)
-  tab.click("Play")
-}
-
 fn remove_first(tab: BrowserTab, answer: Str = "Remove") {
   tab.click("Scenes")
-  tab.click(css(".homemade li:first-child .ghost"))
+  tab.click(css(".homemade li:first-child .remove"))
   tab.click(css(".confirm button", text: answer))
   tab.click("Close")
 }
@@ -78,7 +63,7 @@ test "the widest title fits a phone, in the list and in Remove's question" {
   tab.resize(320, 640)
   tab.store_file("homemade/{homemade_code("W".repeat(40))}@1", "".bytes)
   tab.click("Scenes")
-  tab.click(css(".homemade .ghost"))
+  tab.click(css(".homemade .remove"))
   expect tab.count(css("dialog")) == 2 and not tab.overflows_horizontally(css("dialog"))
 }
 

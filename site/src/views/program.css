@@ -70,3 +70,9 @@ li {
   grid-template: 1fr auto / minmax(0, 1fr);
   justify-items: end;
 }
+
+.upkeep {
+  display: flex;
+  flex-wrap: wrap;
+  justify-content: end;
+}

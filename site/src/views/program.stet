@@ -11,6 +11,7 @@ import ../rules/scenes { scenes }
 import ../rules/slate { Slate }
 import ../shelf
 import ../studio
+import ./rename { Rename }
 
 pub view Program() {
   live finished = studio.archive.finished_films()
@@ -62,21 +63,36 @@ view HomemadeList(homemade: List<Entry>) {
       <p class="muted">"Make a scene and play it, and it's kept here."</p>
     }
     <ol>
-      for entry in homemade {
-        title = entry.made.design.title
-        <li>
-          <SceneButton slate={:homemade(entry.made)} title={title} best={entry.best}/>
-          <button
-            class="ghost small"
-            aria-label="Remove {title}"
-            on.click={shelf.remove(entry.code, title)}
-          >
-            <Icon name={icons.trash_2}/> "Remove"
-          </button>
-        </li>
-      }
+      for entry in homemade { <HomemadeEntry entry={entry}/> }
     </ol>
   </section>
+}
+
+view HomemadeEntry(entry: Entry) {
+  var is_renaming = false
+  live title = entry.made.design.title
+
+  <li>
+    <SceneButton slate={:homemade(entry.made)} title={@title} best={entry.best}/>
+    <div class="upkeep">
+      <button
+        id="rename-{entry.code}"
+        class="ghost small rename"
+        aria-label="Rename {@title}"
+        on.click={@is_renaming = true}
+      >
+        <Icon name={icons.pencil}/> "Rename"
+      </button>
+      <button
+        class="ghost small remove"
+        aria-label="Remove {@title}"
+        on.click={shelf.remove(entry.code, @title)}
+      >
+        <Icon name={icons.trash_2}/> "Remove"
+      </button>
+    </div>
+    if @is_renaming { <Rename made={entry.made} on.close={@is_renaming = false}/> }
+  </li>
 }
 
 view SceneButton(slate: Slate, title: Text, best: Film?) {

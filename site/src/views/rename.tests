@@ -1,0 +1,143 @@
+import test_tabs { BrowserTab, becomes_true, css, open_blank_tab, open_tab }
+import ../helpers { make_and_play, needs, open_workshop, shelved, shoot, status }
+
+with test_tabs
+
+// Gives a title to the entry at this place in the list, and leaves Scenes open.
+fn rename(tab: BrowserTab, title: Str, place: Int = 1) {
+  if tab.count(css("dialog")) == 0 { tab.click("Scenes") }
+  tab.click(css(".homemade li:nth-child({place}) .rename"))
+  tab.type("Title", title)
+  tab.press("enter")
+}
+
+fn titles(tab: BrowserTab) -> List<Text> { tab.texts(css(".homemade .title")) }
+
+fn heading(tab: BrowserTab) -> Text { tab.texts(css(".set h2")).join("") }
+
+fn make_hay() -> BrowserTab {
+  tab = open_tab("/")
+  make_and_play(tab, "Hay")
+  tab
+}
+
+test "a renamed scene keeps its best film, and has its new title wherever it's shown" {
+  set_time_limit(120s)
+  tab = make_hay()
+  shoot(tab, [4, 4])
+  tab.click("Scenes")
+  tab.click(css(".title", text: "1. A Stranger Rolls In"))
+  rename(tab, "Oats")
+  expect titles(tab) == ["Oats"] and tab.texts(css(".homemade .record")) == ["★ 2 frames"]
+  tab.reload()
+  expect shelved(tab) == ["Oats: ★ 2 frames"] and tab.address() == "/?scene=1"
+
+  tab.click("Scenes")
+  tab.click("Watch all my scenes")
+  expect becomes_true(5s, () => tab.name_of(css("#screen")) == "Oats starring Ada and Bess")
+  tab.set_frame_rate(12)
+  expect becomes_true(60s, () => {
+    tab.name_of(css("#screen")) == "The End Shot in 2 frames. No wagon was harmed."
+  })
+
+  tab.click("Close")
+  tab.click("Scenes")
+  tab.click(css(".homemade .scene"))
+  expect heading(tab) == "Homemade Oats" and status(tab) == "3 frames left."
+  expect needs(tab) == ["Ada needs +4", "Bess needs −5"]
+}
+
+test "an entry keeps its place, and different puzzles may share a title" {
+  set_time_limit(120s)
+  tab = make_hay()
+  for (scene, title) in [(1, "Barley"), (8, "Corn")] {
+    tab.visit("/?scene={scene}")
+    open_workshop(tab)
+    tab.type("Title", title)
+    tab.click("Play")
+  }
+
+  tab.click("Scenes")
+  expect titles(tab) == ["Corn", "Barley", "Hay"]
+  rename(tab, "Hay", place: 2)
+  expect titles(tab) == ["Corn", "Hay", "Hay"]
+  expect tab.texts(css(".homemade li:nth-child(2) .cast b")) == ["A"]
+  tab.click(css(".homemade li:nth-child(2) .remove"))
+  tab.click(css(".confirm button", text: "Remove"))
+  tab.reload()
+  tab.click("Scenes")
+  expect titles(tab) == ["Corn", "Hay"]
+  expect tab.texts(css(".homemade li:nth-child(2) .cast b")) == ["A", "B"]
+}
+
+test "Cancel, Escape and Back change nothing" {
+  set_time_limit(120s)
+  tab = make_hay()
+  tab.click("Scenes")
+  for way_out in ["Cancel", "Escape", "Back"] {
+    tab.click("Rename Hay")
+    expect tab.value("Title") == "Hay"
+    tab.type("Title", "Oats")
+    match way_out {
+      "Cancel" => tab.click("Cancel")
+      "Escape" => tab.press("escape")
+      else => {
+        tab.back()
+        expect tab.count(css("dialog")) == 0
+        tab.forward()
+      }
+    }
+
+    expect tab.count(css("dialog")) == 1 and titles(tab) == ["Hay"]
+    expect heading(tab) == "Homemade Hay"
+  }
+}
+
+test "a new title follows the workshop's rules" {
+  set_time_limit(120s)
+  tab = make_hay()
+  for (typed, listed) in [
+    (" Hay ", "Hay"),
+    ("  Hay & Oats #1, 50% ¡olé!  ", "Hay & Oats #1, 50% ¡olé!"),
+    ("   ", "Untitled"),
+    ("x".repeat(41), "x".repeat(40)),
+    ("🐴".repeat(41), "🐴".repeat(40)),
+  ] {
+    rename(tab, typed)
+    expect titles(tab) == [listed] and tab.count(css("dialog")) == 1
+    expect tab.attribute(css(".rename"), "aria-label") == "Rename {listed}"
+  }
+}
+
+test "the keyboard can rename a scene, and ends where it began" {
+  tab = make_hay()
+  if each(true, false) { tab.visit("/?scene=1") }
+  tab.click("Scenes")
+  tab.press_in("Rename Hay", "enter")
+  tab.press("escape")
+  expect tab.is_focused("Rename Hay")
+  tab.press("enter")
+
+  // These replace the old title, and aren't taken for shortcuts.
+  for key in ["4", "s", "enter"] { tab.press(key) }
+  expect titles(tab) == ["4s"] and tab.is_focused("Rename 4s")
+  expect status(tab) == "3 frames left."
+}
+
+test "on a narrow phone, the widest title's Rename and Remove can be tapped" {
+  tab = open_blank_tab()
+  tab.add_touch_screen()
+  tab.resize(320, 640)
+  make_and_play(tab, "Hay")
+  widest = "W".repeat(40)
+  rename(tab, widest)
+  for button in ["Rename {widest}", "Remove {widest}"] {
+    tab.tap(button)
+    expect tab.count(css("dialog")) == 2
+    for part in ["html", ".program", "dialog:not(.program)"] {
+      expect not tab.overflows_horizontally(css(part))
+    }
+
+    tab.tap("Cancel")
+  }
+}
