@@ -150,7 +150,8 @@ test "each finished film that's cut by the keyboard has a step of its own" {
   expect strip(tab) == ["start", "gap 4", "gap 3", "spare"]
 }
 
-data Place { slate: Slate, film: Film }
+// `renamed` is the scene that it'll show when it's next come to, if that has another title.
+data Place { slate: Slate, film: Film, renamed: Slate? = none }
 
 // A plain model of the history: the places that Back and Forward lead to, and where the player is.
 data Trail {
@@ -177,7 +178,17 @@ fn Trail.go_on_to(edit self, place: Place) {
 }
 
 fn Trail.go_on_to_scene(edit self, slate: Slate) {
+  for edit place in @places {
+    if place.slate == slate { place.renamed = none }
+  }
+
   @go_on_to(Place { slate, film: Film(slate.scene()) })
+}
+
+fn Trail.take_new_title(edit self) {
+  slate = copy @here().renamed else return
+  film = Film.replay(slate.scene(), @here().film.gaps()) else panic("the film didn't fit")
+  @places[@at] = Place { slate, film }
 }
 
 // Only a finished film is worth a step.
@@ -215,6 +226,7 @@ type Move =
   | choose_scene
   | open_workshop
   | play
+  | rename
 
 fn Trail.allows(self, move: Move, tab: BrowserTab) -> Bool {
   is_clear = @dialog is none
@@ -231,8 +243,11 @@ fn Trail.allows(self, move: Move, tab: BrowserTab) -> Bool {
     :next_scene => tab.count(next_scene_button(tab)) > 0
     :choose_scene | :open_workshop => @dialog == "Scenes"
     :play => @dialog == "Workshop"
+    :rename => tab.count(css(rename_open_scene)) > 0
   }
 }
+
+const rename_open_scene = ".homemade li:has([aria-current]) .rename"
 
 fn next_scene_button(tab: BrowserTab) -> Text {
   css(if has_dialog(tab) { "dialog button" } else { "button" }, text: "Next scene")
@@ -258,6 +273,7 @@ fn Trail.make(edit self, move: Move, tab: BrowserTab, edit dice: random.Rng) {
     :reload => {
       tab.reload()
       @close()
+      for edit place in @places { place.renamed = none }
     }
     :shoot => {
       gap = if solver.hint(@here().film) is some(:try_gap(best)) { best } else { 1 }
@@ -310,12 +326,27 @@ fn Trail.make(edit self, move: Move, tab: BrowserTab, edit dice: random.Rng) {
       made = Homemade.checked(Design { title: scene.title, layout: Layout.copying(scene) })
       @go_on_to_scene(:homemade(made else panic("a copy isn't playable")))
     }
+    :rename => {
+      title = "Take {dice.below(3)}"
+      tab.click(css(rename_open_scene))
+      tab.type("Title", title)
+      tab.press("enter")
+      before = copy @here().slate
+      :homemade(made) = before else panic("a written scene has a Rename")
+      for edit place in @places {
+        if (place.renamed else place.slate) == before {
+          place.renamed = :homemade(made.retitled(title))
+        }
+      }
+    }
   }
+
+  @take_new_title()
 }
 
 fn Trail.expect_shown(self, tab: BrowserTab) {
   expect dialog_name(tab) == @dialog
-  expect heading(tab) == @here().slate.label()
+  expect tab.texts(css(".set h2")) == ["{@here().slate.label()} {@here().film.scene.title}"]
   expect strip(tab).filter(still => still.starts_with("gap"))
     == @here().film.gaps().map(gap => "gap {gap}")
 }
@@ -329,10 +360,10 @@ test "after any moves, Back and Forward lead where the model says" {
   }
 
   for _ in 0..50 {
-    // Shooting and playing are made likelier, so that films get finished and scenes get made.
-    moves = (Move.all[..] + [Move.shoot, :shoot, :open_workshop, :play, :play]).filter(
-      move => trail.allows(move, tab)
-    )
+    // Some are made likelier, so that films get finished, and scenes get made and renamed.
+    moves = (
+      Move.all[..] + [Move.shoot, :shoot, :open_workshop, :play, :play, :rename, :rename, :rename]
+    ).filter(move => trail.allows(move, tab))
     trail.make(moves[dice.below(moves.size)], tab, edit dice)
     trail.expect_shown(tab)
   }

@@ -11,7 +11,9 @@ live is_marked = router.fragment() == mark
 // This outlasts a closing, so that Forward can reopen it.
 var latest: Overlay? = none
 
-pub live current: Overlay? = if @is_marked { @latest } else { none }
+var is_readdressing = false
+
+pub live current: Overlay? = if @is_marked or @is_readdressing { @latest } else { none }
 
 // One that's opened from another takes over its step.
 pub fn open(overlay: Overlay) {
@@ -21,6 +23,19 @@ pub fn open(overlay: Overlay) {
 
 // This goes Back, unless a link led straight to the mark, which is then just dropped.
 pub fn close() { router.return_to(router.with_current_query("?")) }
+
+// Gives another address to the open overlay's step, and to the scene's step under it. A browser can
+// only rewrite the step that it's at, so this goes Back and then on again, with the overlay open.
+pub fn readdress(address: Href) {
+  @is_readdressing = true
+
+  // After `close`, the address would read as changed before the browser had really gone Back.
+  Nav.back()
+  await until not @is_marked
+  router.replace(address)
+  router.step("#{mark}")
+  @is_readdressing = false
+}
 
 // The step that a closed overlay leaves ahead has the film as it was then. Once that has changed,
 // Forward mustn't reopen it, or Back would change the film behind it.

@@ -91,7 +91,9 @@ view HomemadeEntry(entry: Entry) {
         <Icon name={icons.trash_2}/> "Remove"
       </button>
     </div>
-    if @is_renaming { <Rename made={entry.made} on.close={@is_renaming = false}/> }
+    if @is_renaming {
+      <Rename made={entry.made} on.close={@is_renaming = false}/>
+    }
   </li>
 }
 

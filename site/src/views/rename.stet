@@ -4,15 +4,20 @@ import widgets/dialog
 import ../rules/design { longest_title, title_from }
 import ../rules/homemade { Homemade }
 import ../shelf
+import ../studio
 
 pub view Rename(made: Homemade, on.close) {
   var typed: Text = made.design.title
 
   fn confirm() {
     renamed = made.retitled(title_from(@typed))
+    if renamed != made {
+      // This dialog stays up meanwhile, so that nothing else can be chosen while the history moves.
+      await studio.rename(made, renamed)
+      shelf.rename(made, renamed)
+    }
+
     on.close()
-    if renamed == made { return }
-    shelf.rename(made, renamed)
 
     // The entry is drawn afresh under its new code, so the button that had the focus has gone.
     Window.focus("rename-{renamed.design.code()}")
@@ -20,7 +25,7 @@ pub view Rename(made: Homemade, on.close) {
 
   <dialog.Dialog aria-label="Rename scene" on.close={on.close()}>
     <h2>"Rename scene"</h2>
-    <form on.submit={confirm()}>
+    <form on.submit={await confirm()}>
       <label>
         "Title"
         <input

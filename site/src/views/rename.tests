@@ -1,5 +1,7 @@
 import test_tabs { BrowserTab, becomes_true, css, open_blank_tab, open_tab }
-import ../helpers { make_and_play, needs, open_workshop, shelved, shoot, status }
+import ../helpers {
+  homemade_code, make_and_play, needs, open_workshop, shelved, shoot, status, strip,
+}
 
 with test_tabs
 
@@ -140,4 +142,111 @@ test "on a narrow phone, the widest title's Rename and Remove can be tapped" {
 
     tab.tap("Cancel")
   }
+}
+
+fn address(title: Str, film: Str) -> Text { "/?scene={homemade_code(title)}&film={film}" }
+
+test "the open scene takes its new title and keeps its film, however Scenes is left" {
+  set_time_limit(120s)
+  tab = make_hay()
+  shoot(tab, [4])
+  rename(tab, "Oats")
+  expect heading(tab) == "Homemade Oats" and tab.address() == address("Oats", "4") + "#dialog"
+  match each("Close", "Back", "reload", "choose it", "choose another") {
+    "Close" => tab.click("Close")
+    "Back" => tab.back()
+    "reload" => tab.reload()
+    "choose it" => tab.click(css(".homemade .scene"))
+    else => {
+      tab.click(css(".title", text: "8. The Standoff"))
+      tab.reload()
+      tab.back()
+    }
+  }
+
+  for _ in 0..2 {
+    expect tab.count(css("dialog")) == 0 and tab.address() == address("Oats", "4")
+    expect heading(tab) == "Homemade Oats" and status(tab) == "2 frames left."
+    expect strip(tab) == ["start", "gap 4", "2", "spare"]
+    tab.reload()
+  }
+
+  shoot(tab, [4])
+  expect status(tab) == "All parked in 2 frames, the fewest possible!"
+  expect shelved(tab) == ["Oats: ★ 2 frames"]
+
+  // The renaming has left no step of its own.
+  tab.back()
+  expect tab.address() == "/?scene=2"
+}
+
+fn copy_movie_link(tab: BrowserTab) -> Text {
+  tab.click("Watch the movie")
+  tab.click("Copy link")
+  tab.click("Close")
+  link = tab.copied() else panic("nothing was copied")
+  "/?{link.cut('?').1 else ""}"
+}
+
+test "a link gives the title that it had when it was copied" {
+  set_time_limit(120s)
+  tab = make_hay()
+  shoot(tab, [4, 4])
+  first = copy_movie_link(tab)
+  rename(tab, "Oats")
+  tab.click("Close")
+  second = copy_movie_link(tab)
+  friend = open_blank_tab(browser: "friend")
+  for (viewer, link, title) in [
+    (friend, first, "Hay"),
+    (friend, second, "Oats"),
+    (tab, first, "Hay"),
+  ] {
+    viewer.visit(link)
+    expect heading(viewer) == "Homemade {title}"
+    expect status(viewer) == "All parked in 2 frames, the fewest possible!"
+  }
+
+  expect shelved(tab) == ["Oats: ★ 2 frames"]
+}
+
+test "a renamed scene's best film can be bettered, and the workshop still makes another scene" {
+  set_time_limit(120s)
+  tab = make_hay()
+  shoot(tab, [1, 3, 4])
+  rename(tab, "Oats")
+  tab.click("Close")
+  expect shelved(tab) == ["Oats: ✓ 3 frames"]
+  tab.click("Retake")
+  shoot(tab, [4, 4])
+  expect shelved(tab) == ["Oats: ★ 2 frames"]
+
+  // That goes for the title that it used to have, too.
+  title = each("Rye", "Hay")
+  open_workshop(tab)
+  tab.type("Title", title)
+  tab.click("Play")
+  expect heading(tab) == "Homemade {title}"
+  expect shelved(tab) == ["{title}: Not finished", "Oats: ★ 2 frames"]
+}
+
+test "Back restores a film that was cut before a renaming, under the latest title" {
+  set_time_limit(120s)
+  tab = make_hay()
+  shoot(tab, [4, 4])
+  tab.click("Retake")
+  latest = each("Rye", "Hay")
+  for title in ["Oats", latest] { rename(tab, title) }
+  tab.click("Close")
+  tab.back()
+  expect tab.count(css("dialog")) == 0 and tab.address() == address(latest, "44")
+  tab.forward()
+  expect tab.count(css("dialog")) == 0 and tab.address() == address(latest, "")
+}
+
+test "renaming one scene leaves an open copy with another title as it is" {
+  tab = make_hay()
+  make_and_play(tab, "Rye")
+  rename(tab, "Oats", place: 2)
+  expect titles(tab) == ["Rye", "Oats"] and heading(tab) == "Homemade Rye"
 }
