@@ -27,6 +27,13 @@ pub fn change(make_change: fn(edit Layout)) {
   @drafts[studio.slate.code()] = changed
 }
 
+// A draft goes with its scene, and takes the new title unless it has been given another.
+pub fn rename(from: Homemade, to: Homemade) {
+  var moved = @drafts.swap_remove(from.design.code()) else return
+  if moved.title == from.design.title { moved.title = to.design.title }
+  @drafts[to.design.code()] = moved
+}
+
 // Returns none if it isn't playable.
 pub fn finished() -> Homemade? {
   Homemade.checked(Design { title: title_from(@title), layout: @layout })

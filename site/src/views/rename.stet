@@ -1,6 +1,7 @@
 // Asks for a homemade scene's new title.
 import browser
 import widgets/dialog
+import ../draft
 import ../rules/design { longest_title, title_from }
 import ../rules/homemade { Homemade }
 import ../shelf
@@ -15,6 +16,7 @@ pub view Rename(made: Homemade, on.close) {
       // This dialog stays up meanwhile, so that nothing else can be chosen while the history moves.
       await studio.rename(made, renamed)
       shelf.rename(made, renamed)
+      draft.rename(made, renamed)
     }
 
     on.close()

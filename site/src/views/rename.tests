@@ -1,6 +1,6 @@
 import test_tabs { BrowserTab, becomes_true, css, open_blank_tab, open_tab }
 import ../helpers {
-  homemade_code, make_and_play, needs, open_workshop, shelved, shoot, status, strip,
+  homemade_code, make_and_play, needs, nudge, open_workshop, ruling, shelved, shoot, status, strip,
 }
 
 with test_tabs
@@ -249,4 +249,17 @@ test "renaming one scene leaves an open copy with another title as it is" {
   make_and_play(tab, "Rye")
   rename(tab, "Oats", place: 2)
   expect titles(tab) == ["Rye", "Oats"] and heading(tab) == "Homemade Rye"
+}
+
+test "a scene's draft stays with it, and takes the new title unless it has its own" {
+  set_time_limit(120s)
+  (drafted, expected) = each(("Hay", "Oats"), ("Rye", "Rye"))
+  tab = make_hay()
+  open_workshop(tab)
+  nudge(tab, "Bess", "Mark", 1)
+  tab.type("Title", drafted)
+  tab.click("Close")
+  rename(tab, "Oats")
+  tab.click("Make a scene")
+  expect tab.value("Title") == expected and ruling(tab) == "Par 3, in 1 way."
 }
