@@ -83,6 +83,14 @@ pub fn make_and_play(tab: BrowserTab, title: Str) {
   tab.click("Play")
 }
 
+// Gives a title to the entry at this place in the list, and leaves Scenes open.
+pub fn rename_entry(tab: BrowserTab, title: Str, place: Int = 1) {
+  if tab.count(css("dialog")) == 0 { tab.click("Scenes") }
+  tab.click(css(".homemade li:nth-child({place}) .rename"))
+  tab.type("Title", title)
+  tab.press("enter")
+}
+
 pub fn ruling(tab: BrowserTab) -> Text { tab.texts(css(".verdict p")).join("") }
 
 pub fn needs(tab: BrowserTab) -> List<Text> { tab.texts(css(".need")) }

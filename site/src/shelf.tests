@@ -1,6 +1,6 @@
 import test_tabs { BrowserTab, becomes_true, css, open_tab }
 import ./helpers {
-  homemade_code, make_and_play, needs, nudge, open_workshop, ruling, shelved, shoot,
+  homemade_code, make_and_play, needs, nudge, open_workshop, rename_entry, ruling, shelved, shoot,
 }
 
 with test_tabs
@@ -145,4 +145,111 @@ test "Watch all my scenes plays the finished homemade ones after the written one
   ] {
     expect becomes_true(30s, () => tab.name_of(css("#screen")) == card)
   }
+}
+
+// Scene 1 is open, and the list has Hay, with a star.
+fn open_with_hay() -> BrowserTab {
+  tab = open_tab("/?scene=1")
+  for ending in ["@5", "-44"] {
+    tab.store_file("homemade/{homemade_code("Hay")}{ending}", "".bytes)
+  }
+
+  tab
+}
+
+fn shelved_after_reload(tab: BrowserTab) -> List<Text> {
+  tab.reload()
+  shelved(tab)
+}
+
+test "renaming a scene to the title of its own copy leaves one entry, with the better film" {
+  set_time_limit(120s)
+  tab = open_with_hay()
+  for (title, ending) in [("Corn", "@7"), ("Oats", "@9"), ("Oats", "-134")] {
+    tab.store_file("homemade/{homemade_code(title)}{ending}", "".bytes)
+  }
+
+  (title, place, expected) = each(
+    ("Hay", 1, "Hay: ★ 2 frames, Corn: Not finished"),
+    ("Oats", 3, "Corn: Not finished, Oats: ★ 2 frames"),
+  )
+  rename_entry(tab, title, place: place)
+  tab.click("Close")
+  expect shelved(tab).join(", ") == expected and shelved_after_reload(tab).join(", ") == expected
+}
+
+test "a renaming that can't be saved loses nothing, and is saved once there's room" {
+  set_time_limit(120s)
+  tab = open_with_hay()
+  latest = each("Rye", "Hay")
+  tab.set_storage_full(true)
+  for title in ["Oats", latest] { rename_entry(tab, title) }
+  expect tab.texts(css(".toast")).any(it => it.contains("couldn't be saved"))
+  tab.click("Close")
+  expect shelved(tab) == ["{latest}: ★ 2 frames"]
+  expect shelved(open_tab("/")) == ["Hay: ★ 2 frames"]
+
+  tab.set_storage_full(false)
+  open_workshop(tab)
+  tab.click("Play")
+  expect shelved_after_reload(tab) == ["A Stranger Rolls In: Not finished", "{latest}: ★ 2 frames"]
+}
+
+test "removing a scene whose renaming wasn't saved doesn't bring its old title back" {
+  tab = open_with_hay()
+  tab.set_storage_full(true)
+  rename_entry(tab, "Oats")
+  tab.click("Close")
+  remove_first(tab)
+  expect shelved_after_reload(tab) == []
+}
+
+test "removing a new scene with the old title doesn't lose one whose renaming wasn't saved" {
+  set_time_limit(120s)
+  tab = open_with_hay()
+  tab.set_storage_full(true)
+  rename_entry(tab, "Oats")
+  tab.click(css(".homemade .scene"))
+  open_workshop(tab)
+  tab.type("Title", "Hay")
+  tab.click("Play")
+  expect shelved(tab) == ["Hay: Not finished", "Oats: ★ 2 frames"]
+  remove_first(tab)
+  expect shelved_after_reload(tab) == ["Hay: ★ 2 frames"]
+}
+
+test "when two tabs ask for a title at once, the first to confirm renames the scene" {
+  set_time_limit(120s)
+  (first, second) = (open_with_hay(), open_tab("/"))
+  for (tab, title) in [(first, "Oats"), (second, "Rye")] {
+    tab.click("Scenes")
+    tab.click("Rename Hay")
+    tab.type("Title", title)
+  }
+
+  first.press("enter")
+  expect second.count(css("dialog")) == 1 and second.texts(css(".homemade .title")) == ["Oats"]
+  expect shelved_after_reload(second) == ["Oats: ★ 2 frames"]
+}
+
+test "two tabs that give two copies each other's titles, unknown to each other, keep the film" {
+  set_time_limit(120s)
+  (first, second) = (open_with_hay(), open_tab("/?scene=1"))
+  for ending in ["@9", "-44"] {
+    first.store_file("homemade/{homemade_code("Oats")}{ending}", "".bytes)
+  }
+
+  second.reload()
+  for (tab, title, place) in [(first, "Oats", 2), (second, "Hay", 1)] {
+    tab.set_storage_full(true)
+    rename_entry(tab, title, place: place)
+  }
+
+  for tab in [first, second] {
+    tab.set_storage_full(false)
+    tab.click("Make a scene")
+  }
+
+  for tab in [first, second] { tab.click("Play") }
+  expect shelved_after_reload(first).has("Hay: ★ 2 frames")
 }

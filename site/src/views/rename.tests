@@ -1,17 +1,9 @@
 import test_tabs { BrowserTab, becomes_true, css, open_blank_tab, open_tab }
 import ../helpers {
-  homemade_code, make_and_play, needs, nudge, open_workshop, ruling, shelved, shoot, status, strip,
+  homemade_code, make_and_play, needs, nudge, open_workshop, rename_entry, ruling, shelved, shoot, status, strip,
 }
 
 with test_tabs
-
-// Gives a title to the entry at this place in the list, and leaves Scenes open.
-fn rename(tab: BrowserTab, title: Str, place: Int = 1) {
-  if tab.count(css("dialog")) == 0 { tab.click("Scenes") }
-  tab.click(css(".homemade li:nth-child({place}) .rename"))
-  tab.type("Title", title)
-  tab.press("enter")
-}
 
 fn titles(tab: BrowserTab) -> List<Text> { tab.texts(css(".homemade .title")) }
 
@@ -29,7 +21,7 @@ test "a renamed scene keeps its best film, and has its new title wherever it's s
   shoot(tab, [4, 4])
   tab.click("Scenes")
   tab.click(css(".title", text: "1. A Stranger Rolls In"))
-  rename(tab, "Oats")
+  rename_entry(tab, "Oats")
   expect titles(tab) == ["Oats"] and tab.texts(css(".homemade .record")) == ["★ 2 frames"]
   tab.reload()
   expect shelved(tab) == ["Oats: ★ 2 frames"] and tab.address() == "/?scene=1"
@@ -61,7 +53,7 @@ test "an entry keeps its place, and different puzzles may share a title" {
 
   tab.click("Scenes")
   expect titles(tab) == ["Corn", "Barley", "Hay"]
-  rename(tab, "Hay", place: 2)
+  rename_entry(tab, "Hay", place: 2)
   expect titles(tab) == ["Corn", "Hay", "Hay"]
   expect tab.texts(css(".homemade li:nth-child(2) .cast b")) == ["A"]
   tab.click(css(".homemade li:nth-child(2) .remove"))
@@ -105,7 +97,7 @@ test "a new title follows the workshop's rules" {
     ("x".repeat(41), "x".repeat(40)),
     ("🐴".repeat(41), "🐴".repeat(40)),
   ] {
-    rename(tab, typed)
+    rename_entry(tab, typed)
     expect titles(tab) == [listed] and tab.count(css("dialog")) == 1
     expect tab.attribute(css(".rename"), "aria-label") == "Rename {listed}"
   }
@@ -132,7 +124,7 @@ test "on a narrow phone, the widest title's Rename and Remove can be tapped" {
   tab.resize(320, 640)
   make_and_play(tab, "Hay")
   widest = "W".repeat(40)
-  rename(tab, widest)
+  rename_entry(tab, widest)
   for button in ["Rename {widest}", "Remove {widest}"] {
     tab.tap(button)
     expect tab.count(css("dialog")) == 2
@@ -150,7 +142,7 @@ test "the open scene takes its new title and keeps its film, however Scenes is l
   set_time_limit(120s)
   tab = make_hay()
   shoot(tab, [4])
-  rename(tab, "Oats")
+  rename_entry(tab, "Oats")
   expect heading(tab) == "Homemade Oats" and tab.address() == address("Oats", "4") + "#dialog"
   match each("Close", "Back", "reload", "choose it", "choose another") {
     "Close" => tab.click("Close")
@@ -193,7 +185,7 @@ test "a link gives the title that it had when it was copied" {
   tab = make_hay()
   shoot(tab, [4, 4])
   first = copy_movie_link(tab)
-  rename(tab, "Oats")
+  rename_entry(tab, "Oats")
   tab.click("Close")
   second = copy_movie_link(tab)
   friend = open_blank_tab(browser: "friend")
@@ -214,7 +206,7 @@ test "a renamed scene's best film can be bettered, and the workshop still makes 
   set_time_limit(120s)
   tab = make_hay()
   shoot(tab, [1, 3, 4])
-  rename(tab, "Oats")
+  rename_entry(tab, "Oats")
   tab.click("Close")
   expect shelved(tab) == ["Oats: ✓ 3 frames"]
   tab.click("Retake")
@@ -236,7 +228,7 @@ test "Back restores a film that was cut before a renaming, under the latest titl
   shoot(tab, [4, 4])
   tab.click("Retake")
   latest = each("Rye", "Hay")
-  for title in ["Oats", latest] { rename(tab, title) }
+  for title in ["Oats", latest] { rename_entry(tab, title) }
   tab.click("Close")
   tab.back()
   expect tab.count(css("dialog")) == 0 and tab.address() == address(latest, "44")
@@ -247,7 +239,7 @@ test "Back restores a film that was cut before a renaming, under the latest titl
 test "renaming one scene leaves an open copy with another title as it is" {
   tab = make_hay()
   make_and_play(tab, "Rye")
-  rename(tab, "Oats", place: 2)
+  rename_entry(tab, "Oats", place: 2)
   expect titles(tab) == ["Rye", "Oats"] and heading(tab) == "Homemade Rye"
 }
 
@@ -259,7 +251,7 @@ test "a scene's draft stays with it, and takes the new title unless it has its o
   nudge(tab, "Bess", "Mark", 1)
   tab.type("Title", drafted)
   tab.click("Close")
-  rename(tab, "Oats")
+  rename_entry(tab, "Oats")
   tab.click("Make a scene")
   expect tab.value("Title") == expected and ruling(tab) == "Par 3, in 1 way."
 }
