@@ -63,24 +63,30 @@ fn keep(newest: [Keepsake]) {
 action update_files() {
   queue if running
 
-  await save()
-  await delete_superseded()
+  claim before delete_superseded() { save() returned true }
+
+  if await save() { await delete_superseded() }
 }
 
-fn save() {
+// Returns false if the browser refuses one.
+fn save() -> Bool {
   claim before Storage.set_file(_, file) { file is not none }
+  claim if Storage.set_file returned false { not result }
 
   while copy @unsaved.first() is some(keepsake) {
     if not await Storage.set_file(folder + keepsake.name(), File([""], "keepsake")) {
       toasts.show("That couldn't be saved in this browser. Copy its link to keep it.", kind: :error)
-      return
+      return false
     }
 
     @unsaved.retain(it => it != keepsake)
     @saved.push(keepsake)
   }
+
+  true
 }
 
+// It stops if more needs saving meanwhile, since that may be another renaming.
 fn delete_superseded() {
   while @unsaved.is_empty() and copy @superseded.first() is some(keepsake) {
     if not await Storage.set_file(folder + keepsake.name(), none) {

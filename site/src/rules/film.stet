@@ -86,9 +86,10 @@ pub fn Film.cut_to(edit self, kept: Size) {
   @frames.truncate(kept)
 }
 
-// A film's scene and gaps are all that it takes to show the same film again.
+// A film's wagons and gaps are all that it takes to show the same film again, whatever its title.
 pub proof fn gaps_settle_a_film(one: Film, other: Film, frame: Int) {
-  require one.scene == other.scene and 0 <= frame < min(one.frames.size, other.frames.size)
+  require one.scene.wagons == other.scene.wagons and one.scene.opening == other.scene.opening
+  require 0 <= frame < min(one.frames.size, other.frames.size)
   require every i in 0..=frame { one.frames[i].gap == other.frames[i].gap }
   claim one.frames[frame].roll.end() == other.frames[frame].roll.end()
 

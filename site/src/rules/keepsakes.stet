@@ -57,11 +57,46 @@ pub data Renaming { added: List<Keepsake> = [], superseded: List<Keepsake> = [] 
 
 // A scene that already has the new code keeps its films, and gives up its place in the list.
 pub fn renaming(kept: [Keepsake], from: Str, to: Str) -> Renaming {
+  spec is_listed = kept.any(it => it.lists(from))
+  claim if not is_listed { result.added.is_empty() and result.superseded.is_empty() }
+
+  // The scene's place and its films go to the new code, and none stays under the old.
+  claim every keepsake in kept {
+    if is_listed and keepsake.scene() == from {
+      result.added.has(keepsake.moved_to(to)) and result.superseded.has(keepsake) == (from != to)
+    }
+  }
+
+  // The new code gets nothing else, and has no other place in the list.
+  claim every keepsake in result.added {
+    keepsake.scene() == to and kept.has(keepsake.moved_to(from))
+  }
+
+  claim every keepsake in kept {
+    if is_listed and keepsake.lists(to) {
+      result.added.has(keepsake) or result.superseded.has(keepsake)
+    }
+  }
+
   if not kept.any(it => it.lists(from)) { return Renaming {} }
 
   added = kept.filter(it => it.scene() == from).map(it => it.moved_to(to))
   superseded = kept.filter(it => (it.scene() == from or it.lists(to)) and not added.has(it))
   Renaming { added, superseded }
+}
+
+// Whatever is renamed to whatever, every film and every listed scene is still there afterward, as
+// it was or under the new code.
+pub proof fn a_renaming_loses_nothing(kept: [Keepsake], from: Str, to: Str) {
+  claim if renaming(kept, from, to) returns change {
+    every gone in change.superseded {
+      not change.added.has(gone) and match gone {
+        :film(scene, gaps) => scene == from and change.added.has(:film(to, gaps))
+        :listing(scene, _) =>
+          (scene == from or scene == to) and change.added.any(it => it.lists(to))
+      }
+    }
+  }
 }
 
 pub data Entry { key code: Text, made: Homemade, made_at: Int, best: Film? }

@@ -1,5 +1,5 @@
 // Which scene is being shot, and how that and the film so far are written in the page's address.
-import ./design { Design }
+import ./design { Design, Title }
 import ./film { Film }
 import ./homemade { Homemade }
 import ./improvise { Seed, improvise, seed_count }
@@ -120,5 +120,26 @@ pub proof fn a_code_gives_the_same_film(shot: Film) {
     } by {
       film.gaps_settle_a_film(seen, shot, i)
     }
+  }
+}
+
+// A renamed scene's film so far stays as it was, and one that finished it still does.
+pub proof fn a_title_changes_no_film(made: Homemade, title: Title, code: Str) {
+  claim if made.scene() returns old_scene
+      and made.retitled(title).scene() returns new_scene
+      and read_film(old_scene, code) returns was
+      and read_film(new_scene, code) returns now {
+    now.frames.size == was.frames.size
+      and now.town() == was.town()
+      and now.is_finished() == was.is_finished()
+  }
+
+  if made.scene() returns old_scene
+      and made.retitled(title).scene() returns new_scene
+      and read_film(old_scene, code) returns was
+      and read_film(new_scene, code) returns now {
+    prove old_scene.opening == new_scene.opening
+    spec shared = min(was.frames.size, now.frames.size)
+    if shared > 0 { film.gaps_settle_a_film(was, now, shared - 1) }
   }
 }
