@@ -81,14 +81,14 @@ view HomemadeEntry(entry: Entry) {
         aria-label="Rename {@title}"
         on.click={@is_renaming = true}
       >
-        <Icon name={icons.pencil}/> "Rename"
+        <Icon class="wide-only" name={icons.pencil}/> "Rename"
       </button>
       <button
         class="ghost small remove"
         aria-label="Remove {@title}"
         on.click={shelf.remove(entry.code, @title)}
       >
-        <Icon name={icons.trash_2}/> "Remove"
+        <Icon class="wide-only" name={icons.trash_2}/> "Remove"
       </button>
     </div>
     if @is_renaming {

@@ -256,3 +256,11 @@ test "a scene's draft stays with it, and takes the new title unless it has its o
   tab.click("Make a scene")
   expect tab.value("Title") == expected and ruling(tab) == "Par 3, in 1 way."
 }
+
+test "Rename is beside Remove, even where a phone has two columns" {
+  tab = open_tab("/")
+  tab.resize(each(320, 375), 640)
+  tab.store_file("homemade/{homemade_code("Hay")}@1", "".bytes)
+  tab.click("Scenes")
+  expect tab.bounding_box("Rename Hay").y == tab.bounding_box("Remove Hay").y
+}
