@@ -92,7 +92,8 @@ These were left open, and decided here:
   old link, or in another tab that still has it open, is kept for that title. Play lists it afresh.
 - Renaming adds no step to the history. Back from its question closes Scenes too, as from Remove's.
   Until the page is reloaded, earlier steps of a renamed scene take the new title when Back or
-  Forward comes to them. After that they're like old links.
+  Forward comes to them, unless the old title has been played again. Otherwise they're like old
+  links.
 - A scene's draft stays with it when it's renamed, and takes the new title unless it has its own.
 
 ## What's proved
@@ -149,8 +150,14 @@ These hold for every input, whenever the function returns.
 - Of the saved names that were read, each listing of a playable scene gets an entry, whose best film
   is finished and is no longer than any finished one under that scene's code. The list's order, that
   a scene is there only once, and writing and reading the names, are only tested.
-- Saving a homemade scene or its film never deletes a file. That Remove asks first, and takes only
-  its own scene, is only tested.
+- A retitled scene has the new title, and the same map, wagons and par. Any gaps leave its wagons
+  where they did before, so a film that finished it still does.
+- The plan for renaming a listed scene moves its place in the list and all its films to the new
+  title, and leaves none under the old. All else that it drops is the place of a copy that already
+  had the new title. Carrying out the plan, and what the list then shows, are only tested.
+- Writing a homemade scene or its film never deletes a file. The files that a renaming replaces are
+  only deleted after a round of writing in which the browser refused nothing. That the round has all
+  the new files is only tested, as is that Remove asks first, and takes only its own scene.
 
 **Best films of written scenes**
 
@@ -160,9 +167,10 @@ These hold for every input, whenever the function returns.
 - Each best film is saved twice: in one text with the others, and as a file of its own. When the
   two are put together, each scene has a film that's no longer than any finished one in either.
   Writing the files, and reading their names back, are only tested.
-- The compiler checks that only four functions write to the browser's storage: the one that offers a
-  written scene's film, the two that save and remove homemade scenes, and the sound's switch. What
-  they write, and that a finished film is offered, are only tested.
+- The compiler checks that only five functions write to the browser's storage: the one that offers a
+  written scene's film, the two that save and remove homemade scenes, the one that deletes what a
+  renaming has replaced, and the sound's switch. What they write, and that a finished film is
+  offered, are only tested.
 
 The proofs stop at the browser's storage, which can be full or cleared. If it's full, the player is
 told, and a film that couldn't be saved may be lost when the tab closes.
@@ -172,7 +180,10 @@ the page is next opened. A film has only the text if the browser refuses files, 
 without them saved it and no written scene has been finished since.
 
 Homemade scenes and their films are only kept as files. If the browser refuses one, the player is
-told, and it's tried again at the next save in that tab.
+told, and it's tried again at the next save in that tab. Until a renaming is saved, the scene is kept
+under its old title, and a crash partway through can leave it listed under both. Tabs share no lock,
+so two that give two copies of a puzzle each other's titles in the same instant could lose a film
+that both copies had.
 
 **Sound**
 
@@ -196,7 +207,10 @@ told, and it's tried again at the next save in that tab.
   layouts. Those that are playable can be shot at par, and in no fewer frames.
 - The workshop's controls, taps and drafts, Play and Copy link, and the Homemade list across reloads
   and two tabs.
-- Which turns the chart flags, which marks get a badge, and that buildings fit the picture.
+- Rename's question, and the new title in the list, the page, the history, movies, links and drafts.
+  That includes renaming with full storage, and in two tabs.
+- Which turns the chart flags, which marks get a badge and so have no letter on the ground, and that
+  buildings fit the picture.
 - Following the hints finishes a written scene after any mistakes, and the solver agrees with trying
   every film on a sample of positions.
 - The order in which wagons are listed makes no difference, and they keep apart while they're drawn.

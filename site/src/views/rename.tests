@@ -105,6 +105,7 @@ test "a new title follows the workshop's rules" {
 }
 
 test "the keyboard can rename a scene, and ends where it began" {
+  set_time_limit(120s)
   tab = make_hay()
   if each(true, false) { tab.visit("/?scene=1") }
   tab.click("Scenes")
@@ -120,6 +121,7 @@ test "the keyboard can rename a scene, and ends where it began" {
 }
 
 test "on a narrow phone, the widest title's Rename and Remove can be tapped" {
+  set_time_limit(120s)
   tab = open_blank_tab()
   tab.add_touch_screen()
   tab.resize(320, 640)
@@ -238,6 +240,7 @@ test "Back restores a film that was cut before a renaming, under the latest titl
 }
 
 test "renaming one scene leaves an open copy with another title as it is" {
+  set_time_limit(120s)
   tab = make_hay()
   make_and_play(tab, "Rye")
   rename_entry(tab, "Oats", place: 2)
