@@ -98,79 +98,81 @@ These were left open, and decided here:
 
 ## What's proved
 
-These hold for every input, whenever the function returns.
+These hold for every input, whenever the code gives an answer. They're about what the game works
+out. Drawing it, putting it into words, and getting it into and out of the address and the browser's
+storage are only tested.
 
 **Wheels**
 
 - The apparent turn gives the same picture as the true turn, and every other turn that does is
   larger. The exception is a tie between forward and back, where it's 0 and the wagon doesn't move.
-- The angle that's worked out for a wheel in the movie or a close-up goes on by its speed times the
-  gap in each picture. Except at a tie, that looks the same as its apparent turn. Counting the
-  pictures, and drawing the wheel at that angle, are only tested.
+- In the movie and the close-ups, a wheel's angle goes on by its speed times the gap in each
+  picture. Except at a tie, that looks the same as its apparent turn. Counting the pictures is only
+  tested.
 
 **Rolling**
 
 - No two wagons ever share a square, and none leaves its street. A wagon only moves one square at a
   time, into a square that was empty, so none passes through another.
 - A wagon never goes against its apparent turn, or beyond it.
-- In each beat, every wagon that has further to go rolls a square, unless that square is past the
-  fence, or another wagon is on it or is reaching for it. So none sits out a beat, neither of two
-  rivals gets the square, and there's only one place where each can end.
+- The wagons roll in beats. In each, every wagon that has further to go rolls a square, unless that
+  square is past the fence, or another wagon is on it or is reaching for it. So no wagon has
+  priority, and there's only one place where each can end.
 - A roll always comes to an end, and only when no wagon can move.
 - A wagon is given a reason for stopping exactly when it ends short. The reason is true of where the
-  wagons end, and names the right wagon. One that's named in a standoff is in a standoff too.
-  Putting the reason into words is only tested.
+  wagons end, and names the right wagon. If Ada is said to be in a standoff with Bess, then Bess is
+  in one too.
 
 **Films and links**
 
-- Shooting a frame records the chosen gap, and leaves the wagons where the rules' preview said.
-  Drawing that is only tested.
-- The time that's worked out for a roll is at least half a second, so as to outlast a double click.
-  That Shoot is ignored for that long is only tested.
+- Shooting a frame records the chosen gap, and leaves the wagons where the preview said.
+- Every roll is given at least the time that's allowed for a double click. That this is half a
+  second, and that Shoot is ignored meanwhile, are only tested.
 - A film never has more than its scene's frames, each frame starts where the last one ended, and a
   cut keeps the earlier frames as they were.
 - A scene is finished exactly when every wagon is on its mark, and no frame is shot after that.
-- The codes in a link read back as the same scene number, seed or homemade scene, and the same gaps.
-  In the same scene, those leave the wagons in the same places after every frame. That an old code
-  still gives the same scene, and that the codes get into the address and out again, are only tested.
-- A link's gaps are only ever played in the scene that it names. One that names no real scene gets
-  none, and is marked as leading nowhere unless it has neither a scene nor a film. Taking those two
-  from the address, and showing the film and the message, are only tested.
+- A link has a code for its scene and a code for its film. They read back as the same scene number,
+  improvisation number or homemade scene, and the same gaps. In the same scene, those leave the
+  wagons in the same places after every frame. That an old code still gives the same puzzle is only
+  tested.
+- A link's gaps are only ever played in the scene that its code is read as. If it's read as none,
+  the film is blank, and the link counts as leading nowhere unless both codes are missing. That a
+  wrong code such as `?scene=99` is read as none is only tested.
 
 **Homemade scenes**
 
-- For every homemade scene, from any link, some run of as many gaps as its par leaves every wagon
-  on its mark, and no finished film is shorter. Every design that has a par from 1 to 4 is accepted.
-- A homemade scene's code reads back as the same title, map and wagons, and one that's cut short
-  anywhere reads as no design at all.
-- The verdict is the first of the five that's true, names the first such pair, and gives the true
-  par. The number of ways, and putting the verdict into words, are only tested.
-- A fix changes only marks, and leaves a scene that takes one to four frames. No other such marks
-  are fewer squares away in all. If the starts are apart, it only finds none when there are none.
-- Of the saved names that were read, each listing of a playable scene gets an entry, whose best film
-  is finished and is no longer than any finished one under that scene's code. The list's order, that
-  a scene is there only once, and writing and reading the names, are only tested.
-- A retitled scene has the new title, and the same map, wagons and par. Any gaps leave its wagons
-  where they did before, so a film that finished it still does.
-- The plan for renaming a listed scene moves its place in the list and all its films to the new
-  title, and leaves none under the old. All else that it drops is the place of a copy that already
-  had the new title. Carrying out the plan, and what the list then shows, are only tested.
-- Writing a homemade scene or its film never deletes a file. The files that a renaming replaces are
-  only deleted after a round of writing in which the browser refused nothing. That the round has all
-  the new files is only tested, as is that Remove asks first, and takes only its own scene.
+- Every homemade scene, from any link, has a run of as many gaps as its par that parks every wagon,
+  and no finished film is shorter. Every scene that has a par from 1 to 4 is accepted.
+- A homemade scene's code reads back as the same title, map and wagons. One that's cut short
+  anywhere is never read as a homemade scene.
+- The workshop's verdict is the first of these that's true: two wagons share a start, two share a
+  mark, all are already parked, four frames aren't enough, or it's playable. It names the first such
+  pair, or gives the true par. The number of ways is only tested.
+- Fix the marks changes only marks, and leaves a scene that takes one to four frames. No other fix
+  moves them fewer squares in all. If no two wagons share a start, it finds a fix whenever there is
+  one.
+- The Homemade list leaves out no scene that it has found and recognized in storage. An entry's best
+  film finishes its scene, and is no longer than any other finished film that was found for it.
+  Recognizing a saved scene, and listing the right one, once and in order, are only tested.
+- Renaming keeps a scene's map, wagons and par. Any gaps leave its wagons where they did before, so
+  a film that finished it still does.
+- Rename works out what to save and what to delete. That moves the scene's place in the list, and
+  every film of it that the tab knows of, to the new title. The only other thing to go is the place
+  of a copy that already had that title. Carrying this out is only tested.
+- Saving a homemade scene or its film only adds files. It goes on to delete a renamed scene's old
+  files only if the browser refused none of the new ones. That all the new ones were written by then
+  is only tested. Nothing is proved of Remove, which also deletes files.
 
 **Best films of written scenes**
 
-- Offering a film never loses a scene's best film, or replaces it with a longer one.
-- Once a finished film is offered for its scene, that scene has a best film that's no longer, and
-  the other scenes' are as they were.
-- Each best film is saved twice: in one text with the others, and as a file of its own. When the
-  two are put together, each scene has a film that's no longer than any finished one in either.
-  Writing the files, and reading their names back, are only tested.
-- The compiler checks that only five functions write to the browser's storage: the one that offers a
-  written scene's film, the two that save and remove homemade scenes, the one that deletes what a
-  renaming has replaced, and the sound's switch. What they write, and that a finished film is
-  offered, are only tested.
+- Recording a film never loses a scene's best film, or replaces it with a longer one.
+- Once a finished film is recorded, its scene has a best film that's no longer, and the other
+  scenes' are as they were. That finishing a scene records its film is only tested.
+- Best films are saved twice: together in one text, and each as a file of its own. When the two are
+  put together, each scene has a film that's no longer than any finished one in either.
+- The compiler checks that only five functions write to the browser's storage. They record a written
+  scene's film, save a homemade scene, remove one, delete a renamed one's old files, and switch the
+  sound.
 
 The proofs stop at the browser's storage, which can be full or cleared. If it's full, the player is
 told, and a film that couldn't be saved may be lost when the tab closes.
@@ -181,9 +183,9 @@ without them saved it and no written scene has been finished since.
 
 Homemade scenes and their films are only kept as files. If the browser refuses one, the player is
 told, and it's tried again at the next save in that tab. Until a renaming is saved, the scene is kept
-under its old title, and a crash partway through can leave it listed under both. Tabs share no lock,
-so two that give two copies of a puzzle each other's titles in the same instant could lose a film
-that both copies had.
+under its old title, and a crash or a reload partway through can leave it listed under both. Tabs
+don't wait for each other, so two that give two copies of a puzzle each other's titles in the same
+instant can lose a film that both copies had.
 
 **Sound**
 
@@ -207,6 +209,7 @@ that both copies had.
   layouts. Those that are playable can be shot at par, and in no fewer frames.
 - The workshop's controls, taps and drafts, Play and Copy link, and the Homemade list across reloads
   and two tabs.
+- Remove asks first, and takes only its own scene. REVIEWS.md has an exception, with full storage.
 - Rename's question, and the new title in the list, the page, the history, movies, links and drafts.
   That includes renaming with full storage, and in two tabs.
 - Which turns the chart flags, which marks get a badge and so have no letter on the ground, and that
