@@ -218,6 +218,24 @@ test "removing a new scene with the old title doesn't lose one whose renaming wa
   expect shelved_after_reload(tab) == ["Hay: ★ 2 frames"]
 }
 
+test "removing a new scene with the old title doesn't take the star that both earned" {
+  set_time_limit(120s)
+  (has_room_again, expected) = each((false, "Hay: ★ 2 frames"), (true, "Oats: ★ 2 frames"))
+  tab = open_tab("/")
+  make_and_play(tab, "Hay")
+  shoot(tab, [4, 4])
+  tab.set_storage_full(true)
+  rename_entry(tab, "Oats")
+  tab.click("Make a scene")
+  tab.type("Title", "Hay")
+  tab.click("Play")
+  shoot(tab, [4, 4])
+  tab.set_storage_full(not has_room_again)
+  remove_first(tab)
+  expect shelved(tab) == ["Oats: ★ 2 frames"]
+  expect shelved_after_reload(tab) == [expected]
+}
+
 test "when two tabs ask for a title at once, the first to confirm renames the scene" {
   set_time_limit(120s)
   (first, second) = (open_with_hay(), open_tab("/"))
