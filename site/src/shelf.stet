@@ -6,21 +6,14 @@ import widgets/dialog
 import widgets/toasts
 import ./rules/film { Film }
 import ./rules/homemade { Homemade }
-import ./rules/keepsakes { Keepsake, listing_for, renaming }
+import ./rules/keepsakes { Keepsake, listing_for }
+import ./rules/ledger { Ledger }
 import ./rules/slate { film_code }
 
 const folder = "homemade/"
 
-var saved = List<Keepsake>()
-
-// These show at once. One that the browser refuses is tried again with the next.
-var unsaved = List<Keepsake>()
-
-// A renaming hides these at once. Their files stay until those that replace them are saved, so
-// that a refusal or a crash can't lose the scene.
-var superseded = List<Keepsake>()
-
-pub live kept = (@saved + @unsaved).filter(it => not @superseded.has(it))
+var ledger = Ledger()
+pub live kept = @ledger.kept()
 
 live other_tabs = storage.watch(folder, on.outside_change: read_again())
 
@@ -34,28 +27,25 @@ action read_again() {
 
 fn read_files() {
   files = await Storage.files(folder) else return
-  @saved = files.filter_map(((key, _)) => Keepsake.parse(try key.strip_prefix(folder)))
+  @ledger.note_files(files.filter_map(((key, _)) => Keepsake.parse(try key.strip_prefix(folder))))
 }
 
 pub fn list(made: Homemade) {
-  keep([listing_for(@kept, made.design.code(), Clock.now().ms())])
+  keep(listing_for(@kept, made.design.code(), Clock.now().ms()))
 }
 
 // It's kept even if the scene isn't listed, since the list may not have been read yet.
 pub fn offer(made: Homemade, finished: Film) {
-  keep([:film(made.design.code(), film_code(finished))])
+  keep(:film(made.design.code(), film_code(finished)))
 }
 
 pub fn rename(from: Homemade, to: Homemade) {
-  change = renaming(@kept, from.design.code(), to.design.code())
-  @unsaved.retain(it => not change.superseded.has(it))
-  @superseded += change.superseded
-  keep(change.added)
+  @ledger.rename(from.design.code(), to.design.code())
+  update_files()
 }
 
-fn keep(newest: [Keepsake]) {
-  @superseded.retain(it => not newest.has(it))
-  @unsaved += newest
+fn keep(keepsake: Keepsake) {
+  @ledger.keep([keepsake])
   update_files()
 }
 
@@ -73,29 +63,26 @@ fn save() -> Bool {
   claim before Storage.set_file(_, file) { file is not none }
   claim if Storage.set_file returned false { not result }
 
-  while copy @unsaved.first() is some(keepsake) {
+  while @ledger.next_to_save() is some(keepsake) {
     if not await Storage.set_file(folder + keepsake.name(), File([""], "keepsake")) {
       toasts.show("That couldn't be saved in this browser. Copy its link to keep it.", kind: :error)
       return false
     }
 
-    @unsaved.retain(it => it != keepsake)
-    @saved.push(keepsake)
+    @ledger.note_saved(keepsake)
   }
 
   true
 }
 
-// It stops if more needs saving meanwhile, since that may be another renaming.
 fn delete_superseded() {
-  while @unsaved.is_empty() and copy @superseded.first() is some(keepsake) {
+  while @ledger.next_to_delete() is some(keepsake) {
     if not await Storage.set_file(folder + keepsake.name(), none) {
       toasts.show("This browser wouldn't remove the old title.", kind: :error)
       return
     }
 
-    @saved.retain(it => it != keepsake)
-    @superseded.retain(it => it != keepsake)
+    @ledger.note_deleted(keepsake)
   }
 }
 
@@ -111,17 +98,17 @@ pub action remove(code: Text, title: Text) {
   )
   if not is_sure { return }
 
-  @unsaved.retain(it => it.scene() != code)
+  @ledger.drop_unsaved(code)
   await read_files()
-  for keepsake in @kept.filter(it => it.scene() == code) {
+  for keepsake in @ledger.remove(code) {
     if not await Storage.set_file(folder + keepsake.name(), none) {
       toasts.show("This browser wouldn't remove it.", kind: :error)
       return
     }
 
-    @saved.retain(it => it != keepsake)
+    @ledger.note_deleted(keepsake)
   }
 
   // If its renaming was never saved, it still has files under the old title.
-  if not @superseded.is_empty() { update_files() }
+  if not @ledger.superseded.is_empty() { update_files() }
 }
