@@ -1,6 +1,9 @@
 // What a tab knows of the keepsakes' files, and which it has still to write or delete.
 import ./keepsakes { Keepsake, renaming }
 
+// A scene that has the code `to`, and may still be saved under `from`.
+data Move { from: Text, to: Text }
+
 pub type Ledger {
   saved: List<Keepsake> = [],
   // These show at once. One that the browser refuses is tried again with the next.
@@ -8,6 +11,8 @@ pub type Ledger {
   // A renaming hides these at once. Their files stay until those that replace them are saved, so
   // that a refusal or a crash can't lose the scene.
   pub readonly superseded: List<Keepsake> = [],
+  // The renamings since everything was last saved.
+  moves: List<Move> = [],
 }
 
 pub fn Ledger.new() -> Ledger { Ledger {} }
@@ -26,13 +31,27 @@ pub fn Ledger.rename(edit self, from: Str, to: Str) {
   @unsaved.retain(it => not change.superseded.has(it))
   @superseded += change.superseded
   @keep(change.added)
+  for edit move in @moves {
+    if move.to == from { move.to = to }
+  }
+
+  @moves.push(Move { from, to })
 }
 
 pub fn Ledger.drop_unsaved(edit self, scene: Str) { @unsaved.retain(it => it.scene() != scene) }
 
-// Returns the files to delete.
-pub fn Ledger.remove(self, scene: Str) -> List<Keepsake> {
-  @kept().filter(it => it.scene() == scene)
+// Returns the files to delete. If a renamed scene is still saved under this code, the two may share
+// files, so they're only superseded.
+pub fn Ledger.remove(edit self, scene: Str) -> List<Keepsake> {
+  // No other scene loses its place or a film.
+  claim every keepsake in result { keepsake.scene() == scene }
+  claim every keepsake in (old self).kept() { keepsake.scene() == scene or @kept().has(keepsake) }
+
+  files = @kept().filter(it => it.scene() == scene)
+  @moves.retain(it => it.to != scene)
+  if not @moves.any(it => it.from == scene) { return files }
+  @superseded += files
+  []
 }
 
 pub fn Ledger.next_to_save(self) -> Keepsake? { @unsaved.first() }
@@ -47,6 +66,7 @@ pub fn Ledger.note_files(edit self, take found: List<Keepsake>) { @saved = found
 pub fn Ledger.note_saved(edit self, keepsake: Keepsake) {
   @unsaved.retain(it => it != keepsake)
   @saved.push(keepsake)
+  if @unsaved.is_empty() { @moves.clear() }
 }
 
 pub fn Ledger.note_deleted(edit self, keepsake: Keepsake) {
