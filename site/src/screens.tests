@@ -1,0 +1,66 @@
+// How the page fits a screen that's wider than it's tall.
+import test_tabs { BoundingBox, BrowserTab, css, open_tab, wait }
+import ./helpers { status }
+
+with test_tabs
+
+const phones = [(844, 390), (844, 320), (667, 375)]
+
+// What a player has to see in order to shoot.
+const shooting = "#town, .need, .gap, .camera .primary"
+
+fn out_of_sight(tab: BrowserTab, parts: Str, width: Int, height: Int) -> List<BoundingBox> {
+  tab.bounding_boxes(css(parts)).filter(box => {
+    box.x < 0.0 or box.y < 0.0 or box.x + box.width > F64(width) or box.y + box.height > F64(height)
+  })
+}
+
+// Scrolls until the highest of them is at the top of the screen.
+fn scroll_to_shoot(tab: BrowserTab) {
+  top = tab.bounding_boxes(css(shooting)).map(box => box.y).min() else panic("there's no town")
+  tab.scroll_by(css("html"), 0.0, top.floor())
+}
+
+fn expect_movie_fits(tab: BrowserTab, width: Int, height: Int) {
+  picture = tab.bounding_box(css("#screen"))
+  expect (picture.x + picture.width / 2.0 - F64(width) / 2.0).abs() <= 2.0
+  expect out_of_sight(tab, "#screen, .lobby button", width, height) == []
+}
+
+test "on a phone on its side, the town is in sight with the chart and Shoot, and as wagons roll" {
+  set_time_limit(120s)
+  (width, height) = phones[each(0..phones.size)]
+  tab = open_tab("/?scene=12&film=158")
+  tab.resize(width, height)
+  tab.set_frame_rate(4)
+  tab.click("Gap 3")
+  scroll_to_shoot(tab)
+  expect out_of_sight(tab, shooting, width, height) == []
+  expect tab.bounding_box(css("#town")).width >= 300.0
+  expect not tab.overflows_horizontally(css("html"))
+
+  tab.click("Shoot at gap 3")
+  for _ in 0..12 {
+    wait(250ms)
+    expect out_of_sight(tab, "#town", width, height) == []
+  }
+
+  expect status(tab) == "All parked in 4 frames, the fewest possible!"
+}
+
+test "on a phone on its side, the movie is centered, and in sight with its buttons" {
+  (width, height) = phones[each(0..phones.size)]
+  tab = open_tab("/?scene=1&film=43")
+  tab.resize(width, height)
+  tab.click("Watch the movie")
+  expect_movie_fits(tab, width, height)
+}
+
+test "an upright phone has the chart under the town, and a laptop has it beside the heading" {
+  tab = open_tab("/?scene=12&film=158")
+  expect tab.bounding_box(css("#town")).width.round() == 784.0
+  expect tab.bounding_box(css(".camera")).y == tab.bounding_box(css("hgroup")).y
+  tab.resize(375, 667)
+  town = tab.bounding_box(css("#town"))
+  expect town.width == 359.0 and tab.bounding_box(css(".camera")).y > town.y + town.height
+}
