@@ -1,6 +1,10 @@
 // How the page fits a screen that's wider than it's tall.
 import test_tabs { BoundingBox, BrowserTab, css, open_tab, wait }
 import ./helpers { status }
+import ./rules/archive { scene_numbers }
+import ./rules/design { Design }
+import ./rules/layout { Layout }
+import ./rules/scenes { scenes }
 
 with test_tabs
 
@@ -54,6 +58,39 @@ test "on a phone on its side, the movie is centered, and in sight with its butto
   tab.resize(width, height)
   tab.click("Watch the movie")
   expect_movie_fits(tab, width, height)
+}
+
+// The layout changes at some of these sizes, or just above them.
+fn wide_screens() -> List<(Int, Int)> {
+  [667, 740, 896, 897, 960, 1280, 2560].flat_map(width => {
+    [320, 390, 448, 449, 544, 666, 895].filter(height => height < width).map(it => (width, it))
+  })
+}
+
+test "on any wide screen, all that's needed to shoot fits in sight" {
+  set_time_limit(120s)
+  wordiest = scene_numbers().max_by(it => scenes[it - 1].tip.size) else panic("there are no scenes")
+  widest = Design { title: "W".repeat(40), layout: Layout.copying(scenes[11]) }
+  tab = open_tab("/?scene={each("12", "{wordiest}", widest.code())}")
+  for (width, height) in wide_screens() {
+    tab.resize(width, height)
+    scroll_to_shoot(tab)
+    expect out_of_sight(tab, shooting, width, height) == []
+    expect tab.bounding_box(css("#town")).width >= 300.0
+    for part in ["html", ".camera", ".needs", ".gap", ".wheels", ".strip"] {
+      expect not tab.overflows_horizontally(css(part))
+    }
+  }
+}
+
+test "on any wide screen, the movie is centered, and in sight with its buttons" {
+  set_time_limit(120s)
+  tab = open_tab("/?scene=1&film=43")
+  tab.click("Watch the movie")
+  for (width, height) in wide_screens() {
+    tab.resize(width, height)
+    expect_movie_fits(tab, width, height)
+  }
 }
 
 test "an upright phone has the chart under the town, and a laptop has it beside the heading" {
