@@ -131,3 +131,33 @@ main {
     display: none;
   }
 }
+
+/* On a small screen on its side, the town and the camera are level, so both can be in sight. */
+@media (orientation: landscape) and (41.5rem <= width) and ((width <= 56rem) or (height <= 28rem)) {
+  main {
+    grid-template-areas:
+      "heading heading"
+      "stage camera"
+      "strip camera"
+      "wheels wheels";
+    grid-template-rows: auto auto 1fr auto;
+    gap: 0.6rem;
+  }
+
+  .set,
+  .desk {
+    display: contents;
+  }
+
+  .set > hgroup { grid-area: heading }
+  .stage { grid-area: stage }
+  .camera { grid-area: camera }
+  .strip { grid-area: strip }
+  .wheels { grid-area: wheels }
+}
+
+@media (orientation: landscape) and (41.5rem <= width <= 56rem) {
+  main {
+    grid-template-columns: minmax(0, 1fr) max(20rem, 45%);
+  }
+}

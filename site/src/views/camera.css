@@ -129,7 +129,8 @@ button {
   font-size: 1.05rem;
 }
 
-@media (max-width: 30rem) {
+/* The camera is narrow on a phone, whichever way up it is. */
+@media (max-width: 30rem), (orientation: landscape) and (41.5rem <= width <= 56rem) {
   .dial {
     grid-template-columns: 5.7rem repeat(9, minmax(0, 1fr));
     font-size: 0.75rem;

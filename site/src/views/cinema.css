@@ -2,6 +2,7 @@
 .cinema {
   display: grid;
   place-content: center;
+  justify-items: center;
   gap: 0;
   width: 100vw;
   max-width: none;
