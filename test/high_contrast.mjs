@@ -103,7 +103,7 @@ async function openWorkshop(tab) {
 
 const [spokes, speed] = [2, 3].map(place => `.fittings label:nth-child(${place}) select`)
 
-for (const theme of ["light", "dark"]) {
+async function testTheme(theme) {
   for (const [width, height] of [[1280, 800], [320, 640]]) {
     await test(`the gap, Dot and her wheel are plain, in ${theme} at ${width}`, [], async tab => {
       await forceColors(tab, theme)
@@ -121,4 +121,51 @@ for (const theme of ["light", "dark"]) {
       deepEqual({ isMarked, faults }, { isMarked: true, faults: [] })
     })
   }
+
+  // The screen is the narrowest, and tall enough to show everything at once.
+  await test(`every screen can be read, in ${theme}`, [], async tab => {
+    await forceColors(tab, theme)
+    await tab.resize(320, 1600)
+    await tab.visit("/?scene=12&film=1583")
+    const faults = await unreadable(tab, "body")
+    for (const button of ["Watch the movie", "How it works"]) {
+      await tab.click(button)
+      faults.push(...await unreadable(tab, "dialog"))
+      await tab.click("Close")
+    }
+
+    await openWorkshop(tab)
+    for (const wagon of ["Ada", "Bess", "Clem", "Dot"]) {
+      await tab.click(wagon)
+      const menus = [".billing select", ".fittings select", spokes, speed]
+      faults.push(...await unreadable(tab, "dialog"), ...await cutOff(tab, menus))
+    }
+
+    // Scenes then has a homemade scene, which is the open one.
+    for (const button of ["Play", "Scenes"]) await tab.click(button)
+    faults.push(...await unreadable(tab, "dialog"))
+    deepEqual(faults, [])
+  })
+
+  await test(`every choice shows, in ${theme}`, [], async tab => {
+    await forceColors(tab, theme)
+    await tab.visit("/?scene=12")
+    const unmarked = []
+    const choose = async (selector, ...buttons) => {
+      const before = await picture(tab, await boxOf(tab, selector))
+      for (const button of buttons) await tab.click(button)
+      if (before === await picture(tab, await boxOf(tab, selector))) unmarked.push(selector)
+    }
+
+    await choose(".gap:has(#gap-9)", "Gap 9")
+    await tab.click("Scenes")
+    await choose("dialog li:last-child .scene", "Improvise a scene", "Scenes")
+    await tab.visit("/?scene=12")
+    await openWorkshop(tab)
+    await choose("[role=tab]:nth-child(2)", "Bess")
+    await choose(".segmented button", "start")
+    deepEqual(unmarked, [])
+  })
 }
+
+await Promise.all(["light", "dark"].map(testTheme))
