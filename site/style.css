@@ -64,6 +64,13 @@ dialog.confirm {
   overflow-wrap: anywhere;
 }
 
+/* A menu then has the browser's own arrow, and needs no room for the look's. */
+@media (forced-colors: active) {
+  select {
+    padding-inline-end: 0.25rem;
+  }
+}
+
 main {
   display: grid;
   grid-template-columns: minmax(0, 1fr) 28rem;

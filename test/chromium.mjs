@@ -1,7 +1,8 @@
 // Opens the built site in Chromium, for what a page test can't arrange. Each script in this folder
 // calls `test` for its cases.
 import { spawn, spawnSync } from "node:child_process"
-import { mkdtempSync, readFileSync, rmSync, writeFileSync } from "node:fs"
+import { mkdtempSync, readFileSync, writeFileSync } from "node:fs"
+import { rm } from "node:fs/promises"
 import { createServer } from "node:http"
 import { tmpdir } from "node:os"
 import { extname, join } from "node:path"
@@ -56,7 +57,9 @@ export async function test(title, flags, steps) {
 
   browser.kill()
   await ended
-  rmSync(profile, { recursive: true, force: true, maxRetries: 10 })
+
+  // Its helpers may still be writing.
+  await rm(profile, { recursive: true, force: true, maxRetries: 20 })
 }
 
 // Waits for `ask` to give the expected answer. It may fail meanwhile, as it does while a page loads.

@@ -42,14 +42,16 @@ async function cutOff(tab, selectors) {
       const style = getComputedStyle(menu)
       const pen = Object.assign(new OffscreenCanvas(1, 1).getContext("2d"), { font: style.font })
       const value = menu.selectedOptions[0].text
-      return { value, width: parseFloat(style.paddingLeft) + pen.measureText(value).width + 6 }
+      return { value, width: parseFloat(style.paddingLeft) + pen.measureText(value).width }
     }, selector)
-    const widen = size => tab.run((it, size) => {
-      Object.assign(document.querySelector(it).style, { minWidth: size, position: "relative" })
-    }, selector, size)
-    const asItIs = await picture(tab, { ...box, width })
+    const widen = size =>
+      tab.run((it, size) => { document.querySelector(it).style.minWidth = size }, selector, size)
+
+    // This leaves out the border, whose corners aren't drawn quite the same each time.
+    const text = { x: box.x + 6, y: box.y + 6, width, height: box.height - 12 }
+    const asItIs = await picture(tab, text)
     await widen(`${width + 60}px`)
-    if (asItIs !== await picture(tab, { ...box, width })) found.push(value)
+    if (asItIs !== await picture(tab, text)) found.push(value)
     await widen("")
   }
 

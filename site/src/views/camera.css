@@ -136,3 +136,21 @@ button {
     font-size: 0.75rem;
   }
 }
+
+/* Forced colors have no shadows or tints. */
+@media (forced-colors: active) {
+  .gap:has(:checked) {
+    outline: 3px solid Highlight;
+    outline-offset: -2px;
+  }
+
+  .gap:has(:focus-visible) {
+    outline: 3px double CanvasText;
+    outline-offset: 1px;
+  }
+
+  .short {
+    outline: 1px solid;
+    outline-offset: -1px;
+  }
+}

@@ -76,3 +76,12 @@ li {
   flex-wrap: wrap;
   justify-content: end;
 }
+
+/* The look would let the open scene keep our colors, which don't go with those that are forced. */
+@media (forced-colors: active) {
+  .scene[aria-current] {
+    forced-color-adjust: auto;
+    border: 4px solid Highlight;
+    color: ButtonText;
+  }
+}

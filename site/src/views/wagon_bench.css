@@ -39,3 +39,28 @@
 .place small {
   text-align: right;
 }
+
+@media (forced-colors: active) {
+  .roster :global([role="tablist"]) {
+    gap: 0;
+  }
+
+  .roster :global([role="tab"]) {
+    padding-inline: 0.35rem;
+  }
+
+  /* The look would let the chosen name keep its wagon's color. */
+  .roster :global([aria-selected="true"]) b {
+    color: HighlightText;
+  }
+}
+
+@media (forced-colors: active) and (max-width: 30rem) {
+  .fittings {
+    grid-template-columns: 1fr 1fr;
+  }
+
+  .fittings > :first-child {
+    grid-column: 1 / -1;
+  }
+}
