@@ -49,3 +49,32 @@ await test("the town, the stills and the workshop's town come back", accelerated
   await expectPicturesBack(tab, "#lot", 1)
   deepEqual(await tab.texts(".verdict p"), ["Par 4, in 6 ways."])
 })
+
+// With reduced motion nothing is painted again by chance, and nor is the movie once it has ended.
+await test("every picture on every screen comes back", accelerated, async tab => {
+  const features = [{ name: "prefers-reduced-motion", value: "reduce" }]
+  await tab.send("Emulation.setEmulatedMedia", { features })
+  await tab.visit("/?scene=2&film=8")
+  await tab.click("How it works")
+  await expectPicturesBack(tab, "canvas", 6)
+  await tab.click("Close")
+  await tab.click("Watch the movie")
+  const isOver = () => tab.run(() => document.querySelector("#screen").ariaLabel.startsWith("The End"))
+  await becomes(isOver, true, 120)
+
+  // The last card is shown for a while before the projector stops.
+  await tab.run(async () => {
+    const pen = document.querySelector("#screen").getContext("2d")
+    const reset = pen.reset
+    await new Promise(resolve => {
+      let timer = setTimeout(resolve, 2000)
+      pen.reset = () => {
+        clearTimeout(timer)
+        timer = setTimeout(resolve, 2000)
+        reset.call(pen)
+      }
+    })
+  })
+  await expectPicturesBack(tab, "canvas", 6)
+  deepEqual(await isOver(), true)
+})
