@@ -55,7 +55,11 @@ await test("every picture on every screen comes back", accelerated, async tab =>
   const features = [{ name: "prefers-reduced-motion", value: "reduce" }]
   await tab.send("Emulation.setEmulatedMedia", { features })
   await tab.visit("/?scene=2&film=8")
-  await tab.click("How it works")
+
+  // Chromium shades a close-up's edges a little differently the first time, so each is painted twice.
+  for (const button of ["Gap 2", "How it works"]) await tab.click(button)
+  await becomes(() => tab.run(() => document.querySelector(".help input").focus()), undefined)
+  await tab.send("Input.dispatchKeyEvent", { type: "keyDown", windowsVirtualKeyCode: 37, key: "ArrowLeft" })
   await expectPicturesBack(tab, "canvas", 6)
   await tab.click("Close")
   await tab.click("Watch the movie")

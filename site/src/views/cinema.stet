@@ -7,31 +7,40 @@ import ../movie/screen { draw_clip, picture_milliseconds }
 import ../movie/script { Clip, clip_at, script_for }
 import ../movie/tune
 import ../overlay
-import ../paint/lens { Pen }
 import ../rules/film { Film }
 import ../rules/slate { film_code }
 import ../sound
 import ../studio
+import ./easel { easel }
 import ./sound_switch { SoundSwitch }
 
 const pictures_per_beat = 3
 
+// One of the movie's pictures, the clip that it's in, and how many milliseconds into that it comes.
+data Picture { number: Size = 0, clip: Int = 0, time: F64 = 0.0 }
+
 pub view Cinema(films: List<Film>) {
-  var canvas_pen: Pen? = none
+  live canvas = easel()
+  live clips = script_for(films)
   var showings = 0
-  var description = ""
+  var shown = Picture {}
+
+  // This is apart from `project`, so that a wiped screen gets its picture back, even at the end.
+  task paint {
+    restart on @canvas.blanks, @shown
+
+    pen = @canvas.pen else return
+    is_steady = Window.matches_media("(prefers-reduced-motion: reduce)")
+    draw_clip(pen, @clips[@shown.clip], @shown.time, @shown.number, is_steady)
+  }
 
   task project {
-    restart on @canvas_pen is none, @showings
+    restart on @showings
 
-    pen = @canvas_pen else return
-    clips = script_for(films)
-    is_steady = Window.matches_media("(prefers-reduced-motion: reduce)")
     var picture: Size = 0
     var shown_at = 0.0
-    while clip_at(clips, F64(picture) * picture_milliseconds) is some((index, time)) {
-      @description = clips[index].description()
-      draw_clip(pen, clips[index], time, picture, is_steady)
+    while clip_at(@clips, F64(picture) * picture_milliseconds) is some((clip, time)) {
+      @shown = Picture { number: picture, clip, time }
       if picture % pictures_per_beat == 0 {
         sound.piano(tune.notes_on(picture / pictures_per_beat))
       }
@@ -51,8 +60,8 @@ pub view Cinema(films: List<Film>) {
           width="1600"
           height="1000"
           role="img"
-          aria-label={@description}
-          on.mount={@canvas_pen = element.get_context("2d")}
+          aria-label={@clips[@shown.clip].description()}
+          on.mount={@canvas.set_up(element)}
         ></canvas>
       </div>
     </div>

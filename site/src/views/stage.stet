@@ -1,17 +1,18 @@
 // The large picture of the town.
 import browser
-import ../paint/lens { Pen }
+import ../paint/lens
 import ../paint/picture
 import ../rules/words
 import ../studio
+import ./easel { easel }
 
 pub view Stage() {
-  var canvas_pen: Pen? = none
+  live canvas = easel()
 
   task paint {
-    restart on @canvas_pen is none, studio.film, studio.poses, studio.preview
+    restart on @canvas.blanks, studio.film, studio.poses, studio.preview
 
-    pen = @canvas_pen else return
+    pen = @canvas.pen else return
     lens.start_picture(pen)
     picture.draw_scene(pen, studio.film.scene, studio.poses, next: studio.preview)
   }
@@ -23,7 +24,7 @@ pub view Stage() {
       height="1200"
       role="img"
       aria-label={words.town_summary(studio.film)}
-      on.mount={@canvas_pen = element.get_context("2d")}
+      on.mount={@canvas.set_up(element)}
     ></canvas>
   </div>
 }

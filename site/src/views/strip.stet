@@ -1,11 +1,12 @@
 // The strip of film: the opening frame, those that have been shot, and those still blank.
 import browser
-import ../paint/lens { Pen, start_picture }
+import ../paint/lens { start_picture }
 import ../paint/picture { draw_scene }
 import ../paint/poses { still_poses }
 import ../rules/scene { Scene }
 import ../rules/town { Town }
 import ../studio
+import ./easel { easel }
 
 pub view Strip() {
   live film = studio.film
@@ -24,12 +25,12 @@ pub view Strip() {
 }
 
 view Still(scene: Scene, town: Town, number: Size, caption: Text) {
-  var canvas_pen: Pen? = none
+  live canvas = easel()
 
   task develop {
-    restart on @canvas_pen is none, scene, town
+    restart on @canvas.blanks, scene, town
 
-    pen = @canvas_pen else return
+    pen = @canvas.pen else return
     start_picture(pen)
     draw_scene(pen, scene, still_poses(scene, town), has_props: false)
   }
@@ -47,7 +48,7 @@ view Still(scene: Scene, town: Town, number: Size, caption: Text) {
         width="320"
         height="200"
         aria-hidden="true"
-        on.mount={@canvas_pen = element.get_context("2d")}
+        on.mount={@canvas.set_up(element)}
       ></canvas>
       <span class="caption">{caption}</span>
     </button>

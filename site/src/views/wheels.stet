@@ -1,11 +1,11 @@
 // Each wagon's wheel, and what the chosen gap does to it.
 import browser
-import ../paint/lens { Pen }
 import ../paint/wheels { draw_close_ups }
 import ../rules/scene { Role, role_of }
 import ../rules/wheel { Gap, Wheel }
 import ../rules/words
 import ../studio
+import ./easel { easel }
 
 pub view Wheels() {
   <section class="wheels" aria-label="Wheels">
@@ -29,12 +29,12 @@ pub view Wheels() {
 }
 
 pub view CloseUps(role: Role, wheel: Wheel, gap: Gap) {
-  var canvas_pen: Pen? = none
+  live canvas = easel()
 
   task project {
-    restart on @canvas_pen is none, role, wheel, gap
+    restart on @canvas.blanks, role, wheel, gap
 
-    pen = @canvas_pen else return
+    pen = @canvas.pen else return
     var frame: Size = 0
     loop {
       draw_close_ups(pen, role, wheel, gap, frame)
@@ -49,6 +49,6 @@ pub view CloseUps(role: Role, wheel: Wheel, gap: Gap) {
     width="480"
     height="240"
     aria-hidden="true"
-    on.mount={@canvas_pen = element.get_context("2d")}
+    on.mount={@canvas.set_up(element)}
   ></canvas>
 }

@@ -5,7 +5,7 @@ import widgets/dialog
 import widgets/toasts
 import ../draft
 import ../overlay
-import ../paint/lens { Lens, Pen, Point, picture_width, place_tapped }
+import ../paint/lens { Lens, Point, picture_width, place_tapped }
 import ../paint/picture
 import ../rules/layout { Layout, Piece, TownMap }
 import ../rules/scene { role_of }
@@ -14,6 +14,7 @@ import ../rules/wheel { all_gaps }
 import ../rules/words
 import ../shelf
 import ../studio
+import ./easel { easel }
 import ./wagon_bench { WagonBench }
 
 pub view Workshop() {
@@ -107,12 +108,12 @@ view Ruling(verdict: Verdict) {
 
 // A tap puts the chosen wagon's piece on a square of its street.
 view Town(chosen: Int, piece: Piece) {
-  var canvas_pen: Pen? = none
+  live canvas = easel()
 
   task paint {
-    restart on @canvas_pen is none, draft.layout, chosen
+    restart on @canvas.blanks, draft.layout, chosen
 
-    pen = @canvas_pen else return
+    pen = @canvas.pen else return
     lens.start_picture(pen)
     picture.draw_layout(pen, draft.layout, chosen)
   }
@@ -133,7 +134,7 @@ view Town(chosen: Int, piece: Piece) {
       height="1000"
       role="img"
       aria-label="The town, on the map {draft.layout.map.title}"
-      on.mount={@canvas_pen = element.get_context("2d")}
+      on.mount={@canvas.set_up(element)}
     ></canvas>
   </div>
 }
