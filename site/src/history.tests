@@ -92,6 +92,32 @@ test "Forward reopens a dialog, but never over a film that has changed since" {
   expect not has_dialog(tab) and strip(tab) == ["start", "gap 2", "gap 4", "spare"]
 }
 
+const improvisation = "/?scene=i500&film=84"
+
+test "Forward gets past a movie that was left for another page, after a reload" {
+  tab = open_tab("/?scene=1&film=43")
+  tab.click("Watch the movie")
+  tab.visit(improvisation)
+  tab.back()
+  tab.reload()
+  tab.forward()
+  expect not has_dialog(tab) and heading(tab) == "Improvisation 500"
+  expect status(tab) == "All parked in 2 frames, the fewest possible!"
+}
+
+test "Forward and Back get past a dialog that was left for another page, after a shot" {
+  tab = open_tab("/?scene=3")
+  tab.click("How it works")
+  tab.visit(improvisation)
+  while tab.address() != "/?scene=3" { tab.back() }
+  shoot(tab, [5])
+  always(() => not has_dialog(tab), () => tab.forward())
+  expect heading(tab) == "Improvisation 500"
+  tab.back()
+  expect not has_dialog(tab) and heading(tab) == "Scene 3"
+  expect strip(tab) == ["start", "gap 5", "2", "spare"]
+}
+
 test "an address that was copied during the movie opens its film, with nothing over it" {
   tab = open_tab("/?scene=1&film=43")
   tab.click("Watch the movie")
