@@ -238,6 +238,7 @@ type Move =
   | back
   | forward
   | reload
+  | follow_link
   | shoot
   | undo
   | retake
@@ -259,7 +260,7 @@ fn Trail.allows(self, move: Move, tab: BrowserTab) -> Bool {
   match move {
     :back => not is_clear or @at > 0
     :forward => is_clear and (@at < @places.size - 1 or @has_closed_dialog)
-    :reload => true
+    :reload | :follow_link => true
     :shoot => is_clear and @here().film.can_shoot()
     :undo | :retake | :cut_at_still => is_clear and not @here().film.frames.is_empty()
     :open_scenes | :open_help => is_clear
@@ -300,6 +301,13 @@ fn Trail.make(edit self, move: Move, tab: BrowserTab, edit dice: random.Rng) {
       tab.reload()
       @close()
       for edit place in @places { place.renamed = none }
+    }
+    :follow_link => {
+      // Each is another scene, since the address that's already there would add no step.
+      slate = Slate.improvised(500 + @at)
+      tab.visit("/?scene={slate.code()}")
+      for edit place in @places { place.renamed = none }
+      @go_on_to_scene(slate)
     }
     :shoot => {
       gap = if solver.hint(@here().film) is some(:try_gap(best)) { best } else { 1 }
@@ -397,6 +405,12 @@ test "after any moves, Back and Forward lead where the model says" {
   // A step too many, anywhere in the history, shows up on the way back.
   while trail.allows(:back, tab) {
     trail.make(:back, tab, edit dice)
+    trail.expect_shown(tab)
+  }
+
+  // One that can't be passed shows up on the way forward.
+  while trail.at < trail.places.size - 1 {
+    trail.make(:forward, tab, edit dice)
     trail.expect_shown(tab)
   }
 }
