@@ -133,6 +133,12 @@ class Tab {
     await becomes(() => this.run(() => document.querySelector("h1") !== null), true)
   }
 
+  async reload() {
+    await this.run(() => { window.isOld = true })
+    await this.send("Page.reload")
+    await becomes(() => this.run(() => !window.isOld && document.querySelector("h1") !== null), true)
+  }
+
   texts(selector) {
     return this.run(it => [...document.querySelectorAll(it)].map(e => e.textContent.trim()), selector)
   }

@@ -2,9 +2,9 @@
 // Back and Forward get past a dialog's step however it was left, whether or not the browser kept
 // the page in memory.
 import { deepEqual } from "node:assert/strict"
-import { setTimeout as sleep } from "node:timers/promises"
 import { becomes, serve, test } from "./chromium.mjs"
 
+const improvisation = "/?scene=i500&film=84"
 const otherSite = await serve(() => "<h1>Elsewhere</h1>")
 
 const shown = tab => tab.run(() => ({
@@ -12,55 +12,54 @@ const shown = tab => tab.run(() => ({
   hasDialog: document.querySelector("dialog") !== null,
 }))
 
-// Presses Back or Forward, and waits until the page has shown a real step for a moment.
+const [back, forward] = [-1, +1]
+
 async function press(tab, way) {
   const { entries, currentIndex } = await tab.send("Page.getNavigationHistory")
   await tab.send("Page.navigateToHistoryEntry", { entryId: entries[currentIndex + way].id })
-  await becomes(async () => {
-    const before = await shown(tab)
-    await sleep(300)
-    deepEqual(await shown(tab), before)
-    return before.hasDialog || !before.address.endsWith("#dialog")
-  }, true)
 }
 
-// One extra press is allowed. A dialog may only open over the film that the step before it has.
+// One press has to do, unless a dialog reopens. That may only be over `scene`, the step before it.
 async function reach(tab, way, goal, scene) {
-  for (let presses = 0; presses < 2 && (await shown(tab)).address !== goal; presses++) {
+  await press(tab, way)
+  await becomes(() => shown(tab).then(it => it.address === goal || it.hasDialog), true)
+  const { address, hasDialog } = await shown(tab)
+  if (hasDialog && address !== goal) {
+    deepEqual(address, `${scene}#dialog`)
     await press(tab, way)
-    const { address, hasDialog } = await shown(tab)
-    if (hasDialog) deepEqual(address, `${scene}#dialog`)
   }
 
-  await becomes(() => shown(tab), { address: goal, hasDialog: false }, 10)
+  await becomes(() => shown(tab), { address: goal, hasDialog: false })
 }
 
-async function shoot(tab) {
-  await tab.click("Shoot at gap 1")
-  await becomes(async () => (await shown(tab)).address.endsWith("film=1"), true)
-}
-
-// Each of these leaves the dialog's step with nothing to show.
-const changes = {
-  "a reload": async tab => {
-    await tab.send("Page.reload")
-    await sleep(300)
-  },
-  "a shot": shoot,
-  "its address entered again": async tab => tab.visit((await shown(tab)).address),
-}
-
-async function getPast(tab, destination, change) {
-  await tab.visit("/?scene=3")
-  let scene = (await shown(tab)).address
+// Opens a dialog, leaves it for the destination, and comes Back. Returns the destination's address.
+async function leaveAndReturn(tab, destination) {
+  const scene = (await shown(tab)).address
   await tab.click("How it works")
   await becomes(async () => (await shown(tab)).hasDialog, true)
   await tab.visit(destination)
   const ahead = (await shown(tab)).address
-  await reach(tab, -1, scene, scene)
+  await reach(tab, back, scene, scene)
+  return ahead
+}
+
+// Each of these leaves the dialog's step with nothing to show.
+const changes = {
+  "a reload": tab => tab.reload(),
+  "its address entered again": async tab => tab.visit((await shown(tab)).address),
+  "a shot": async tab => {
+    for (const button of ["Gap 5", "Shoot at gap 5"]) await tab.click(button)
+    await becomes(async () => (await shown(tab)).address.endsWith("film=5"), true)
+  },
+}
+
+async function getPast(tab, destination, change) {
+  await tab.visit("/?scene=3")
+  const ahead = await leaveAndReturn(tab, destination)
   await change(tab)
-  scene = (await shown(tab)).address
-  await reach(tab, +1, ahead, scene)
+  const scene = (await shown(tab)).address
+  await press(tab, forward)
+  await becomes(() => shown(tab), { address: ahead, hasDialog: false })
 
   // A dialog that's opened here mustn't turn up at the older one's step.
   if (!ahead.startsWith(otherSite)) {
@@ -68,17 +67,48 @@ async function getPast(tab, destination, change) {
     await becomes(() => shown(tab), { address: ahead, hasDialog: false })
   }
 
-  await reach(tab, -1, scene, scene)
+  await reach(tab, back, scene, scene)
+  await becomes(() => tab.texts(".strip .caption"), scene.endsWith("5") ? ["start", "gap 5"] : ["start"])
 }
 
 async function testBrowser(memory, flags) {
+  await test(`a movie left for a link, then a reload, ${memory}`, flags, async tab => {
+    await tab.visit("/?scene=1&film=43")
+    await tab.click("Watch the movie")
+    await becomes(async () => (await shown(tab)).hasDialog, true)
+    await tab.visit(improvisation)
+    await press(tab, back)
+    await becomes(() => tab.texts(".set h2 small"), ["Scene 1"])
+    await tab.reload()
+    await becomes(async () => (await shown(tab)).address.endsWith("film=43"), true)
+    await press(tab, forward)
+    await becomes(() => tab.texts(".set h2 small, .cuts p, dialog"), [
+      "Improvisation 500",
+      "All parked in 2 frames, the fewest possible!",
+    ])
+  })
+
+  // A second press that comes at once cancels the page's own move, as this does.
+  await test(`Forward pressed twice at once, ${memory}`, flags, async tab => {
+    await tab.visit("/?scene=3")
+    const ahead = await leaveAndReturn(tab, improvisation)
+    await changes["a shot"](tab)
+    const scene = (await shown(tab)).address
+    await tab.run(() => { history.back = () => { window.isCanceled = delete history.back } })
+    await press(tab, forward)
+    await becomes(() => tab.run(() => window.isCanceled), true)
+    await reach(tab, forward, ahead, scene)
+    await reach(tab, back, scene, scene)
+    await becomes(() => tab.texts(".strip .caption"), ["start", "gap 5"])
+  })
+
   for (const [place, destination] of [
-    ["a link", "/?scene=i500&film=84"],
+    ["a link", improvisation],
     ["another site", otherSite],
     ["a fragment", "/?scene=3#top"],
   ]) {
     for (const [name, change] of Object.entries(changes)) {
-      await test(`left for ${place}, then ${name}, ${memory}`, flags, tab =>
+      await test(`a dialog left for ${place}, then ${name}, ${memory}`, flags, tab =>
         getPast(tab, destination, change))
     }
   }

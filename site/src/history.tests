@@ -92,32 +92,6 @@ test "Forward reopens a dialog, but never over a film that has changed since" {
   expect not has_dialog(tab) and strip(tab) == ["start", "gap 2", "gap 4", "spare"]
 }
 
-const improvisation = "/?scene=i500&film=84"
-
-test "Forward gets past a movie that was left for another page, after a reload" {
-  tab = open_tab("/?scene=1&film=43")
-  tab.click("Watch the movie")
-  tab.visit(improvisation)
-  tab.back()
-  tab.reload()
-  tab.forward()
-  expect not has_dialog(tab) and heading(tab) == "Improvisation 500"
-  expect status(tab) == "All parked in 2 frames, the fewest possible!"
-}
-
-test "Forward and Back get past a dialog that was left for another page, after a shot" {
-  tab = open_tab("/?scene=3")
-  tab.click("How it works")
-  tab.visit(improvisation)
-  while tab.address() != "/?scene=3" { tab.back() }
-  shoot(tab, [5])
-  always(() => not has_dialog(tab), () => tab.forward())
-  expect heading(tab) == "Improvisation 500"
-  tab.back()
-  expect not has_dialog(tab) and heading(tab) == "Scene 3"
-  expect strip(tab) == ["start", "gap 5", "2", "spare"]
-}
-
 test "an address that was copied during the movie opens its film, with nothing over it" {
   tab = open_tab("/?scene=1&film=43")
   tab.click("Watch the movie")
@@ -238,7 +212,6 @@ type Move =
   | back
   | forward
   | reload
-  | follow_link
   | shoot
   | undo
   | retake
@@ -260,7 +233,7 @@ fn Trail.allows(self, move: Move, tab: BrowserTab) -> Bool {
   match move {
     :back => not is_clear or @at > 0
     :forward => is_clear and (@at < @places.size - 1 or @has_closed_dialog)
-    :reload | :follow_link => true
+    :reload => true
     :shoot => is_clear and @here().film.can_shoot()
     :undo | :retake | :cut_at_still => is_clear and not @here().film.frames.is_empty()
     :open_scenes | :open_help => is_clear
@@ -301,13 +274,6 @@ fn Trail.make(edit self, move: Move, tab: BrowserTab, edit dice: random.Rng) {
       tab.reload()
       @close()
       for edit place in @places { place.renamed = none }
-    }
-    :follow_link => {
-      // Each is another scene, since the address that's already there would add no step.
-      slate = Slate.improvised(500 + @at)
-      tab.visit("/?scene={slate.code()}")
-      for edit place in @places { place.renamed = none }
-      @go_on_to_scene(slate)
     }
     :shoot => {
       gap = if solver.hint(@here().film) is some(:try_gap(best)) { best } else { 1 }
@@ -405,12 +371,6 @@ test "after any moves, Back and Forward lead where the model says" {
   // A step too many, anywhere in the history, shows up on the way back.
   while trail.allows(:back, tab) {
     trail.make(:back, tab, edit dice)
-    trail.expect_shown(tab)
-  }
-
-  // One that can't be passed shows up on the way forward.
-  while trail.at < trail.places.size - 1 {
-    trail.make(:forward, tab, edit dice)
     trail.expect_shown(tab)
   }
 }

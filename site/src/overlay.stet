@@ -1,5 +1,6 @@
 // What's open over the scene. It has a step of its own in the browser's history, whose address is
 // the scene's with a mark added, so Back closes it and does nothing else.
+import browser
 import router
 import ./rules/film { Film }
 
@@ -41,9 +42,65 @@ pub fn readdress(address: Href) {
 // Forward mustn't reopen it, or Back would change the film behind it.
 pub fn forget() { @latest = none }
 
-// A reload, a link or Forward can come to the mark when there's nothing to show.
-task leave_empty_step {
-  run while @is_marked and @latest is none
+// Whether the browser came to this step from the one just before it. If it won't say, that's
+// likely.
+var came_forward = true
 
-  if router.arrival == :back_forward { Nav.back() } else { close() }
+// The browser's key for the step that `latest` was opened at.
+var latest_step: Text? = none
+
+task follow_steps {
+  if window.supports("navigation") {
+    window.navigation.on_currententrychange(move => note_move(move))
+  }
+
+  window.on_pageshow(showing => if showing.persisted { resume() })
+  await until false
+}
+
+fn note_move(move: NavigationCurrentEntryChangeEvent) {
+  step = window.navigation.current_entry else return
+  if move.from.index != step.index { @came_forward = move.from.index + 1 == step.index }
+  if step.url?.ends_with("#{mark}") != true { return }
+  if move.navigation_type == :push { @latest_step = step.key }
+
+  // An older overlay's step stays in the page's history if a fragment was typed over it.
+  if move.navigation_type == :traverse and @latest_step != step.key { forget() }
+}
+
+live is_empty_step = @is_marked and @latest is none
+
+fn was_loaded_from_history() -> Bool {
+  load = window.performance.get_entries_by_type("navigation").first() else return false
+  load.as<PerformanceNavigationTiming>()?.type == :back_forward
+}
+
+// A reload, a link, Back or Forward can come to the mark when there's nothing to show.
+task leave_empty_step {
+  run while @is_empty_step
+
+  if router.arrival == :back_forward {
+    if @came_forward { jump_empty_step() } else { Nav.back() }
+  } else if router.arrival == :loaded and was_loaded_from_history() {
+    // `close` would show this step's film at the step before, which may have a newer one.
+    Nav.back()
+  } else {
+    close()
+  }
+}
+
+// A browser won't say whether another site is ahead. So this goes Back and then two steps on, which
+// does nothing if the empty step is the last.
+action jump_empty_step() {
+  restart if running
+
+  Nav.back()
+  await until not @is_marked
+  window.history.go(2)
+}
+
+// A quick second Forward cancels that jump, and Back may then find the page in memory as it was.
+fn resume() {
+  jump_empty_step.stop()
+  if @is_empty_step { Nav.back() }
 }
