@@ -9,10 +9,10 @@ are free. There are twelve written scenes and 999 improvised ones, and you can m
 address holds the scene and your film, so a link shows a friend your movie. Your homemade scenes are
 kept in the browser, and so is your best film of each written or homemade one.
 
-    stet run --watch    # serves it at http://127.0.0.1:8080
-    stet test           # runs the tests, for which it needs Chromium
-    stet prove          # proves the claims
-    stet release        # writes the site to site/dist
+    stet run --watch       # serves it at http://127.0.0.1:8080
+    stet test --scripts    # runs the tests, for which it needs Chromium
+    stet prove             # proves the claims
+    stet release           # writes the site to site/dist
 
 It's written in Stet, whose pages are experimental, and needs Node 22.15 or later to build. It has
 only been tried in Chromium.
@@ -36,12 +36,14 @@ The brief left these open, so they were decided here:
 - Choosing another scene starts it afresh, and Back returns to the film that was left. Choosing the
   scene that's open keeps its film.
 - Back restores a finished film that was cut, even after new frames, and Forward returns to the newer
-  attempt. Shooting, and cutting an unfinished film, add no steps. As in any browser, a new step
-  drops those that were ahead, so opening the movie or a dialog after Back drops the newer attempt.
+  attempt. Shooting, and cutting an unfinished film, add no steps.
 - The movie, Scenes, the workshop and How it works each have a step in the history, with `#dialog` on
   its address. Back closes them and does nothing else, and leaving in any other way uses that step
-  up. Forward reopens one unless the film has changed since. A reload closes it, and a link never
-  opens one.
+  up. Forward reopens one unless the film has changed since. A reload closes it, and a link that
+  loads the page never opens one.
+- One that's left for another page keeps its step. If it can't be reopened there, Back and Forward
+  pass over it. They never get stuck short of a page that's still in the history, and Back never
+  changes the film behind a movie or dialog.
 - An address that names no real scene opens the first that's unfinished, with a blank film, and
   stays with it. Unless its `scene` and `film` are both missing or empty, the page says that the
   link leads nowhere, until a frame is shot. A real scene with a damaged film keeps the frames up to
@@ -51,6 +53,12 @@ The brief left these open, so they were decided here:
 - A mark that a ghost or another wagon covers has its letter on a badge, in front of them, and not
   on the ground.
 - The picture of the town shows every building whole. The movie's close-ups still crop it.
+- On a screen that's wider than it's tall, from 667 by 320 pixels, the whole town, the chart and
+  Shoot can be scrolled into sight together, and the movie is centered.
+- With forced colors, light or dark, every number and name can be read, and whatever is chosen is
+  marked.
+- When the browser's graphics restart, every picture comes back by itself. The film and the draft
+  stay as they were, and the movie goes on.
 
 ## Homemade scenes
 
@@ -71,6 +79,8 @@ These must always hold:
 - A link gives the very scene and film that were copied, and older links mean what they did. So it
   has the title that it had when it was copied.
 - While the browser keeps its storage, only Remove loses a homemade scene or its best film.
+- Removing a scene never takes another's place in the list or its best film, even when the storage
+  is full.
 - Renaming never changes a scene's map, wagons or par.
 
 These were left open, and decided here:
@@ -88,13 +98,27 @@ These were left open, and decided here:
 - Once all twelve are finished, a homemade scene's Next scene is scene 1.
 - Renaming a scene to the title of a listed copy of the same puzzle makes them one entry. It's in
   the renamed one's place, and has the better of their films.
-- After a renaming, the old title is another scene, like a friend's. A film that's finished from an
-  old link, or in another tab that still has it open, is kept for that title. Play lists it afresh.
+- After a renaming, the old title is another scene, like a friend's. Play lists it afresh.
 - Renaming adds no step to the history. Back from its question closes Scenes too, as from Remove's.
   Until the page is reloaded, earlier steps of a renamed scene take the new title when Back or
   Forward comes to them, unless the old title has been played again. Otherwise they're like old
   links.
 - A scene's draft stays with it when it's renamed, and takes the new title unless it has its own.
+
+## Limits
+
+- A film that's finished under an old title, as from an old link or in another tab that still has it
+  open, is kept for that title. The renamed scene doesn't get it.
+- Tabs don't take turns to rename. Two that give two copies of a puzzle each other's titles in the
+  same instant can lose a film that both copies had.
+- A renaming that's interrupted, by a crash or a reload, may list both titles.
+- With full storage, a scene that's renamed and then removed may come back under its old title. So
+  may a removed scene that had taken the old title of one whose renaming wasn't yet saved.
+- Typing in a full title pushes its end off, and spaces at its start count while it's typed.
+- As in any browser, a new step drops those that were ahead. So opening the movie or a dialog after
+  Back drops the newer film.
+- A reload drops a draft without asking.
+- An address that ends in `#dialog` may reopen that tab's last dialog.
 
 ## What's proved
 
@@ -161,7 +185,10 @@ storage are only tested.
   of a copy that already had that title. Carrying this out is only tested.
 - Saving a homemade scene or its film only adds files. It goes on to delete a renamed scene's old
   files only if the browser refused none of the new ones. That all the new ones were written by then
-  is only tested. Nothing is proved of Remove, which also deletes files.
+  is only tested.
+- Remove works out what to delete. That's only files under the scene's own code, and the tab still
+  has every other scene's place and films. That it leaves the files that a renamed scene is still
+  saved under, and that the removed scene does go, are only tested.
 
 **Best films of written scenes**
 
@@ -183,9 +210,7 @@ without them saved it and no written scene has been finished since.
 
 Homemade scenes and their films are only kept as files. If the browser refuses one, the player is
 told, and it's tried again at the next save in that tab. Until a renaming is saved, the scene is kept
-under its old title, and a crash or a reload partway through can leave it listed under both. Tabs
-don't wait for each other, so two that give two copies of a puzzle each other's titles in the same
-instant can lose a film that both copies had.
+under its old title.
 
 **Sound**
 
@@ -209,7 +234,9 @@ instant can lose a film that both copies had.
   layouts. Those that are playable can be shot at par, and in no fewer frames.
 - The workshop's controls, taps and drafts, Play and Copy link, and the Homemade list across reloads
   and two tabs.
-- Remove asks first, and takes only its own scene. REVIEWS.md has an exception, with full storage.
+- Remove asks first, and takes only its own scene. In random runs of making, finishing, renaming and
+  removing in one tab, with room for no files, some or all, a reload would always find what was
+  saved of the other scenes.
 - Rename's question, and the new title in the list, the page, the history, movies, links and drafts.
   That includes renaming with full storage, and in two tabs.
 - Which turns the chart flags, which marks get a badge and so have no letter on the ground, and that
@@ -228,6 +255,11 @@ instant can lose a film that both copies had.
   and close-ups, and a wheel's angle in each picture of a roll in the movie.
 - Back never changes the scene or the film behind the movie or a dialog, and restores a finished
   film that was cut. Back and Forward are compared with a plain model, over random runs of moves.
+  They get past a dialog that was left for a link, another site or a typed fragment.
+- The town, the chart, Shoot and the movie fit wide screens of many sizes. Phones are simulated.
+- In Chromium's two simulated themes of forced colors, texts have contrast, menus' values are whole,
+  and choices show.
+- Every canvas comes back as it was when Chromium's graphics process is restarted.
 - The page's other figures and sentences, undo, keys, links, saving from two tabs, double clicks,
   and fitting screens from 320 pixels wide.
 
@@ -239,7 +271,8 @@ what they play, or what it sounds like.
 In site/src, rules/ has the game, with no vars or views. paint/ draws the town, movie/ edits and
 projects the movie, studio.stet has the state, overlay.stet has what's open over the scene,
 draft.stet has the workshop's drafts, shelf.stet keeps homemade scenes, and views/ has the page's
-parts.
+parts. The scripts in test/ drive Chromium themselves, for what a page test can't arrange: forced
+colors, a restart of the graphics, and a history that spans several pages.
 
 The page uses Stet's look, icons, dialogs, tabs, toasts and shortcuts. It leaves these parts:
 

@@ -1,5 +1,8 @@
 # Reviews
 
+Bugs 1 to 4, and the phone on its side, have since been fixed. README.md gives the other findings as
+limits.
+
 ## 2027-01-09, of d33ebd5
 
 Two small bugs were found. Ordinary play, making and renaming all held up.
