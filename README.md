@@ -187,8 +187,8 @@ storage are only tested.
   files only if the browser refused none of the new ones. That all the new ones were written by then
   is only tested.
 - Remove works out what to delete. That's only files under the scene's own code, and the tab still
-  has every other scene's place and films. That it leaves the files that a renamed scene is still
-  saved under, and that the removed scene does go, are only tested.
+  has every other scene's place and films. Carrying this out is only tested, and so is leaving the
+  files that a renamed scene is still saved under.
 
 **Best films of written scenes**
 

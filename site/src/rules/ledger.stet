@@ -38,7 +38,11 @@ pub fn Ledger.rename(edit self, from: Str, to: Str) {
   @moves.push(Move { from, to })
 }
 
-pub fn Ledger.drop_unsaved(edit self, scene: Str) { @unsaved.retain(it => it.scene() != scene) }
+pub fn Ledger.drop_unsaved(edit self, scene: Str) {
+  claim every keepsake in (old self).kept() { keepsake.scene() == scene or @kept().has(keepsake) }
+
+  @unsaved.retain(it => it.scene() != scene)
+}
 
 // Returns the files to delete. If a renamed scene is still saved under this code, the two may share
 // files, so they're only superseded.
