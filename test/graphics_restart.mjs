@@ -20,6 +20,11 @@ function pictures(tab, selector) {
   }), selector)
 }
 
+// Now and then the graphics round a few pixels differently, by about 1 in 255.
+function looksLike(picture, other) {
+  return picture.reduce((sum, value, i) => sum + Math.abs(value - other[i]), 0) < 200
+}
+
 // Returns once the browser has wiped these canvases and restored them.
 async function restartGraphics(tab, selector) {
   await tab.run(it => {
@@ -27,7 +32,7 @@ async function restartGraphics(tab, selector) {
     for (const canvas of unrestored) canvas.oncontextrestored = () => unrestored.delete(canvas)
   }, selector)
   await tab.send("Browser.crashGpuProcess")
-  await becomes(() => tab.run(() => unrestored.size), 0, 60)
+  await becomes(() => tab.run(() => [...unrestored].map(it => it.outerHTML)), [], 60)
 }
 
 async function expectPicturesBack(tab, selector, count) {
@@ -36,8 +41,8 @@ async function expectPicturesBack(tab, selector, count) {
   const before = await pictures(tab, selector)
   await restartGraphics(tab, selector)
   const changed = async () =>
-    (await pictures(tab, selector)).filter((it, i) => `${it}` !== `${before[i]}`).length
-  await becomes(changed, 0, 2)
+    (await pictures(tab, selector)).flatMap((it, i) => looksLike(it, before[i]) ? [] : [i])
+  await becomes(changed, [], 2)
 }
 
 await test("the town, the stills and the workshop's town come back", accelerated, async tab => {
