@@ -17,6 +17,7 @@ if (!program) {
   process.exit(0)
 }
 
+const usualFlags = ["--headless", "--no-sandbox", "--remote-debugging-pipe"]
 const types = { ".html": "text/html", ".js": "text/javascript", ".svg": "image/svg+xml" }
 
 // Serves each path's file as `read` gives it, and returns the server's origin.
@@ -39,11 +40,9 @@ const origin = await serve(path => readFileSync(join(SITE, path)))
 // Runs `steps` with the one tab of a fresh browser, which is started with these flags.
 export async function test(title, flags, steps) {
   const profile = mkdtempSync(join(tmpdir(), "wagons-"))
-  const browser = spawn(
-    program,
-    ["--headless", "--no-sandbox", "--remote-debugging-pipe", `--user-data-dir=${profile}`, ...flags],
-    { stdio: ["ignore", "ignore", "ignore", "pipe", "pipe"] },
-  )
+  const browser = spawn(program, [...usualFlags, `--user-data-dir=${profile}`, ...flags], {
+    stdio: ["ignore", "ignore", "ignore", "pipe", "pipe"],
+  })
   const ended = new Promise(resolve => browser.on("exit", resolve))
   const tab = new Tab(browser)
   try {
@@ -62,7 +61,7 @@ export async function test(title, flags, steps) {
   await rm(profile, { recursive: true, force: true, maxRetries: 20 })
 }
 
-// Waits for `ask` to give the expected answer. It may fail meanwhile, as it does while a page loads.
+// Waits for `ask` to give the expected answer. It may fail meanwhile, as when a page loads.
 export async function becomes(ask, expected, seconds = 20) {
   const deadline = Date.now() + seconds * 1000
   for (;;) {
@@ -107,7 +106,8 @@ class Tab {
 
   async open() {
     const { targetId } = await this.send("Target.createTarget", { url: "about:blank" })
-    this.#session = (await this.send("Target.attachToTarget", { targetId, flatten: true })).sessionId
+    const { sessionId } = await this.send("Target.attachToTarget", { targetId, flatten: true })
+    this.#session = sessionId
     await this.resize(1280, 800)
   }
 
@@ -129,18 +129,20 @@ class Tab {
 
   // Goes there as the address bar does.
   async visit(address) {
-    await this.send("Page.navigate", { url: new URL(address, origin).href, transitionType: "typed" })
+    const url = new URL(address, origin).href
+    await this.send("Page.navigate", { url, transitionType: "typed" })
     await becomes(() => this.run(() => document.querySelector("h1") !== null), true)
   }
 
   async reload() {
     await this.run(() => { window.isOld = true })
     await this.send("Page.reload")
-    await becomes(() => this.run(() => !window.isOld && document.querySelector("h1") !== null), true)
+    await becomes(() => this.run(() => !window.isOld && !!document.querySelector("h1")), true)
   }
 
   texts(selector) {
-    return this.run(it => [...document.querySelectorAll(it)].map(e => e.textContent.trim()), selector)
+    const read = it => [...document.querySelectorAll(it)].map(found => found.textContent.trim())
+    return this.run(read, selector)
   }
 
   // Clicks the button or the field that has this name.

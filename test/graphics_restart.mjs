@@ -11,7 +11,7 @@ const accelerated = [
   "--enable-gpu-rasterization",
 ]
 
-// Each canvas's pixels. They're read from a copy, since the browser stops accelerating one that's read.
+// Each canvas's pixels, from a copy, since the browser stops accelerating one that's read.
 function pictures(tab, selector) {
   return tab.run(it => [...document.querySelectorAll(it)].map(canvas => {
     const pen = new OffscreenCanvas(80, 50).getContext("2d", { willReadFrequently: true })
@@ -61,14 +61,16 @@ await test("every picture on every screen comes back", accelerated, async tab =>
   await tab.send("Emulation.setEmulatedMedia", { features })
   await tab.visit("/?scene=2&film=8")
 
-  // Chromium shades a close-up's edges a little differently the first time, so each is painted twice.
+  // Chromium shades a close-up's edges differently the first time, so each is painted twice.
   for (const button of ["Gap 2", "How it works"]) await tab.click(button)
   await becomes(() => tab.run(() => document.querySelector(".help input").focus()), undefined)
-  await tab.send("Input.dispatchKeyEvent", { type: "keyDown", windowsVirtualKeyCode: 37, key: "ArrowLeft" })
+  const left = { key: "ArrowLeft", windowsVirtualKeyCode: 37 }
+  await tab.send("Input.dispatchKeyEvent", { type: "keyDown", ...left })
   await expectPicturesBack(tab, "canvas", 6)
   await tab.click("Close")
   await tab.click("Watch the movie")
-  const isOver = () => tab.run(() => document.querySelector("#screen").ariaLabel.startsWith("The End"))
+  const isOver = () =>
+    tab.run(() => document.querySelector("#screen").ariaLabel.startsWith("The End"))
   await becomes(isOver, true, 120)
 
   // The last card is shown for a while before the projector stops.

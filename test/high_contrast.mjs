@@ -70,8 +70,10 @@ async function unreadable(tab, selector) {
     const linear = n => n <= 10 ? n / 255 / 12.92 : ((n / 255 + 0.055) / 1.055) ** 2.4
     const contrast = ({ x, y, width, height }) => {
       const { data } = pen.getImageData(x, y + height / 4, width, height / 2)
-      const lights = Array.from({ length: data.length / 4 }, (_, i) => 0.05 +
-        0.2126 * linear(data[4 * i]) + 0.7152 * linear(data[4 * i + 1]) + 0.0722 * linear(data[4 * i + 2]))
+      const lights = Array.from({ length: data.length / 4 }, (_, i) => {
+        const [red, green, blue] = [...data.subarray(4 * i, 4 * i + 3)].map(linear)
+        return 0.05 + 0.2126 * red + 0.7152 * green + 0.0722 * blue
+      })
       return Math.max(...lights) / Math.min(...lights)
     }
 
@@ -79,7 +81,8 @@ async function unreadable(tab, selector) {
       if (element === null) return false
       const { left, right } = element.getBoundingClientRect()
       const clips = getComputedStyle(element).overflowX !== "visible"
-      return (clips && (box.left < left || box.right > right)) || isClipped(box, element.parentElement)
+      if (clips && (box.left < left || box.right > right)) return true
+      return isClipped(box, element.parentElement)
     }
 
     const found = []

@@ -68,7 +68,8 @@ async function getPast(tab, destination, change) {
   }
 
   await reach(tab, back, scene, scene)
-  await becomes(() => tab.texts(".strip .caption"), scene.endsWith("5") ? ["start", "gap 5"] : ["start"])
+  const stills = scene.endsWith("film=5") ? ["start", "gap 5"] : ["start"]
+  await becomes(() => tab.texts(".strip .caption"), stills)
 }
 
 async function testBrowser(memory, flags) {
