@@ -103,6 +103,23 @@ async function testBrowser(memory, flags) {
     await becomes(() => tab.texts(".strip .caption"), ["start", "gap 5"])
   })
 
+  await test(`a dialog left for a link, with no Navigation API, ${memory}`, flags, async tab => {
+    await tab.send("Page.enable")
+    await tab.send("Page.addScriptToEvaluateOnNewDocument", { source: "delete window.navigation" })
+    await tab.visit("/?scene=3")
+    deepEqual(await tab.run(() => "navigation" in window), false)
+    const ahead = await leaveAndReturn(tab, improvisation)
+    await changes["a shot"](tab)
+    const scene = (await shown(tab)).address
+    deepEqual(new URL(scene).search, "?scene=3&film=5")
+    await press(tab, forward)
+    await becomes(() => shown(tab), { address: ahead, hasDialog: false })
+    await becomes(() => tab.texts(".set h2 small"), ["Improvisation 500"])
+    await press(tab, back)
+    await becomes(() => shown(tab), { address: scene, hasDialog: false })
+    await becomes(() => tab.texts(".strip .caption"), ["start", "gap 5"])
+  })
+
   for (const [place, destination] of [
     ["a link", improvisation],
     ["another site", otherSite],

@@ -1,5 +1,5 @@
 import test_tabs { open_tab, wait }
-import ./helpers { needs }
+import ./helpers { needs, status, strip }
 
 with test_tabs
 
@@ -39,4 +39,18 @@ test "keys don't reach the film from inside a dialog" {
   tab.press("r")
   tab.press("escape")
   expect needs(tab) == ["Ada needs +3"]
+}
+
+test "holding S down shoots one frame, though the key goes on repeating after the roll" {
+  tab = open_tab("/?scene=1")
+  tab.set_frame_rate(4)
+  tab.key_down("s")
+  for _ in 0..40 {
+    wait(100ms)
+    tab.key_repeat("s")
+  }
+
+  tab.key_up("s")
+  expect strip(tab) == ["start", "gap 1", "2", "spare"]
+  expect needs(tab) == ["Ada needs +6"] and status(tab) == "2 frames left."
 }

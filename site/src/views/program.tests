@@ -1,5 +1,5 @@
 import test_tabs { BrowserTab, css, open_blank_tab, open_tab, wait }
-import ../helpers { needs, shoot }
+import ../helpers { make_and_play, needs, shoot, status }
 
 with test_tabs
 
@@ -163,4 +163,24 @@ test "an improvised scene survives a reload, can be finished, and isn't counted 
 
   expect tab.is_visible("Watch the movie")
   expect records(tab)[0] == "0 of 12 finished, 0 in the fewest frames"
+}
+
+test "after all twelve come the improvisations, and a bare address or a homemade scene leads to 1" {
+  set_time_limit(120s)
+  tab = open_tab("/?scene=1")
+  for film in ["43", "8", "58", "96", "32", "38", "18", "939", "277", "54", "168", "1583"] {
+    shoot(tab, film.bytes.map(digit => Int(digit - '0')))
+    tab.click("Next scene")
+  }
+
+  expect tab.texts(css(".set h2")) == ["Improvisation 1 Mix-Up at Flicker Ridge"]
+  expect records(tab)[0] == "12 of 12 finished, 12 in the fewest frames"
+  tab.visit("/")
+  expect tab.texts(css(".set h2")) == ["Scene 1 A Stranger Rolls In"]
+
+  make_and_play(tab, "Hay")
+  shoot(tab, [4, 4])
+  tab.click("Next scene")
+  expect tab.texts(css(".set h2")) == ["Scene 1 A Stranger Rolls In"]
+  expect status(tab) == "3 frames left."
 }

@@ -267,3 +267,49 @@ test "Rename is beside Remove, even where a phone has two columns" {
   tab.click("Scenes")
   expect tab.bounding_box("Rename Hay").y == tab.bounding_box("Remove Hay").y
 }
+
+test "Watch all my scenes follows the list after a renaming, and has no link or next scene" {
+  set_time_limit(120s)
+  tab = make_hay()
+  shoot(tab, [4, 4])
+  tab.visit("/?scene=1")
+  open_workshop(tab)
+  tab.type("Title", "Barley")
+  tab.click("Play")
+  shoot(tab, [4, 2, 1])
+  rename_entry(tab, "Oats", place: 2)
+  tab.click("Close")
+  expect shelved(tab) == ["Barley: ✓ 3 frames", "Oats: ★ 2 frames"]
+
+  tab.set_frame_rate(12)
+  tab.click("Scenes")
+  tab.click("Watch all my scenes")
+  for card in [
+    "Barley starring Ada",
+    "Oats starring Ada and Bess",
+    "The End Shot in 5 frames. No wagon was harmed.",
+  ] {
+    expect becomes_true(60s, () => tab.name_of(css("#screen")) == card)
+  }
+
+  // The first is the sound's switch, which has only an icon.
+  expect tab.texts(css(".lobby button")) == ["", "Play again", "Close"]
+}
+
+test "after a reload, an earlier step has the old title, which gets the film that's shot there" {
+  set_time_limit(120s)
+  tab = make_hay()
+  shoot(tab, [4])
+  tab.click("Scenes")
+  tab.click(css(".title", text: "1. A Stranger Rolls In"))
+  rename_entry(tab, "Oats")
+  tab.click("Close")
+  tab.reload()
+  tab.back()
+  expect heading(tab) == "Homemade Hay" and status(tab) == "2 frames left."
+  shoot(tab, [4])
+  expect shelved(tab) == ["Oats: Not finished"]
+  open_workshop(tab)
+  tab.click("Play")
+  expect shelved(tab) == ["Hay: ★ 2 frames", "Oats: Not finished"]
+}
