@@ -5,9 +5,9 @@ import router
 import storage
 import ./overlay
 import ./paint/poses { rolling_milliseconds, rolling_poses, still_poses }
+import ./renaming
 import ./rules/archive { Archive, Reel }
 import ./rules/film { Film }
-import ./rules/homemade { Homemade }
 import ./rules/slate { SceneNumber, Slate, film_code, follow_link, read_film }
 import ./rules/solver { Hint }
 import ./rules/traffic { Roll }
@@ -89,18 +89,18 @@ pub fn ask_for_hint() {
 
 pub fn choose_gap(chosen: Gap) { @gap = chosen }
 
-fn address_of(named: Slate, code: Str) -> Href { "?scene={named.code()}&film={code}" }
+pub fn address_of(scene: Str, film: Str) -> Href { "?scene={scene}&film={film}" }
 
 // It has only the scene and the film, whatever else is in the address.
 pub fn link(named: Slate, code: Str) -> Text {
-  "{window.origin}{window.location.pathname}{address_of(named, code)}"
+  "{window.origin}{window.location.pathname}{address_of(named.code(), code)}"
 }
 
 // A finished film stays behind in the history, where Back finds it. Other trials are written over.
 fn keep(changed: Film) {
   if changed == @film { return }
   overlay.forget()
-  address = address_of(@slate, film_code(changed))
+  address = address_of(@slate.code(), film_code(changed))
   if @film.is_finished() { router.step(address) } else { router.replace(address) }
 }
 
@@ -158,35 +158,10 @@ pub fn cut_to(kept: Size) {
 
 pub fn undo() { cut_to(max(@film.frames.size - 1, 0)) }
 
-// What each code has been renamed to since the page was loaded. A link loads the page afresh, so
-// it keeps its title.
-var renamed = Map<Text, Homemade>()
-
-// This is called while Scenes is open.
-pub fn rename(from: Homemade, to: Homemade) {
-  for _, edit latest in @renamed {
-    if latest == from { latest = to }
-  }
-
-  @renamed[from.design.code()] = to
-  _ = @renamed.swap_remove(to.design.code())
-  if @slate == :homemade(from) {
-    await overlay.readdress(address_of(:homemade(to), film_code(@film)))
-  }
-}
-
-// An earlier step of a renamed scene takes the new title when Back or Forward comes to it.
-task follow_renaming {
-  run while overlay.current is none
-  restart on router.url
-
-  made = @renamed.get(@slate.code()) else return
-  router.replace(address_of(:homemade(made), film_code(@film)))
-}
-
 // Opens a scene with a blank film. One Back returns to the scene and film that were left.
 pub fn start(chosen: Slate) {
-  _ = @renamed.swap_remove(chosen.code())
+  // If this was a renamed scene's title, its address would be sent straight on to the new one.
+  renaming.release(chosen.code())
   address: Href = "?scene={chosen.code()}"
   if overlay.current is none {
     router.push(address)

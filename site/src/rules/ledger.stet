@@ -1,8 +1,6 @@
 // What a tab knows of the keepsakes' files, and which it has still to write or delete.
+import ./aliases { Aliases }
 import ./keepsakes { Keepsake, renaming }
-
-// A scene that has the code `to`, and may still be saved under `from`.
-data Move { from: Text, to: Text }
 
 pub type Ledger {
   saved: List<Keepsake> = [],
@@ -11,8 +9,8 @@ pub type Ledger {
   // A renaming hides these at once. Their files stay until those that replace them are saved, so
   // that a refusal or a crash can't lose the scene.
   pub readonly superseded: List<Keepsake> = [],
-  // The renamings since everything was last saved.
-  moves: List<Move> = [],
+  // The codes that renamed scenes may still be saved under, until everything has been saved.
+  aliases: Aliases = Aliases(),
 }
 
 pub fn Ledger.new() -> Ledger { Ledger {} }
@@ -31,11 +29,7 @@ pub fn Ledger.rename(edit self, from: Str, to: Str) {
   @unsaved.retain(it => not change.superseded.has(it))
   @superseded += change.superseded
   @keep(change.added)
-  for edit move in @moves {
-    if move.to == from { move.to = to }
-  }
-
-  @moves.push(Move { from, to })
+  @aliases.note_renaming(from, to)
 }
 
 pub fn Ledger.drop_unsaved(edit self, scene: Str) {
@@ -52,8 +46,8 @@ pub fn Ledger.remove(edit self, scene: Str) -> List<Keepsake> {
   claim every keepsake in (old self).kept() { keepsake.scene() == scene or @kept().has(keepsake) }
 
   files = @kept().filter(it => it.scene() == scene)
-  @moves.retain(it => it.to != scene)
-  if not @moves.any(it => it.from == scene) { return files }
+  @aliases.forget_scene(scene)
+  if @aliases.current_code(scene) is none { return files }
   @superseded += files
   []
 }
@@ -70,7 +64,7 @@ pub fn Ledger.note_files(edit self, take found: List<Keepsake>) { @saved = found
 pub fn Ledger.note_saved(edit self, keepsake: Keepsake) {
   @unsaved.retain(it => it != keepsake)
   @saved.push(keepsake)
-  if @unsaved.is_empty() { @moves.clear() }
+  if @unsaved.is_empty() { @aliases = Aliases() }
 }
 
 pub fn Ledger.note_deleted(edit self, keepsake: Keepsake) {

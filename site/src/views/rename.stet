@@ -1,24 +1,18 @@
 // Asks for a homemade scene's new title.
 import browser
 import widgets/dialog
-import ../draft
+import ../renaming
 import ../rules/design { longest_title, title_from }
 import ../rules/homemade { Homemade }
-import ../shelf
-import ../studio
 
 pub view Rename(made: Homemade, on.close) {
   var typed: Text = made.design.title
 
   fn confirm() {
     renamed = made.retitled(title_from(@typed))
-    if renamed != made {
-      // This dialog stays up meanwhile, so that nothing else can be chosen while the history moves.
-      await studio.rename(made, renamed)
-      shelf.rename(made, renamed)
-      draft.rename(made, renamed)
-    }
 
+    // This dialog stays up meanwhile, so that nothing else can be chosen while the history moves.
+    await renaming.rename(made, renamed)
     on.close()
 
     // The entry is drawn afresh under its new code, so the button that had the focus has gone.
