@@ -23,7 +23,7 @@ claim never uses Storage.set except [
   studio.offer_to_archive,
   sound.toggle,
   shelf.save,
-  shelf.delete_superseded,
+  shelf.delete_retired,
   shelf.remove,
 ]
 

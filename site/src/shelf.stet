@@ -2,7 +2,6 @@
 // file with its name. Saving only adds one, so no tab can undo another's work.
 import browser
 import storage
-import widgets/dialog
 import widgets/toasts
 import ./rules/film { Film }
 import ./rules/homemade { Homemade }
@@ -44,6 +43,24 @@ pub fn rename(from: Homemade, to: Homemade) {
   update_files()
 }
 
+// Takes a scene out of the list, with its films.
+pub action remove(code: Text) {
+  overlap if running
+
+  // This comes before any wait, during which another save could write them.
+  @ledger.drop_unsaved(code)
+
+  // Another tab may have saved a film of it that this one has yet to hear of.
+  await read_files()
+  for keepsake in @ledger.remove(code) {
+    if not await delete(keepsake, if_refused: "This browser wouldn't remove it.") { return }
+  }
+
+  // If its renaming was never saved, it still has files under the old title. Or the ledger may have
+  // retired its own files, for another scene's sake.
+  if @ledger.has_retired_files() { update_files() }
+}
+
 fn keep(keepsake: Keepsake) {
   @ledger.keep([keepsake])
   update_files()
@@ -53,9 +70,9 @@ fn keep(keepsake: Keepsake) {
 action update_files() {
   queue if running
 
-  claim before delete_superseded() { save() returned true }
+  claim before delete_retired() { save() returned true }
 
-  if await save() { await delete_superseded() }
+  if await save() { await delete_retired() }
 }
 
 // Returns false if the browser refuses one.
@@ -75,40 +92,21 @@ fn save() -> Bool {
   true
 }
 
-fn delete_superseded() {
+fn delete_retired() {
   while @ledger.next_to_delete() is some(keepsake) {
-    if not await Storage.set_file(folder + keepsake.name(), none) {
-      toasts.show("This browser wouldn't remove the old title.", kind: :error)
+    if not await delete(keepsake, if_refused: "This browser wouldn't remove the old title.") {
       return
     }
-
-    @ledger.note_deleted(keepsake)
   }
 }
 
-// The scene's films go with it, even any that this tab has yet to hear of.
-pub action remove(code: Text, title: Text) {
-  overlap if running
-
-  is_sure = await dialog.confirm(
-    "Remove “{title}”?",
-    detail: "Its best film goes with it. Links to it will still work.",
-    accept: "Remove",
-    is_destructive: true,
-  )
-  if not is_sure { return }
-
-  @ledger.drop_unsaved(code)
-  await read_files()
-  for keepsake in @ledger.remove(code) {
-    if not await Storage.set_file(folder + keepsake.name(), none) {
-      toasts.show("This browser wouldn't remove it.", kind: :error)
-      return
-    }
-
-    @ledger.note_deleted(keepsake)
+// Returns false if the browser refuses.
+fn delete(keepsake: Keepsake, if_refused: Str) -> Bool {
+  if not await Storage.set_file(folder + keepsake.name(), none) {
+    toasts.show(if_refused, kind: :error)
+    return false
   }
 
-  // If its renaming was never saved, it still has files under the old title.
-  if not @ledger.superseded.is_empty() { update_files() }
+  @ledger.note_deleted(keepsake)
+  true
 }

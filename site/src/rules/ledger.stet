@@ -6,9 +6,10 @@ pub type Ledger {
   saved: List<Keepsake> = [],
   // These show at once. One that the browser refuses is tried again with the next.
   unsaved: List<Keepsake> = [],
-  // A renaming hides these at once. Their files stay until those that replace them are saved, so
-  // that a refusal or a crash can't lose the scene.
-  pub readonly superseded: List<Keepsake> = [],
+  // These are hidden at once, but their files stay until everything has been saved, so that a
+  // refusal or a crash can't lose a renamed scene. `rename` retires the files of the old title, and
+  // `remove` those that a renamed scene may still need.
+  retired: List<Keepsake> = [],
   // The codes that renamed scenes may still be saved under, until everything has been saved.
   aliases: Aliases = Aliases(),
 }
@@ -16,22 +17,23 @@ pub type Ledger {
 pub fn Ledger.new() -> Ledger { Ledger {} }
 
 pub fn Ledger.kept(self) -> List<Keepsake> {
-  (@saved + @unsaved).filter(it => not @superseded.has(it))
+  (@saved + @unsaved).filter(it => not @retired.has(it))
 }
 
 pub fn Ledger.keep(edit self, newest: [Keepsake]) {
-  @superseded.retain(it => not newest.has(it))
+  @retired.retain(it => not newest.has(it))
   @unsaved += newest
 }
 
 pub fn Ledger.rename(edit self, from: Str, to: Str) {
   change = renaming(@kept(), from, to)
   @unsaved.retain(it => not change.superseded.has(it))
-  @superseded += change.superseded
+  @retired += change.superseded
   @keep(change.added)
   @aliases.note_renaming(from, to)
 }
 
+// Removing a scene starts with this, and ends with `remove` once the files have been read again.
 pub fn Ledger.drop_unsaved(edit self, scene: Str) {
   claim every keepsake in (old self).kept() { keepsake.scene() == scene or @kept().has(keepsake) }
 
@@ -39,7 +41,7 @@ pub fn Ledger.drop_unsaved(edit self, scene: Str) {
 }
 
 // Returns the files to delete. If a renamed scene is still saved under this code, the two may share
-// files, so they're only superseded.
+// files, so they're only retired.
 pub fn Ledger.remove(edit self, scene: Str) -> List<Keepsake> {
   // No other scene loses its place or a film.
   claim every keepsake in result { keepsake.scene() == scene }
@@ -48,15 +50,17 @@ pub fn Ledger.remove(edit self, scene: Str) -> List<Keepsake> {
   files = @kept().filter(it => it.scene() == scene)
   @aliases.forget_scene(scene)
   if @aliases.current_code(scene) is none { return files }
-  @superseded += files
+  @retired += files
   []
 }
 
 pub fn Ledger.next_to_save(self) -> Keepsake? { @unsaved.first() }
 
+pub fn Ledger.has_retired_files(self) -> Bool { not @retired.is_empty() }
+
 // There's none while anything needs saving, since that may be a renaming.
 pub fn Ledger.next_to_delete(self) -> Keepsake? {
-  if @unsaved.is_empty() { @superseded.first() } else { none }
+  if @unsaved.is_empty() { @retired.first() } else { none }
 }
 
 pub fn Ledger.note_files(edit self, take found: List<Keepsake>) { @saved = found }
@@ -69,5 +73,5 @@ pub fn Ledger.note_saved(edit self, keepsake: Keepsake) {
 
 pub fn Ledger.note_deleted(edit self, keepsake: Keepsake) {
   @saved.retain(it => it != keepsake)
-  @superseded.retain(it => it != keepsake)
+  @retired.retain(it => it != keepsake)
 }

@@ -86,7 +86,7 @@ view HomemadeEntry(entry: Entry) {
       <button
         class="ghost small remove"
         aria-label="Remove {@title}"
-        on.click={shelf.remove(entry.code, @title)}
+        on.click={ask_to_remove(entry.code, @title)}
       >
         <Icon class="wide-only" name={icons.trash_2}/> "Remove"
       </button>
@@ -95,6 +95,18 @@ view HomemadeEntry(entry: Entry) {
       <Rename made={entry.made} on.close={@is_renaming = false}/>
     }
   </li>
+}
+
+action ask_to_remove(code: Text, title: Text) {
+  overlap if running
+
+  is_sure = await dialog.confirm(
+    "Remove “{title}”?",
+    detail: "Its best film goes with it. Links to it will still work.",
+    accept: "Remove",
+    is_destructive: true,
+  )
+  if is_sure { shelf.remove(code) }
 }
 
 view SceneButton(slate: Slate, title: Text, best: Film?) {
