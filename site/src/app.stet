@@ -2,6 +2,7 @@
 import icons { Icon }
 import widgets/dialog
 import widgets/toasts
+import ./empty_step  // Nothing calls it, but its tasks start with the page.
 import ./keys
 import ./overlay
 import ./shelf

@@ -1,28 +1,31 @@
 // What's open over the scene. It has a step of its own in the browser's history, whose address is
-// the scene's with a mark added, so Back closes it and does nothing else.
+// the scene's with `#dialog` added, so Back closes it and does nothing else. If the browser comes
+// to such a step when there's nothing to show, empty_step.stet moves it on.
 import browser
 import router
 import ./rules/film { Film }
 
 pub type Overlay = program | workshop | help | cinema(List<Film>)
 
-const mark = "dialog"
-live is_marked = router.fragment() == mark
+pub const fragment = "dialog"
 
 // This outlasts a closing, so that Forward can reopen it.
 var latest: Overlay? = none
 
+// It stays open while `readdress` is away from its step.
 var is_readdressing = false
 
-pub live current: Overlay? = if @is_marked or @is_readdressing { @latest } else { none }
+pub live is_at_step = router.fragment() == fragment
+pub live is_at_empty_step = @is_at_step and @latest is none
+pub live current: Overlay? = if @is_at_step or @is_readdressing { @latest } else { none }
 
 // One that's opened from another takes over its step.
 pub fn open(overlay: Overlay) {
   @latest = overlay
-  if not @is_marked { router.step("#{mark}") }
+  if not @is_at_step { router.step("#{fragment}") }
 }
 
-// This goes Back, unless a link led straight to the mark, which is then just dropped.
+// This goes Back, unless a link led straight to the step, whose fragment is then just dropped.
 pub fn close() { router.return_to(router.with_current_query("?")) }
 
 // Gives another address to the open overlay's step, and to the scene's step under it. A browser can
@@ -32,75 +35,12 @@ pub fn readdress(address: Href) {
 
   // After `close`, the address would read as changed before the browser had really gone Back.
   Nav.back()
-  await until not @is_marked
+  await until not @is_at_step
   router.replace(address)
-  router.step("#{mark}")
+  router.step("#{fragment}")
   @is_readdressing = false
 }
 
 // The step that a closed overlay leaves ahead has the film as it was then. Once that has changed,
 // Forward mustn't reopen it, or Back would change the film behind it.
 pub fn forget() { @latest = none }
-
-// Whether the browser came to this step from the one just before it. If it won't say, that's
-// likely.
-var came_forward = true
-
-// The browser's key for the step that `latest` was opened at.
-var latest_step: Text? = none
-
-task follow_steps {
-  if window.supports("navigation") {
-    window.navigation.on_currententrychange(move => note_move(move))
-  }
-
-  window.on_pageshow(showing => if showing.persisted { resume() })
-  await until false
-}
-
-fn note_move(move: NavigationCurrentEntryChangeEvent) {
-  step = window.navigation.current_entry else return
-  if move.from.index != step.index { @came_forward = move.from.index + 1 == step.index }
-  if step.url?.ends_with("#{mark}") != true { return }
-  if move.navigation_type == :push { @latest_step = step.key }
-
-  // An older overlay's step stays in the page's history if a fragment was typed over it.
-  if move.navigation_type == :traverse and @latest_step != step.key { forget() }
-}
-
-live is_empty_step = @is_marked and @latest is none
-
-fn was_loaded_from_history() -> Bool {
-  load = window.performance.get_entries_by_type("navigation").first() else return false
-  load.as<PerformanceNavigationTiming>()?.type == :back_forward
-}
-
-// A reload, a link, Back or Forward can come to the mark when there's nothing to show.
-task leave_empty_step {
-  run while @is_empty_step
-
-  if router.arrival == :back_forward {
-    if @came_forward { jump_empty_step() } else { Nav.back() }
-  } else if router.arrival == :loaded and was_loaded_from_history() {
-    // `close` would show this step's film at the step before, which may have a newer one.
-    Nav.back()
-  } else {
-    close()
-  }
-}
-
-// A browser won't say whether another site is ahead. So this goes Back and then two steps on, which
-// does nothing if the empty step is the last.
-action jump_empty_step() {
-  restart if running
-
-  Nav.back()
-  await until not @is_marked
-  window.history.go(2)
-}
-
-// A quick second Forward cancels that jump, and Back may then find the page in memory as it was.
-fn resume() {
-  jump_empty_step.stop()
-  if @is_empty_step { Nav.back() }
-}
