@@ -2,13 +2,14 @@
 import icons { Icon }
 import widgets/dialog
 import widgets/toasts
+import ./address
+import ./best_films
 import ./empty_step  // Nothing calls it, but its tasks start with the page.
 import ./keys
 import ./overlay
 import ./shelf
 import ./sound
 import ./speaker { Speaker, WebAudio }
-import ./studio
 import ./views/camera { Camera }
 import ./views/cinema { Cinema }
 import ./views/help { Help }
@@ -21,7 +22,7 @@ import ./views/workshop { Workshop }
 
 // No handler can go round the archive's rule, and so lose a best film.
 claim never uses Storage.set except [
-  studio.offer_to_archive,
+  best_films.offer,
   sound.toggle,
   shelf.save,
   shelf.delete_retired,
@@ -36,7 +37,7 @@ with Speaker = WebAudio {}
 view Page() {
   <div class="studio dark" on.keydown={keys.press(event)}>
     <Masthead/>
-    if studio.is_astray {
+    if address.is_astray {
       <p class="alert warning" role="alert">
         "That link doesn't lead to a scene, so here's another."
       </p>
@@ -44,8 +45,8 @@ view Page() {
     <main>
       <div class="set">
         <hgroup>
-          <h2><small>{studio.slate.label()}</small> " {studio.film.scene.title}"</h2>
-          <p>{studio.film.scene.tip}</p>
+          <h2><small>{address.slate.label()}</small> " {address.film.scene.title}"</h2>
+          <p>{address.film.scene.tip}</p>
         </hgroup>
         <Stage/>
         <Strip/>
@@ -57,7 +58,7 @@ view Page() {
     </main>
     match overlay.current {
       some(:program) => <Program/>
-      some(:workshop) => <Workshop key={studio.slate.code()}/>
+      some(:workshop) => <Workshop key={address.slate.code()}/>
       some(:help) => <Help/>
       some(:cinema(films)) => <Cinema films={films}/>
       none => {}

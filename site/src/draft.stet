@@ -1,30 +1,30 @@
 // What's being made in the workshop. Each scene has a draft of its own, which starts as a copy of
 // it and lasts until the page is reloaded.
+import ./address
 import ./rules/design { Design, longest_title, title_from }
 import ./rules/homemade { Homemade }
 import ./rules/layout { Layout }
-import ./studio
 
 data Draft { title: Text, layout: Layout }
 
 // The keys are the scenes' codes.
 var drafts = Map<Text, Draft>()
 
-live current = @drafts.get(studio.slate.code())
-  else Draft { title: studio.film.scene.title, layout: Layout.copying(studio.film.scene) }
+live current = @drafts.get(address.slate.code())
+  else Draft { title: address.film.scene.title, layout: Layout.copying(address.film.scene) }
 
 // This is as it was typed, so it may be blank.
 pub live title = @current.title
 pub live layout = @current.layout
 
 pub fn retitle(typed: Str) {
-  @drafts[studio.slate.code()] = Draft { ..@current, title: typed.first_chars(longest_title) }
+  @drafts[address.slate.code()] = Draft { ..@current, title: typed.first_chars(longest_title) }
 }
 
 pub fn change(make_change: fn(edit Layout)) {
   var changed = copy @current
   make_change(edit changed.layout)
-  @drafts[studio.slate.code()] = changed
+  @drafts[address.slate.code()] = changed
 }
 
 // A draft goes with its scene, and takes the new title unless it has been given another.

@@ -1,13 +1,12 @@
 // Gives a homemade scene another title. That changes its code, so whatever is kept under the code
 // has to follow: the scene's steps in the history, its files on the shelf, and its draft.
 import router
+import ./address
 import ./draft
 import ./overlay
 import ./rules/aliases { Aliases }
 import ./rules/homemade { Homemade }
-import ./rules/slate { film_code }
 import ./shelf
-import ./studio
 
 // The renamings since the page was loaded. A link loads the page afresh, so it keeps its title.
 var aliases = Aliases()
@@ -20,9 +19,7 @@ pub fn rename(from: Homemade, to: Homemade) {
 
   // The scene may be going back to a title that it had before.
   release(new_code)
-  if studio.slate == :homemade(from) {
-    await overlay.readdress(studio.address_of(new_code, film_code(studio.film)))
-  }
+  if address.slate == :homemade(from) { await overlay.readdress(address.with_scene(new_code)) }
 
   shelf.rename(from, to)
   draft.rename(from, to)
@@ -36,6 +33,6 @@ task follow_renaming {
   run while overlay.current is none
   restart on router.url
 
-  code = @aliases.current_code(studio.slate.code()) else return
-  router.replace(studio.address_of(code, film_code(studio.film)))
+  code = @aliases.current_code(address.slate.code()) else return
+  router.replace(address.with_scene(code))
 }

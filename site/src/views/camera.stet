@@ -1,5 +1,6 @@
 // The controls that choose a gap and shoot a frame.
 import icons { Icon }
+import ../address
 import ../overlay
 import ../rules/scene { role_of }
 import ../rules/wheel { Gap, all_gaps }
@@ -10,7 +11,7 @@ import ./cuts { Cuts }
 pub view Camera() {
   <form class="camera" on.submit={studio.shoot()}>
     <h2>
-      if studio.film.is_finished() {
+      if address.film.is_finished() {
         "That's a wrap!"
       } else {
         "Choose the gap before the next frame"
@@ -19,10 +20,10 @@ pub view Camera() {
     <div class="dial" role="radiogroup" aria-label="Gap">
       <div class="needs">
         <b>"Gap, in ticks"</b>
-        for i in 0..studio.film.scene.wagons.size {
+        for i in 0..address.film.scene.wagons.size {
           <span class="need">
             <strong class="{role_of(i).name}">{role_of(i).title}</strong>
-            " {words.need(studio.film, i)}"
+            " {words.need(address.film, i)}"
           </span>
         }
       </div>
@@ -32,10 +33,10 @@ pub view Camera() {
       <span class="short" aria-hidden="true"></span>
       "Stopped short, by a fence or another wagon"
     </p>
-    if studio.film.is_finished() and not studio.is_rolling {
+    if address.film.is_finished() and not studio.is_rolling {
       <Wrap/>
     } else {
-      <button class="primary" disabled={not studio.film.can_shoot()}>
+      <button class="primary" disabled={not address.film.can_shoot()}>
         <Icon name={icons.video}/>
         "Shoot at gap {studio.gap}"
       </button>
@@ -47,7 +48,12 @@ pub view Camera() {
 // What there is to do once the scene is finished.
 view Wrap() {
   <div class="wrap">
-    <button type="button" class="primary" autofocus on.click={overlay.open(:cinema([studio.film]))}>
+    <button
+      type="button"
+      class="primary"
+      autofocus
+      on.click={overlay.open(:cinema([address.film]))}
+    >
       <Icon name={icons.projector}/> "Watch the movie"
     </button>
     <button type="button" on.click={studio.open_next()}>
@@ -58,7 +64,7 @@ view Wrap() {
 
 // A gap, above the turn that each wheel would seem to make.
 view GapChoice(gap: Gap) {
-  live roll = studio.film.preview(gap)
+  live roll = address.film.preview(gap)
 
   <label class="gap">
     <input
@@ -71,7 +77,7 @@ view GapChoice(gap: Gap) {
       on.change={studio.choose_gap(gap)}
     />
     <b>"{gap}"</b>
-    for i, wagon in studio.film.scene.wagons key i {
+    for i, wagon in address.film.scene.wagons key i {
       <span class="turn {role_of(i).name}" class.short={@roll.stopped_by(i) is not none}>
         {words.seeming_turn(wagon.wheel, gap)}
       </span>

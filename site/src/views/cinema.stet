@@ -3,6 +3,7 @@ import browser
 import icons { Icon }
 import widgets/dialog
 import widgets/toasts
+import ../address
 import ../movie/screen { draw_clip, picture_milliseconds }
 import ../movie/script { Clip, clip_at, script_for }
 import ../movie/tune
@@ -71,7 +72,7 @@ pub view Cinema(films: List<Film>) {
         <Icon name={icons.rotate_ccw}/> "Play again"
       </button>
       <button class="ghost" on.click={overlay.close()}><Icon name={icons.x}/> "Close"</button>
-      if films == [studio.film] {
+      if films == [address.film] {
         <button class="ghost" on.click={await copy_link()}>
           <Icon name={icons.link}/> "Copy link"
         </button>
@@ -84,7 +85,7 @@ pub view Cinema(films: List<Film>) {
 }
 
 fn copy_link() {
-  if await Clipboard.write(studio.link(studio.slate, film_code(studio.film))) {
+  if await Clipboard.write(address.link(address.slate, film_code(address.film))) {
     toasts.show("Copied. Whoever opens the link can watch this movie.", kind: :success)
   } else {
     toasts.show("This browser wouldn't copy it. The page's own address is the link.", kind: :error)

@@ -1,14 +1,15 @@
 // How the shoot is going, and the ways out of a bad one.
 import icons { Icon }
+import ../address
 import ../rules/words
 import ../studio
 
 pub view Cuts() {
-  live is_blank = studio.film.frames.is_empty()
+  live is_blank = address.film.frames.is_empty()
 
   <div class="cuts">
-    <p role="status" class.urgent={studio.hint is not none or not studio.film.can_shoot()}>
-      if studio.hint is some(hint) { {words.advice(hint)} } else { {words.standing(studio.film)} }
+    <p role="status" class.urgent={studio.hint is not none or not address.film.can_shoot()}>
+      if studio.hint is some(hint) { {words.advice(hint)} } else { {words.standing(address.film)} }
     </p>
     <button type="button" class="ghost small" disabled={@is_blank} on.click={studio.undo()}>
       <Icon name={icons.undo_2}/> "Undo"
@@ -19,7 +20,7 @@ pub view Cuts() {
     <button
       type="button"
       class="ghost small"
-      disabled={studio.film.is_finished()}
+      disabled={address.film.is_finished()}
       on.click={studio.ask_for_hint()}
     >
       <Icon name={icons.lightbulb}/> "Hint"

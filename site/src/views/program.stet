@@ -1,6 +1,8 @@
 // The list of scenes, with how well each has been shot.
 import icons { Icon }
 import widgets/dialog
+import ../address
+import ../best_films
 import ../overlay
 import ../rules/archive { scene_numbers }
 import ../rules/film { Film }
@@ -14,7 +16,7 @@ import ../studio
 import ./rename { Rename }
 
 pub view Program() {
-  live finished = studio.archive.finished_films()
+  live finished = best_films.archive.finished_films()
   live at_par = @finished.count(film => film.is_at_par())
   live homemade = entries(shelf.kept)
   live all_films = @finished + @homemade.filter_map(entry => entry.best)
@@ -37,7 +39,7 @@ pub view Program() {
           <SceneButton
             slate={:numbered(number)}
             title="{number}. {scenes[number - 1].title}"
-            best={studio.archive.best(number)}
+            best={best_films.archive.best(number)}
           />
         </li>
       }
@@ -111,7 +113,7 @@ action ask_to_remove(code: Text, title: Text) {
 
 view SceneButton(slate: Slate, title: Text, best: Film?) {
   live cast = slate.scene().wagons.size
-  live is_current = studio.slate == slate
+  live is_current = address.slate == slate
 
   <button
     class="plain scene"

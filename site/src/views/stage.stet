@@ -1,5 +1,6 @@
 // The large picture of the town.
 import browser
+import ../address
 import ../paint/lens
 import ../paint/picture
 import ../rules/words
@@ -10,11 +11,11 @@ pub view Stage() {
   live canvas = easel()
 
   task paint {
-    restart on @canvas.blanks, studio.film, studio.poses, studio.preview
+    restart on @canvas.blanks, address.film, studio.poses, studio.preview
 
     pen = @canvas.pen else return
     lens.start_picture(pen)
-    picture.draw_scene(pen, studio.film.scene, studio.poses, next: studio.preview)
+    picture.draw_scene(pen, address.film.scene, studio.poses, next: studio.preview)
   }
 
   <div class="stage">
@@ -23,7 +24,7 @@ pub view Stage() {
       width="1920"
       height="1200"
       role="img"
-      aria-label={words.town_summary(studio.film)}
+      aria-label={words.town_summary(address.film)}
       on.mount={@canvas.set_up(element)}
     ></canvas>
   </div>

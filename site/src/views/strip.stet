@@ -1,5 +1,6 @@
 // The strip of film: the opening frame, those that have been shot, and those still blank.
 import browser
+import ../address
 import ../paint/lens { start_picture }
 import ../paint/picture { draw_scene }
 import ../paint/poses { still_poses }
@@ -9,7 +10,7 @@ import ../studio
 import ./easel { easel }
 
 pub view Strip() {
-  live film = studio.film
+  live film = address.film
 
   <ol class="strip" aria-label="Film">
     <Still scene={@film.scene} town={@film.scene.opening} number={0} caption="start"/>
@@ -41,7 +42,7 @@ view Still(scene: Scene, town: Town, number: Size, caption: Text) {
       aria-label={
         if number == 0 { "Cut back to the start" } else { "Cut back to frame {number}, {caption}" }
       }
-      disabled={number == studio.film.frames.size}
+      disabled={number == address.film.frames.size}
       on.click={studio.cut_to(number)}
     >
       <canvas

@@ -1,5 +1,6 @@
 // Each wagon's wheel, and what the chosen gap does to it.
 import browser
+import ../address
 import ../paint/wheels { draw_close_ups }
 import ../rules/scene { Role, role_of }
 import ../rules/wheel { Gap, Wheel }
@@ -10,7 +11,7 @@ import ./easel { easel }
 pub view Wheels() {
   <section class="wheels" aria-label="Wheels">
     <div class="captions" aria-hidden="true"><span>"Really"</span><span>"On film"</span></div>
-    for i, wagon in studio.film.scene.wagons key i {
+    for i, wagon in address.film.scene.wagons key i {
       <div class="wheel">
         <CloseUps role={role_of(i)} wheel={wagon.wheel} gap={studio.gap}/>
         <div>
@@ -20,7 +21,7 @@ pub view Wheels() {
           </p>
           <p class="illusion">{words.illusion(wagon.wheel, studio.gap)}</p>
           <p class="outcome">
-            if studio.preview is some(roll) { {words.outcome(studio.film.scene, roll, i)} }
+            if studio.preview is some(roll) { {words.outcome(address.film.scene, roll, i)} }
           </p>
         </div>
       </div>

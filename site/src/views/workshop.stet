@@ -3,6 +3,7 @@ import browser
 import icons { Icon }
 import widgets/dialog
 import widgets/toasts
+import ../address
 import ../draft
 import ../overlay
 import ../paint/lens { Lens, Point, picture_width, place_tapped }
@@ -71,7 +72,7 @@ fn play() {
 
 fn copy_link() {
   made = draft.finished() else return
-  if await Clipboard.write(studio.link(:homemade(made), "")) {
+  if await Clipboard.write(address.link(:homemade(made), "")) {
     toasts.show("Copied. Whoever opens the link can play this scene.", kind: :success)
   } else {
     toasts.show(
