@@ -1,5 +1,6 @@
 // The keyboard's shortcuts.
 import widgets/shortcuts { Command }
+import ./hints
 import ./rules/wheel { Gap }
 import ./studio
 
@@ -29,7 +30,7 @@ pub fn press(event: KeyEvent) {
     :shoot => if not event.repeat { studio.shoot() }
     :undo => studio.undo()
     :retake => studio.cut_to(0)
-    :hint => studio.ask_for_hint()
+    :hint => hints.ask()
   }
 }
 

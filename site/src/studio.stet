@@ -1,14 +1,10 @@
-// The scene that's being shot. The address is the only record of the scene and its film, so a
-// reload loses nothing, and a link shows a friend the same film.
-import browser
+// What the player does on the set: chooses a gap, shoots a frame, cuts the film, or opens a scene.
 import ./address
 import ./best_films
 import ./overlay
-import ./paint/poses { rolling_milliseconds, rolling_poses, still_poses }
+import ./playback
 import ./renaming
-import ./rules/film { Film }
 import ./rules/slate { Slate }
-import ./rules/solver { Hint }
 import ./rules/traffic { Roll }
 import ./rules/wheel { Gap }
 import ./shelf
@@ -16,45 +12,10 @@ import ./sound
 
 pub var gap: Gap = 1
 
-// The film that was just shot, while its last frame plays out, and how far through that is.
-data Playback { film: Film, progress: F64 = 0.0 }
-
-var playback: Playback? = none
-
-// A playback is ignored once the film has changed under it, as by an undo or the Back button.
-live progress = if @playback is some(playing) and playing.film == address.film {
-  some(playing.progress)
-} else {
-  none
-}
-
-pub live is_rolling = @progress is not none
-
-pub live poses = if @progress is some(part) and address.film.frames.last() is some(frame) {
-  rolling_poses(address.film.scene, frame.roll, part)
-} else {
-  still_poses(address.film.scene, address.film.town())
-}
-
-pub live preview: Roll? = if address.film.can_shoot() and not @is_rolling {
+pub live preview: Roll? = if address.film.can_shoot() and not playback.is_rolling {
   address.film.preview(@gap)
 } else {
   none
-}
-
-// The last hint, which is only shown while the film is the one that it was given for.
-var last_hint: (Film, Hint)? = none
-
-pub live hint: Hint? = if @last_hint is some((asked_of, answer)) and asked_of == address.film {
-  answer
-} else {
-  none
-}
-
-pub fn ask_for_hint() {
-  answer = solver.hint(address.film) else return
-  @last_hint = (address.film, answer)
-  if answer is :try_gap(suggested) { @gap = suggested }
 }
 
 pub fn choose_gap(chosen: Gap) { @gap = chosen }
@@ -75,22 +36,7 @@ pub fn shoot() {
   }
 
   sound.shutter()
-  play_out(longer, rolling_milliseconds(roll))
-}
-
-action play_out(shot: Film, milliseconds: F64) {
-  restart if running
-
-  @playback = Playback { film: shot }
-  start = await Window.next_frame()
-  loop {
-    elapsed = await Window.next_frame() - start
-    if elapsed >= milliseconds { break }
-    @playback = Playback { film: shot, progress: elapsed / milliseconds }
-  }
-
-  @playback = none
-  if shot == address.film and shot.is_finished() { sound.fanfare() }
+  playback.play(longer, roll)
 }
 
 pub fn cut_to(kept: Size) {
@@ -103,7 +49,7 @@ pub fn undo() { cut_to(max(address.film.frames.size - 1, 0)) }
 
 // Opens a scene with a blank film.
 pub fn start(chosen: Slate) {
-  // If this was a renamed scene's title, its address would be sent straight on to the new one.
+  // If a renamed scene used to have this code, the address would be sent straight on to that scene.
   renaming.release(chosen.code())
   address.write_scene(chosen)
 }

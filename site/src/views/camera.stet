@@ -2,6 +2,7 @@
 import icons { Icon }
 import ../address
 import ../overlay
+import ../playback
 import ../rules/scene { role_of }
 import ../rules/wheel { Gap, all_gaps }
 import ../rules/words
@@ -33,7 +34,7 @@ pub view Camera() {
       <span class="short" aria-hidden="true"></span>
       "Stopped short, by a fence or another wagon"
     </p>
-    if address.film.is_finished() and not studio.is_rolling {
+    if address.film.is_finished() and not playback.is_rolling {
       <Wrap/>
     } else {
       <button class="primary" disabled={not address.film.can_shoot()}>

@@ -1,6 +1,7 @@
 // How the shoot is going, and the ways out of a bad one.
 import icons { Icon }
 import ../address
+import ../hints
 import ../rules/words
 import ../studio
 
@@ -8,8 +9,12 @@ pub view Cuts() {
   live is_blank = address.film.frames.is_empty()
 
   <div class="cuts">
-    <p role="status" class.urgent={studio.hint is not none or not address.film.can_shoot()}>
-      if studio.hint is some(hint) { {words.advice(hint)} } else { {words.standing(address.film)} }
+    <p role="status" class.urgent={hints.current is not none or not address.film.can_shoot()}>
+      if hints.current is some(hint) {
+        {words.advice(hint)}
+      } else {
+        {words.standing(address.film)}
+      }
     </p>
     <button type="button" class="ghost small" disabled={@is_blank} on.click={studio.undo()}>
       <Icon name={icons.undo_2}/> "Undo"
@@ -21,7 +26,7 @@ pub view Cuts() {
       type="button"
       class="ghost small"
       disabled={address.film.is_finished()}
-      on.click={studio.ask_for_hint()}
+      on.click={hints.ask()}
     >
       <Icon name={icons.lightbulb}/> "Hint"
     </button>

@@ -3,6 +3,7 @@ import browser
 import ../address
 import ../paint/lens
 import ../paint/picture
+import ../playback
 import ../rules/words
 import ../studio
 import ./easel { easel }
@@ -11,11 +12,11 @@ pub view Stage() {
   live canvas = easel()
 
   task paint {
-    restart on @canvas.blanks, address.film, studio.poses, studio.preview
+    restart on @canvas.blanks, address.film, playback.poses, studio.preview
 
     pen = @canvas.pen else return
     lens.start_picture(pen)
-    picture.draw_scene(pen, address.film.scene, studio.poses, next: studio.preview)
+    picture.draw_scene(pen, address.film.scene, playback.poses, next: studio.preview)
   }
 
   <div class="stage">
