@@ -1,5 +1,6 @@
 import test_tabs { becomes_true, css, open_blank_tab, open_tab, role }
-import ./helpers { homemade_code, needs, open_workshop, shoot, status, strip }
+import ./helpers/models { homemade_code }
+import ./helpers/page { needs, open_workshop, shoot, status, strip }
 
 with test_tabs
 

@@ -1,7 +1,7 @@
 // What the browser's Back and Forward do.
 import random
 import test_tabs { BrowserTab, css, open_tab, wait }
-import ./helpers { needs, shoot, status, strip }
+import ./helpers/page { needs, shoot, status, strip }
 import ./rules/design { Design }
 import ./rules/film { Film }
 import ./rules/homemade { Homemade }

@@ -1,5 +1,5 @@
 import test_tabs { open_tab, wait }
-import ./helpers { needs, status, strip }
+import ./helpers/page { needs, status, strip }
 
 with test_tabs
 

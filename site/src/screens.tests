@@ -1,6 +1,6 @@
 // How the page fits a screen that's wider than it's tall.
 import test_tabs { BoundingBox, BrowserTab, css, open_blank_tab, open_tab, wait }
-import ./helpers { status }
+import ./helpers/page { status }
 import ./rules/archive { scene_numbers }
 import ./rules/design { Design }
 import ./rules/layout { Layout }

@@ -1,6 +1,7 @@
 import test_tabs { BrowserTab, becomes_true, css, open_tab }
-import ./helpers {
-  homemade_code, make_and_play, needs, nudge, open_workshop, rename_entry, ruling, shelved, shoot,
+import ./helpers/models { homemade_code }
+import ./helpers/page {
+  make_and_play, needs, nudge, open_workshop, rename_entry, ruling, shelved, shoot,
 }
 
 with test_tabs

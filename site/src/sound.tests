@@ -1,5 +1,5 @@
 import test_tabs { BrowserTab, css, open_tab, wait }
-import ./helpers { shoot }
+import ./helpers/page { shoot }
 
 // It plays nothing, and the test reads its calls.
 type MuteSpeaker {}

@@ -1,4 +1,4 @@
-import ../helpers { random_layout }
+import ../helpers/models { random_layout }
 import ./scenes { scenes }
 
 expect title_from(each("", "  ", "\u{a0}\u{3000}")) == "Untitled"

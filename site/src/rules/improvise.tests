@@ -1,4 +1,4 @@
-import ../helpers { can_finish_within }
+import ../helpers/models { can_finish_within }
 import ./film { Film }
 import ./solver
 

@@ -1,4 +1,4 @@
-import ../helpers { homemade_code }
+import ../helpers/models { homemade_code }
 
 fn listing(title: Str, ms: Int) -> Keepsake { :listing(homemade_code(title), ms) }
 

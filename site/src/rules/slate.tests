@@ -1,4 +1,4 @@
-import ../helpers { can_finish_within, random_layout }
+import ../helpers/models { can_finish_within, random_layout }
 import ./verdict
 
 expect Slate.parse("12") == :numbered(12)

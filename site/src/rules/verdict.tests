@@ -1,4 +1,4 @@
-import ../helpers { random_layout }
+import ../helpers/models { random_layout }
 import ./layout { Piece }
 import ./scene { Scene }
 import ./scenes { scenes }

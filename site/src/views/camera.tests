@@ -1,5 +1,5 @@
 import test_tabs { BrowserTab, css, open_tab }
-import ../helpers { shoot }
+import ../helpers/page { shoot }
 
 with test_tabs
 

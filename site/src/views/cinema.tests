@@ -1,7 +1,6 @@
 import test_tabs { BrowserTab, becomes_true, css, open_tab, wait }
-import ../helpers {
-  Framing, Hub, color_over, is_pale_wood, is_red, needs, shoot, spokes_round, wagon_hub,
-}
+import ../helpers/page { needs, shoot }
+import ../helpers/pixels { Framing, Hub, color_over, is_pale_wood, is_red, spokes_round, wagon_hub }
 
 with test_tabs
 

@@ -1,5 +1,6 @@
 import test_tabs { css, open_tab, wait }
-import ../helpers { color_over, is_red, needs, shoot, status, strip }
+import ../helpers/page { needs, shoot, status, strip }
+import ../helpers/pixels { color_over, is_red }
 
 with test_tabs
 

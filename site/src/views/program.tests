@@ -1,5 +1,5 @@
 import test_tabs { BrowserTab, css, open_blank_tab, open_tab, wait }
-import ../helpers { make_and_play, needs, shoot, status }
+import ../helpers/page { make_and_play, needs, shoot, status }
 
 with test_tabs
 

@@ -1,7 +1,7 @@
 import test_tabs { BrowserTab, becomes_true, css, open_blank_tab, open_tab }
-import ../helpers {
-  homemade_code, make_and_play, needs, nudge, open_workshop, rename_entry, ruling, shelved, shoot,
-  status, strip,
+import ../helpers/models { homemade_code }
+import ../helpers/page {
+  make_and_play, needs, nudge, open_workshop, rename_entry, ruling, shelved, shoot, status, strip,
 }
 
 with test_tabs

@@ -1,6 +1,7 @@
 import test_tabs { BrowserTab, TestColor, css, open_blank_tab, open_tab, wait }
-import ../helpers {
-  Framing, Hub, color_over, is_blue, is_pale_wood, is_red, needs, shoot, spokes_round, wagon_hub,
+import ../helpers/page { needs, shoot }
+import ../helpers/pixels {
+  Framing, Hub, color_over, is_blue, is_pale_wood, is_red, spokes_round, wagon_hub,
   whole_town_square,
 }
 

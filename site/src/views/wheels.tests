@@ -1,5 +1,5 @@
 import test_tabs { BrowserTab, css, open_tab, wait }
-import ../helpers { is_red, spoke_steps }
+import ../helpers/pixels { is_red, spoke_steps }
 
 with test_tabs
 

@@ -1,8 +1,7 @@
 import test_tabs { BrowserTab, css, open_blank_tab, open_tab, role }
-import ../helpers {
-  color_over, homemade_code, is_blue, is_red, needs, nudge, open_workshop, ruling, shoot, status,
-  strip, whole_crossroads,
-}
+import ../helpers/models { homemade_code }
+import ../helpers/page { needs, nudge, open_workshop, ruling, shoot, status, strip }
+import ../helpers/pixels { color_over, is_blue, is_red, whole_crossroads }
 
 with test_tabs
 
