@@ -1,6 +1,6 @@
 import test_tabs { becomes_true, css, open_blank_tab, open_tab, role }
 import ./helpers/models { homemade_code }
-import ./helpers/page { needs, open_workshop, shoot, status, strip }
+import ./helpers/page { heading, needs, on_screen, open_workshop, shoot, status, strip }
 
 with test_tabs
 
@@ -32,7 +32,7 @@ test "a reload keeps the film" {
 // The browser runs the generator as JavaScript, and links.tests runs it as native code.
 test "an old link to an improvised scene opens the same puzzle and film" {
   tab = open_tab("/?scene=i500")
-  expect tab.texts(css(".set h2")) == ["Improvisation 500 Ruckus at Axle Flats"]
+  expect heading(tab) == "Improvisation 500 Ruckus at Axle Flats"
   expect tab.texts(css(".build")) == [
     "Ada 10 spokes, speed 5",
     "Bess 6 spokes, speed 7",
@@ -42,7 +42,7 @@ test "an old link to an improvised scene opens the same puzzle and film" {
   expect needs(tab) == ["Ada needs +2", "Bess needs −4", "Clem needs −3", "Dot needs −2"]
   for link in ["/?scene=i1&film=15", "/?scene=i500&film=84", "/?scene=i999&film=12"] {
     tab.visit(link)
-    expect tab.texts(css(".cuts p")) == ["All parked in 2 frames, the fewest possible!"]
+    expect status(tab) == "All parked in 2 frames, the fewest possible!"
   }
 }
 
@@ -50,7 +50,7 @@ const apology = "That link doesn't lead to a scene, so here's another."
 
 test "a link to no scene opens the first scene with a blank film, and says so" {
   tab = open_tab(each("/?scene=99&film=43", "/?scene=i1000&film=15", "/?film=43", "/?scene=0"))
-  expect tab.texts(css(".set h2")) == ["Scene 1 A Stranger Rolls In"]
+  expect heading(tab) == "Scene 1 A Stranger Rolls In"
   expect strip(tab) == ["start", "1", "2", "spare"] and needs(tab) == ["Ada needs +7"]
   expect tab.is_visible(apology)
   shoot(tab, [2])
@@ -61,7 +61,7 @@ test "a link to no scene passes over the scenes that are finished" {
   tab = open_tab("/?scene=1")
   shoot(tab, [4, 3])
   tab.visit("/?scene=99&film=8")
-  expect tab.texts(css(".set h2")) == ["Scene 2 The Wrong Way"] and tab.is_visible(apology)
+  expect heading(tab) == "Scene 2 The Wrong Way" and tab.is_visible(apology)
   expect strip(tab) == ["start", "1", "spare"] and needs(tab) == ["Ada needs +4", "Bess needs −6"]
 }
 
@@ -69,13 +69,13 @@ test "a bare address, or a real scene with a damaged film, gets no apology" {
   tab = open_tab("/")
   expect needs(tab) == ["Ada needs +7"] and not tab.is_visible(apology)
   tab.visit("/?scene=3&film=5x2")
-  expect tab.texts(css(".set h2")) == ["Scene 3 Of Two Minds"] and not tab.is_visible(apology)
+  expect heading(tab) == "Scene 3 Of Two Minds" and not tab.is_visible(apology)
   expect strip(tab) == ["start", "gap 5", "2", "spare"]
 }
 
 test "a homemade scene's link has its title, its spare frame, hints and its movie" {
   tab = open_tab("/?scene={homemade_code("Hay & Oats")}")
-  expect tab.texts(css(".set h2")) == ["Homemade Hay & Oats"]
+  expect heading(tab) == "Homemade Hay & Oats"
   expect strip(tab) == ["start", "1", "2", "spare"]
   expect needs(tab) == ["Ada needs +4", "Bess needs −5"]
   tab.click("Hint")
@@ -104,7 +104,7 @@ test "a link to a homemade scene that's cut short, or isn't playable, leads nowh
     "h0001000c05010841z",
   )
   tab = open_tab("/?scene={code}&film=44")
-  expect tab.texts(css(".set h2")) == ["Scene 1 A Stranger Rolls In"] and tab.is_visible(apology)
+  expect heading(tab) == "Scene 1 A Stranger Rolls In" and tab.is_visible(apology)
   expect strip(tab) == ["start", "1", "2", "spare"]
 }
 
@@ -116,7 +116,7 @@ test "the widest title fits a phone, and its card in the movie" {
   tab.set_reduced_motion(true)
   tab.click("Watch the movie")
   screen = css("#screen")
-  expect becomes_true(5s, () => tab.name_of(screen).starts_with("WWW"))
+  expect becomes_true(5s, () => on_screen(tab).starts_with("WWW"))
   scale = tab.bounding_box(screen).width / 800.0
   lit = List
     .filled_by(60, i => 56.0 + F64(i))
@@ -128,7 +128,7 @@ test "the widest title fits a phone, and its card in the movie" {
 test "a scene stays put when another tab finishes it" {
   (tab, other) = (open_tab("/"), open_tab("/?scene=1&film=4"))
   shoot(other, [3])
-  expect tab.texts(css(".set h2")) == ["Scene 1 A Stranger Rolls In"]
+  expect heading(tab) == "Scene 1 A Stranger Rolls In"
 }
 
 type Detour = other_tab | help | same_scene | another_scene

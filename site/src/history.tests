@@ -1,7 +1,7 @@
 // What the browser's Back and Forward do.
 import random
 import test_tabs { BrowserTab, css, open_tab, wait }
-import ./helpers/page { needs, shoot, status, strip }
+import ./helpers/page { has_dialog, heading, needs, shoot, status, strip }
 import ./rules/design { Design }
 import ./rules/film { Film }
 import ./rules/homemade { Homemade }
@@ -10,10 +10,6 @@ import ./rules/slate { Slate }
 import ./rules/solver
 
 with test_tabs
-
-fn heading(tab: BrowserTab) -> Text { tab.texts(css(".set h2 small")).join("") }
-
-fn has_dialog(tab: BrowserTab) -> Bool { tab.count(css("dialog")) > 0 }
 
 fn watch_second_scene() -> BrowserTab {
   tab = open_tab("/?scene=1&film=43")
@@ -25,14 +21,14 @@ fn watch_second_scene() -> BrowserTab {
 }
 
 fn expect_first_scene_finished(tab: BrowserTab) {
-  expect not has_dialog(tab) and heading(tab) == "Scene 1"
+  expect not has_dialog(tab) and heading(tab) == "Scene 1 A Stranger Rolls In"
   expect status(tab) == "All parked in 2 frames, the fewest possible!"
 }
 
 test "Back closes the movie, and does nothing else" {
   tab = watch_second_scene()
   tab.back()
-  expect not has_dialog(tab) and heading(tab) == "Scene 2"
+  expect not has_dialog(tab) and heading(tab) == "Scene 2 The Wrong Way"
   expect status(tab) == "All parked in 1 frame, the fewest possible!"
   tab.back()
   expect_first_scene_finished(tab)
@@ -55,9 +51,9 @@ test "Back closes a dialog on a page that was opened straight from a link" {
 
   tab.click("Scenes")
   tab.click(css(".title", text: "2. The Wrong Way"))
-  expect not has_dialog(tab) and heading(tab) == "Scene 2"
+  expect not has_dialog(tab) and heading(tab) == "Scene 2 The Wrong Way"
   tab.back()
-  expect not has_dialog(tab) and heading(tab) == "Scene 3"
+  expect not has_dialog(tab) and heading(tab) == "Scene 3 Of Two Minds"
   expect strip(tab) == ["start", "gap 5", "2", "spare"]
 }
 
@@ -346,7 +342,7 @@ fn Trail.make(edit self, move: Move, tab: BrowserTab, edit dice: random.Rng) {
 
 fn Trail.expect_shown(self, tab: BrowserTab) {
   expect dialog_name(tab) == @dialog
-  expect tab.texts(css(".set h2")) == ["{@here().slate.label()} {@here().film.scene.title}"]
+  expect heading(tab) == "{@here().slate.label()} {@here().film.scene.title}"
   expect strip(tab).filter(still => still.starts_with("gap"))
     == @here().film.gaps().map(gap => "gap {gap}")
 }

@@ -1,7 +1,8 @@
 import test_tabs { BrowserTab, becomes_true, css, open_tab }
 import ./helpers/models { homemade_code }
 import ./helpers/page {
-  make_and_play, needs, nudge, open_workshop, rename_entry, ruling, shelved, shoot,
+  dialog_count, has_dialog, needs, nudge, on_screen, open_workshop, play_homemade, rename_entry,
+  ruling, shelved, shoot, store_homemade_file, store_keepsake, tab_playing_hay,
 }
 
 with test_tabs
@@ -15,8 +16,7 @@ fn remove_first(tab: BrowserTab, answer: Str = "Remove") {
 
 test "a scene is listed once with its best film, and any change makes another" {
   set_time_limit(120s)
-  tab = open_tab("/")
-  make_and_play(tab, "Hay")
+  tab = tab_playing_hay()
   shoot(tab, [1, 3, 4])
   tab.reload()
   expect shelved(tab) == ["Hay: ✓ 3 frames"]
@@ -45,27 +45,26 @@ test "a scene is listed once with its best film, and any change makes another" {
 
 test "Remove asks first, and takes the best film too" {
   set_time_limit(120s)
-  tab = open_tab("/")
-  make_and_play(tab, "Hay")
+  tab = tab_playing_hay()
   shoot(tab, [4, 4])
   remove_first(tab, answer: "Cancel")
   tab.click("Scenes")
   tab.click("Remove Hay")
   tab.back()
-  expect tab.count(css("dialog")) == 0 and shelved(tab) == ["Hay: ★ 2 frames"]
+  expect not has_dialog(tab) and shelved(tab) == ["Hay: ★ 2 frames"]
   remove_first(tab)
   expect shelved(tab) == []
-  make_and_play(tab, "Hay")
+  play_homemade(tab, "Hay")
   expect shelved(tab) == ["Hay: Not finished"]
 }
 
 test "the widest title fits a phone, in the list and in Remove's question" {
   tab = open_tab("/")
   tab.resize(320, 640)
-  tab.store_file("homemade/{homemade_code("W".repeat(40))}@1", "".bytes)
+  store_keepsake(tab, "W".repeat(40), "@1")
   tab.click("Scenes")
   tab.click(css(".homemade .remove"))
-  expect tab.count(css("dialog")) == 2 and not tab.overflows_horizontally(css("dialog"))
+  expect dialog_count(tab) == 2 and not tab.overflows_horizontally(css("dialog"))
 }
 
 test "a friend's link lists nothing and earns nothing, and nor does Copy link" {
@@ -75,7 +74,7 @@ test "a friend's link lists nothing and earns nothing, and nor does Copy link" {
   tab.click("Copy link")
   tab.click("Close")
   expect shelved(tab) == []
-  make_and_play(tab, "Hay")
+  play_homemade(tab, "Hay")
   expect shelved(tab) == ["Hay: Not finished"]
 }
 
@@ -92,8 +91,8 @@ test "finishing a friend's scene doesn't list it, and its film shows once Play d
 test "two tabs keep each other's scenes, and the shorter of two films shot at the same moment" {
   set_time_limit(120s)
   (first, second) = (open_tab("/"), open_tab("/"))
-  make_and_play(first, "Hay")
-  make_and_play(second, "Oats")
+  play_homemade(first, "Hay")
+  play_homemade(second, "Oats")
   first.visit("/?scene={homemade_code("Hay")}&film=4")
   second.visit("/?scene={homemade_code("Hay")}&film=13")
   for tab in [first, second] { tab.press("4") }
@@ -104,13 +103,11 @@ test "two tabs keep each other's scenes, and the shorter of two films shot at th
 }
 
 test "a file that makes no sense loses no other, and a listing that's found is shown" {
-  tab = open_tab("/")
-  make_and_play(tab, "Hay")
+  tab = tab_playing_hay()
   shoot(tab, [4, 4])
-  for name in ["", "h00z@1", "{homemade_code("Hay")}-1", "{homemade_code("Oats")}@1"] {
-    tab.store_file("homemade/{name}", "".bytes)
-  }
-
+  for name in ["", "h00z@1"] { store_homemade_file(tab, name) }
+  store_keepsake(tab, "Hay", "-1")
+  store_keepsake(tab, "Oats", "@1")
   expect shelved(tab) == ["Hay: ★ 2 frames", "Oats: Not finished"]
 }
 
@@ -129,10 +126,9 @@ test "the player is told of a scene that can't be saved, and it's saved once the
 
 test "Watch all my scenes plays the finished homemade ones after the written ones" {
   set_time_limit(120s)
-  tab = open_tab("/")
-  make_and_play(tab, "Hay")
+  tab = tab_playing_hay()
   shoot(tab, [4, 4])
-  make_and_play(tab, "Oats")
+  play_homemade(tab, "Oats")
   tab.click("Scenes")
   expect tab.is_enabled("Watch all my scenes")
   tab.visit("/?scene=2")
@@ -144,17 +140,14 @@ test "Watch all my scenes plays the finished homemade ones after the written one
     "Hay starring Ada and Bess",
     "The End Shot in 3 frames. No wagon was harmed.",
   ] {
-    expect becomes_true(30s, () => tab.name_of(css("#screen")) == card)
+    expect becomes_true(30s, () => on_screen(tab) == card)
   }
 }
 
-// Scene 1 is open, and the list has Hay, with a star.
-fn open_with_hay() -> BrowserTab {
+// A new tab at scene 1. Hay is in its list with a star, from files that were put in its storage.
+fn tab_with_stored_hay() -> BrowserTab {
   tab = open_tab("/?scene=1")
-  for ending in ["@5", "-44"] {
-    tab.store_file("homemade/{homemade_code("Hay")}{ending}", "".bytes)
-  }
-
+  for ending in ["@5", "-44"] { store_keepsake(tab, "Hay", ending) }
   tab
 }
 
@@ -165,9 +158,9 @@ fn shelved_after_reload(tab: BrowserTab) -> List<Text> {
 
 test "renaming a scene to the title of its own copy leaves one entry, with the better film" {
   set_time_limit(120s)
-  tab = open_with_hay()
+  tab = tab_with_stored_hay()
   for (title, ending) in [("Corn", "@7"), ("Oats", "@9"), ("Oats", "-134")] {
-    tab.store_file("homemade/{homemade_code(title)}{ending}", "".bytes)
+    store_keepsake(tab, title, ending)
   }
 
   (title, place, expected) = each(
@@ -181,7 +174,7 @@ test "renaming a scene to the title of its own copy leaves one entry, with the b
 
 test "a renaming that can't be saved loses nothing, and is saved once there's room" {
   set_time_limit(120s)
-  tab = open_with_hay()
+  tab = tab_with_stored_hay()
   latest = each("Rye", "Hay")
   tab.set_storage_full(true)
   for title in ["Oats", latest] { rename_entry(tab, title) }
@@ -197,7 +190,7 @@ test "a renaming that can't be saved loses nothing, and is saved once there's ro
 }
 
 test "removing a scene whose renaming wasn't saved doesn't bring its old title back" {
-  tab = open_with_hay()
+  tab = tab_with_stored_hay()
   tab.set_storage_full(true)
   rename_entry(tab, "Oats")
   tab.click("Close")
@@ -207,7 +200,7 @@ test "removing a scene whose renaming wasn't saved doesn't bring its old title b
 
 test "removing a new scene with the old title doesn't lose one whose renaming wasn't saved" {
   set_time_limit(120s)
-  tab = open_with_hay()
+  tab = tab_with_stored_hay()
   tab.set_storage_full(true)
   rename_entry(tab, "Oats")
   tab.click(css(".homemade .scene"))
@@ -222,8 +215,7 @@ test "removing a new scene with the old title doesn't lose one whose renaming wa
 test "removing a new scene with the old title doesn't take the star that both earned" {
   set_time_limit(120s)
   (has_room_again, expected) = each((false, "Hay: ★ 2 frames"), (true, "Oats: ★ 2 frames"))
-  tab = open_tab("/")
-  make_and_play(tab, "Hay")
+  tab = tab_playing_hay()
   shoot(tab, [4, 4])
   tab.set_storage_full(true)
   rename_entry(tab, "Oats")
@@ -239,7 +231,7 @@ test "removing a new scene with the old title doesn't take the star that both ea
 
 test "when two tabs ask for a title at once, the first to confirm renames the scene" {
   set_time_limit(120s)
-  (first, second) = (open_with_hay(), open_tab("/"))
+  (first, second) = (tab_with_stored_hay(), open_tab("/"))
   for (tab, title) in [(first, "Oats"), (second, "Rye")] {
     tab.click("Scenes")
     tab.click("Rename Hay")
@@ -247,17 +239,14 @@ test "when two tabs ask for a title at once, the first to confirm renames the sc
   }
 
   first.press("enter")
-  expect second.count(css("dialog")) == 1 and second.texts(css(".homemade .title")) == ["Oats"]
+  expect dialog_count(second) == 1 and second.texts(css(".homemade .title")) == ["Oats"]
   expect shelved_after_reload(second) == ["Oats: ★ 2 frames"]
 }
 
 test "two tabs that give two copies each other's titles, unknown to each other, keep the film" {
   set_time_limit(120s)
-  (first, second) = (open_with_hay(), open_tab("/?scene=1"))
-  for ending in ["@9", "-44"] {
-    first.store_file("homemade/{homemade_code("Oats")}{ending}", "".bytes)
-  }
-
+  (first, second) = (tab_with_stored_hay(), open_tab("/?scene=1"))
+  for ending in ["@9", "-44"] { store_keepsake(first, "Oats", ending) }
   second.reload()
   for (tab, title, place) in [(first, "Oats", 2), (second, "Hay", 1)] {
     tab.set_storage_full(true)

@@ -1,5 +1,5 @@
 import test_tabs { BrowserTab, css, open_tab, wait }
-import ./helpers/page { shoot }
+import ./helpers/page { on_screen, shoot }
 
 // It plays nothing, and the test reads its calls.
 type MuteSpeaker {}
@@ -35,7 +35,7 @@ test "no note starts while the sound is off, to the very end of the movie" {
   shoot(tab, [4, 3])
   watch_the_movie(tab)
   wait(15s)
-  expect tab.attribute(css("#screen"), "aria-label")?.starts_with("The End") == true
+  expect on_screen(tab).starts_with("The End")
   expect Speaker.play.calls.size == 0
 }
 

@@ -1,10 +1,8 @@
-import test_tabs { BrowserTab, becomes_true, css, open_tab, wait }
-import ../helpers/page { needs, shoot }
+import test_tabs { becomes_true, css, open_tab, wait }
+import ../helpers/page { has_dialog, needs, on_screen, shoot }
 import ../helpers/pixels { Framing, Hub, color_over, is_pale_wood, is_red, spokes_round, wagon_hub }
 
 with test_tabs
-
-fn on_screen(tab: BrowserTab) -> Text { tab.attribute(css("#screen"), "aria-label") else "" }
 
 test "the movie is offered once the last wagon has parked, and plays to its end" {
   set_time_limit(120s)
@@ -39,11 +37,11 @@ test "the movie can be left partway through, or for the next scene" {
   tab.click("Watch the movie")
   wait(2s)
   tab.press("escape")
-  expect tab.count(css("dialog")) == 0 and needs(tab) == ["Ada is parked"]
+  expect not has_dialog(tab) and needs(tab) == ["Ada is parked"]
   tab.click("Watch the movie")
   expect on_screen(tab) == "The countdown"
   tab.click(css("dialog button", text: "Next scene"))
-  expect tab.count(css("dialog")) == 0 and needs(tab) == ["Ada needs +4", "Bess needs −6"]
+  expect not has_dialog(tab) and needs(tab) == ["Ada needs +4", "Bess needs −6"]
   tab.back()
   expect needs(tab) == ["Ada is parked"]
 }

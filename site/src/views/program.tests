@@ -1,5 +1,5 @@
 import test_tabs { BrowserTab, css, open_blank_tab, open_tab, wait }
-import ../helpers/page { make_and_play, needs, shoot, status }
+import ../helpers/page { has_dialog, heading, needs, on_screen, play_homemade, shoot, status }
 
 with test_tabs
 
@@ -20,7 +20,7 @@ test "the best film of each scene is kept, and the next visit goes on from there
     == ["2 of 12 finished, 1 in the fewest frames", "✓ 3 frames", "★ 1 frame", "Not finished"]
 
   tab.visit("/")
-  expect tab.has_text(css("main h2", text: "Scene 3 Of Two Minds"), "Scene 3")
+  expect heading(tab) == "Scene 3 Of Two Minds"
   tab.click("Scenes")
   tab.click(css(".title", text: "1. A Stranger Rolls In"))
   expect needs(tab) == ["Ada needs +7"]
@@ -33,7 +33,7 @@ test "going back to the current scene from the list keeps its film" {
   tab = open_tab("/?scene=12&film=158")
   tab.click("Scenes")
   tab.press("enter")
-  expect tab.count(css("dialog")) == 0 and tab.address() == "/?scene=12&film=158"
+  expect not has_dialog(tab) and tab.address() == "/?scene=12&film=158"
 }
 
 test "opening a friend's finished film earns nothing" {
@@ -52,7 +52,7 @@ test "two tabs don't erase each other's scenes, and the scenes play as one movie
   first.click("Scenes")
   first.click("Watch all my scenes")
   wait(2s)
-  expect first.attribute(css("#screen"), "aria-label") == "A Stranger Rolls In starring Ada"
+  expect on_screen(first) == "A Stranger Rolls In starring Ada"
 }
 
 test "films from an earlier visit outlast a retake, a longer film and a reload" {
@@ -107,7 +107,7 @@ test "finishing a scene makes the films that an earlier version saved safe too" 
   tab.reload()
   expect records(tab)[1..].join(", ") == "★ 2 frames, ★ 1 frame, ★ 2 frames"
   tab.visit("/")
-  expect tab.texts(css(".set h2")) == ["Scene 4 End of the Road"]
+  expect heading(tab) == "Scene 4 End of the Road"
 }
 
 // A crash, or another tab's save, can undo the latest write.
@@ -173,14 +173,14 @@ test "after all twelve come the improvisations, and a bare address or a homemade
     tab.click("Next scene")
   }
 
-  expect tab.texts(css(".set h2")) == ["Improvisation 1 Mix-Up at Flicker Ridge"]
+  expect heading(tab) == "Improvisation 1 Mix-Up at Flicker Ridge"
   expect records(tab)[0] == "12 of 12 finished, 12 in the fewest frames"
   tab.visit("/")
-  expect tab.texts(css(".set h2")) == ["Scene 1 A Stranger Rolls In"]
+  expect heading(tab) == "Scene 1 A Stranger Rolls In"
 
-  make_and_play(tab, "Hay")
+  play_homemade(tab, "Hay")
   shoot(tab, [4, 4])
   tab.click("Next scene")
-  expect tab.texts(css(".set h2")) == ["Scene 1 A Stranger Rolls In"]
+  expect heading(tab) == "Scene 1 A Stranger Rolls In"
   expect status(tab) == "3 frames left."
 }

@@ -1,24 +1,17 @@
 import test_tabs { BrowserTab, becomes_true, css, open_blank_tab, open_tab }
 import ../helpers/models { homemade_code }
 import ../helpers/page {
-  make_and_play, needs, nudge, open_workshop, rename_entry, ruling, shelved, shoot, status, strip,
+  dialog_count, has_dialog, heading, needs, nudge, on_screen, open_workshop, play_homemade,
+  rename_entry, ruling, shelved, shoot, status, store_keepsake, strip, tab_playing_hay,
 }
 
 with test_tabs
 
 fn titles(tab: BrowserTab) -> List<Text> { tab.texts(css(".homemade .title")) }
 
-fn heading(tab: BrowserTab) -> Text { tab.texts(css(".set h2")).join("") }
-
-fn make_hay() -> BrowserTab {
-  tab = open_tab("/")
-  make_and_play(tab, "Hay")
-  tab
-}
-
 test "a renamed scene keeps its best film, and has its new title wherever it's shown" {
   set_time_limit(120s)
-  tab = make_hay()
+  tab = tab_playing_hay()
   shoot(tab, [4, 4])
   tab.click("Scenes")
   tab.click(css(".title", text: "1. A Stranger Rolls In"))
@@ -29,10 +22,10 @@ test "a renamed scene keeps its best film, and has its new title wherever it's s
 
   tab.click("Scenes")
   tab.click("Watch all my scenes")
-  expect becomes_true(5s, () => tab.name_of(css("#screen")) == "Oats starring Ada and Bess")
+  expect becomes_true(5s, () => on_screen(tab) == "Oats starring Ada and Bess")
   tab.set_frame_rate(12)
   expect becomes_true(60s, () => {
-    tab.name_of(css("#screen")) == "The End Shot in 2 frames. No wagon was harmed."
+    on_screen(tab) == "The End Shot in 2 frames. No wagon was harmed."
   })
 
   tab.click("Close")
@@ -44,7 +37,7 @@ test "a renamed scene keeps its best film, and has its new title wherever it's s
 
 test "an entry keeps its place, and different puzzles may share a title" {
   set_time_limit(120s)
-  tab = make_hay()
+  tab = tab_playing_hay()
   for (scene, title) in [(1, "Barley"), (8, "Corn")] {
     tab.visit("/?scene={scene}")
     open_workshop(tab)
@@ -67,7 +60,7 @@ test "an entry keeps its place, and different puzzles may share a title" {
 
 test "Cancel, Escape and Back change nothing" {
   set_time_limit(120s)
-  tab = make_hay()
+  tab = tab_playing_hay()
   tab.click("Scenes")
   for way_out in ["Cancel", "Escape", "Back"] {
     tab.click("Rename Hay")
@@ -78,19 +71,19 @@ test "Cancel, Escape and Back change nothing" {
       "Escape" => tab.press("escape")
       else => {
         tab.back()
-        expect tab.count(css("dialog")) == 0
+        expect not has_dialog(tab)
         tab.forward()
       }
     }
 
-    expect tab.count(css("dialog")) == 1 and titles(tab) == ["Hay"]
+    expect dialog_count(tab) == 1 and titles(tab) == ["Hay"]
     expect heading(tab) == "Homemade Hay"
   }
 }
 
 test "a new title follows the workshop's rules" {
   set_time_limit(120s)
-  tab = make_hay()
+  tab = tab_playing_hay()
   for (typed, listed) in [
     (" Hay ", "Hay"),
     ("  Hay & Oats #1, 50% ¡olé!  ", "Hay & Oats #1, 50% ¡olé!"),
@@ -99,14 +92,14 @@ test "a new title follows the workshop's rules" {
     ("🐴".repeat(41), "🐴".repeat(40)),
   ] {
     rename_entry(tab, typed)
-    expect titles(tab) == [listed] and tab.count(css("dialog")) == 1
+    expect titles(tab) == [listed] and dialog_count(tab) == 1
     expect tab.attribute(css(".rename"), "aria-label") == "Rename {listed}"
   }
 }
 
 test "the keyboard can rename a scene, and ends where it began" {
   set_time_limit(120s)
-  tab = make_hay()
+  tab = tab_playing_hay()
   if each(true, false) { tab.visit("/?scene=1") }
   tab.click("Scenes")
   tab.press_in("Rename Hay", "enter")
@@ -125,12 +118,12 @@ test "on a narrow phone, the widest title's Rename and Remove can be tapped" {
   tab = open_blank_tab()
   tab.add_touch_screen()
   tab.resize(320, 640)
-  make_and_play(tab, "Hay")
+  play_homemade(tab, "Hay")
   widest = "W".repeat(40)
   rename_entry(tab, widest)
   for button in ["Rename {widest}", "Remove {widest}"] {
     tab.tap(button)
-    expect tab.count(css("dialog")) == 2
+    expect dialog_count(tab) == 2
     for part in ["html", ".program", "dialog:not(.program)"] {
       expect not tab.overflows_horizontally(css(part))
     }
@@ -143,7 +136,7 @@ fn address(title: Str, film: Str) -> Text { "/?scene={homemade_code(title)}&film
 
 test "the open scene takes its new title and keeps its film, however Scenes is left" {
   set_time_limit(120s)
-  tab = make_hay()
+  tab = tab_playing_hay()
   shoot(tab, [4])
   rename_entry(tab, "Oats")
   expect heading(tab) == "Homemade Oats" and tab.address() == address("Oats", "4") + "#dialog"
@@ -160,7 +153,7 @@ test "the open scene takes its new title and keeps its film, however Scenes is l
   }
 
   for _ in 0..2 {
-    expect tab.count(css("dialog")) == 0 and tab.address() == address("Oats", "4")
+    expect not has_dialog(tab) and tab.address() == address("Oats", "4")
     expect heading(tab) == "Homemade Oats" and status(tab) == "2 frames left."
     expect strip(tab) == ["start", "gap 4", "2", "spare"]
     tab.reload()
@@ -185,7 +178,7 @@ fn copy_movie_link(tab: BrowserTab) -> Text {
 
 test "a link gives the title that it had when it was copied" {
   set_time_limit(120s)
-  tab = make_hay()
+  tab = tab_playing_hay()
   shoot(tab, [4, 4])
   first = copy_movie_link(tab)
   rename_entry(tab, "Oats")
@@ -207,7 +200,7 @@ test "a link gives the title that it had when it was copied" {
 
 test "a renamed scene's best film can be bettered, and the workshop still makes another scene" {
   set_time_limit(120s)
-  tab = make_hay()
+  tab = tab_playing_hay()
   shoot(tab, [1, 3, 4])
   rename_entry(tab, "Oats")
   tab.click("Close")
@@ -227,22 +220,22 @@ test "a renamed scene's best film can be bettered, and the workshop still makes 
 
 test "Back restores a film that was cut before a renaming, under the latest title" {
   set_time_limit(120s)
-  tab = make_hay()
+  tab = tab_playing_hay()
   shoot(tab, [4, 4])
   tab.click("Retake")
   latest = each("Rye", "Hay")
   for title in ["Oats", latest] { rename_entry(tab, title) }
   tab.click("Close")
   tab.back()
-  expect tab.count(css("dialog")) == 0 and tab.address() == address(latest, "44")
+  expect not has_dialog(tab) and tab.address() == address(latest, "44")
   tab.forward()
-  expect tab.count(css("dialog")) == 0 and tab.address() == address(latest, "")
+  expect not has_dialog(tab) and tab.address() == address(latest, "")
 }
 
 test "renaming one scene leaves an open copy with another title as it is" {
   set_time_limit(120s)
-  tab = make_hay()
-  make_and_play(tab, "Rye")
+  tab = tab_playing_hay()
+  play_homemade(tab, "Rye")
   rename_entry(tab, "Oats", place: 2)
   expect titles(tab) == ["Rye", "Oats"] and heading(tab) == "Homemade Rye"
 }
@@ -250,7 +243,7 @@ test "renaming one scene leaves an open copy with another title as it is" {
 test "a scene's draft stays with it, and takes the new title unless it has its own" {
   set_time_limit(120s)
   (drafted, expected) = each(("Hay", "Oats"), ("Rye", "Rye"))
-  tab = make_hay()
+  tab = tab_playing_hay()
   open_workshop(tab)
   nudge(tab, "Bess", "Mark", 1)
   tab.type("Title", drafted)
@@ -263,14 +256,14 @@ test "a scene's draft stays with it, and takes the new title unless it has its o
 test "Rename is beside Remove, even where a phone has two columns" {
   tab = open_tab("/")
   tab.resize(each(320, 375), 640)
-  tab.store_file("homemade/{homemade_code("Hay")}@1", "".bytes)
+  store_keepsake(tab, "Hay", "@1")
   tab.click("Scenes")
   expect tab.bounding_box("Rename Hay").y == tab.bounding_box("Remove Hay").y
 }
 
 test "Watch all my scenes follows the list after a renaming, and has no link or next scene" {
   set_time_limit(120s)
-  tab = make_hay()
+  tab = tab_playing_hay()
   shoot(tab, [4, 4])
   tab.visit("/?scene=1")
   open_workshop(tab)
@@ -289,7 +282,7 @@ test "Watch all my scenes follows the list after a renaming, and has no link or 
     "Oats starring Ada and Bess",
     "The End Shot in 5 frames. No wagon was harmed.",
   ] {
-    expect becomes_true(60s, () => tab.name_of(css("#screen")) == card)
+    expect becomes_true(60s, () => on_screen(tab) == card)
   }
 
   // The first is the sound's switch, which has only an icon.
@@ -298,7 +291,7 @@ test "Watch all my scenes follows the list after a renaming, and has no link or 
 
 test "after a reload, an earlier step has the old title, which gets the film that's shot there" {
   set_time_limit(120s)
-  tab = make_hay()
+  tab = tab_playing_hay()
   shoot(tab, [4])
   tab.click("Scenes")
   tab.click(css(".title", text: "1. A Stranger Rolls In"))

@@ -1,6 +1,8 @@
 import test_tabs { BrowserTab, css, open_blank_tab, open_tab, role }
 import ../helpers/models { homemade_code }
-import ../helpers/page { needs, nudge, open_workshop, ruling, shoot, status, strip }
+import ../helpers/page {
+  has_dialog, heading, needs, nudge, open_workshop, ruling, shoot, status, strip,
+}
 import ../helpers/pixels { color_over, is_blue, is_red, whole_crossroads }
 
 with test_tabs
@@ -76,7 +78,7 @@ test "Back closes the workshop, and each scene's draft lasts until a reload" {
   nudge(tab, "Bess", "Mark", 1)
   expect ruling(tab) == "Par 2, in 1 way."
   tab.back()
-  expect tab.count(css("dialog")) == 0 and strip(tab) == ["start", "gap 1", "spare"]
+  expect not has_dialog(tab) and strip(tab) == ["start", "gap 1", "spare"]
 
   tab.click("Scenes")
   tab.click(css(".title", text: "8. The Standoff"))
@@ -148,7 +150,7 @@ test "a scene with a new wagon can be played to its end" {
   expect ruling(tab) == "Par 2, in 1 way." and not tab.is_visible("Fix the marks")
   tab.type("Title", " ")
   tab.click("Play")
-  expect tab.texts(css(".set h2")) == ["Homemade Untitled"]
+  expect heading(tab) == "Homemade Untitled"
   expect needs(tab) == ["Ada needs +7", "Bess needs −6"] and status(tab) == "3 frames left."
   tab.click("Hint")
   expect status(tab) == "Try gap 4."
@@ -189,9 +191,9 @@ test "Play starts a blank film, and one Back returns to the film that was left" 
   tab.click("Play")
   expect strip(tab) == ["start", "1", "2", "spare"]
   tab.back()
-  expect tab.count(css("dialog")) == 0 and strip(tab) == ["start", "gap 4", "2", "spare"]
+  expect not has_dialog(tab) and strip(tab) == ["start", "gap 4", "2", "spare"]
   tab.back()
-  expect tab.count(css("dialog")) == 0 and tab.address() == "/?scene=2&film=1"
+  expect not has_dialog(tab) and tab.address() == "/?scene=2&film=1"
 }
 
 test "the workshop's link gives a friend the very title, and a blank film" {
@@ -204,7 +206,7 @@ test "the workshop's link gives a friend the very title, and a blank film" {
   expect tab.copied()?.ends_with(link) == true and tab.has_text(css(".toast"), "Copied.")
 
   friend = open_tab(link, browser: "friend")
-  expect friend.texts(css(".set h2")) == ["Homemade {title}"]
+  expect heading(friend) == "Homemade {title}"
   expect strip(friend) == ["start", "1", "2", "spare"]
   expect needs(friend) == ["Ada needs +4", "Bess needs −5"]
 }
