@@ -1,6 +1,7 @@
 import test_tabs { becomes_true, css, open_blank_tab, open_tab, role }
 import ./helpers/models { homemade_code }
 import ./helpers/page { heading, needs, on_screen, open_workshop, shoot, status, strip }
+import ./helpers/pixels { Canvas }
 
 with test_tabs
 
@@ -115,12 +116,9 @@ test "the widest title fits a phone, and its card in the movie" {
   tab.resize(1280, 800)
   tab.set_reduced_motion(true)
   tab.click("Watch the movie")
-  screen = css("#screen")
   expect becomes_true(5s, () => on_screen(tab).starts_with("WWW"))
-  scale = tab.bounding_box(screen).width / 800.0
-  lit = List
-    .filled_by(60, i => 56.0 + F64(i))
-    .filter(x => { tab.color_at(screen, x * scale, 205.0 * scale).r > 128 })
+  screen = Canvas(tab, css("#screen"))
+  lit = List.filled_by(60, i => 56.0 + F64(i)).filter(x => screen.color_at(x, 205.0).r > 128)
 
   expect lit.first() is some(left) and left >= 70.0
 }

@@ -3,6 +3,22 @@ import math { tau }
 import test_tabs { BrowserTab, TestColor }
 import ../rules/town { Heading }
 
+// A canvas, measured in its picture's own units, whatever size it's shown at.
+pub data Canvas { tab: BrowserTab, target: Text, scale: F64 }
+
+pub fn Canvas.new(tab: BrowserTab, target: Str, width: F64 = 800.0) -> Canvas {
+  Canvas { tab, target, scale: tab.bounding_box(target).width / width }
+}
+
+pub fn Canvas.color_at(self, across: F64, down: F64) -> TestColor {
+  @tab.color_at(@target, across * @scale, down * @scale)
+}
+
+pub fn Canvas.touch(self, across: F64, down: F64) {
+  @tab.finger_down(@target, across * @scale, down * @scale)
+  @tab.finger_up()
+}
+
 // The middle of a picture, as x + y and (x - y) * 0.56, and the size at which it shows a square.
 pub data Framing { across: F64, down: F64, zoom: F64 }
 
@@ -16,15 +32,14 @@ pub const whole_town_square = Framing { across: 9.0, down: -0.7, zoom: 800.0 / 1
 // The color above a point of the map.
 pub fn color_over(
   tab: BrowserTab,
-  canvas: Str,
+  target: Str,
   x: F64,
   y: F64,
   up: F64 = 0.0,
   framing: Framing = whole_crossroads,
 ) -> TestColor {
-  scale = tab.bounding_box(canvas).width / 800.0
   (across, down) = framing.locate(x, y, up)
-  tab.color_at(canvas, across * scale, down * scale)
+  Canvas(tab, target).color_at(across, down)
 }
 
 pub fn Framing.locate(self, x: F64, y: F64, up: F64) -> (F64, F64) {
@@ -45,12 +60,12 @@ pub fn wagon_hub(x: F64, y: F64, heading: Heading) -> Hub {
 // The steps of the rim, clockwise from the top, at which a wheel in the town has spokes.
 pub fn spokes_round(
   tab: BrowserTab,
-  canvas: Str,
+  target: Str,
   framing: Framing,
   hub: Hub,
   is_spoke: fn(TestColor) -> Bool,
 ) -> List<Int> {
-  scale = tab.bounding_box(canvas).width / 800.0
+  canvas = Canvas(tab, target)
   spoke_steps(angle => {
     (ahead, up) = (0.125 * angle.sin(), hub.up + 0.125 * angle.cos())
     (across, down) = match hub.heading {
@@ -58,7 +73,7 @@ pub fn spokes_round(
       :north => framing.locate(hub.x, hub.y + ahead, up)
     }
 
-    is_spoke(tab.color_at(canvas, across * scale, down * scale))
+    is_spoke(canvas.color_at(across, down))
   })
 }
 

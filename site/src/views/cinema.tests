@@ -1,6 +1,8 @@
 import test_tabs { becomes_true, css, open_tab, wait }
 import ../helpers/page { has_dialog, needs, on_screen, shoot }
-import ../helpers/pixels { Framing, Hub, color_over, is_pale_wood, is_red, spokes_round, wagon_hub }
+import ../helpers/pixels {
+  Canvas, Framing, Hub, color_over, is_pale_wood, is_red, spokes_round, wagon_hub,
+}
 
 with test_tabs
 
@@ -93,9 +95,8 @@ test "the movie opens on the wagon at its start, and closes on it at its mark" {
 
   // The camera cuts closer for the first roll, which starts in the top left corner.
   wait(200ms)
-  scale = tab.bounding_box(css("#screen")).width / 800.0
   expect on_screen(tab) == "The wagons roll, at gap 4"
-  expect is_red(tab.color_at(css("#screen"), 158.0 * scale, 50.0 * scale))
+  expect is_red(Canvas(tab, css("#screen")).color_at(158.0, 50.0))
   expect becomes_true(10s, () => on_screen(tab) == "The wagons are parked")
   expect is_red(color_over(tab, css("#screen"), 7.8, 5.0, up: 0.78))
   expect not is_red(color_over(tab, css("#screen"), 0.8, 5.0, up: 0.78))

@@ -1,7 +1,7 @@
 import test_tabs { BrowserTab, TestColor, css, open_blank_tab, open_tab, wait }
 import ../helpers/page { needs, shoot }
 import ../helpers/pixels {
-  Framing, Hub, color_over, is_blue, is_pale_wood, is_red, spokes_round, wagon_hub,
+  Canvas, Framing, Hub, color_over, is_blue, is_pale_wood, is_red, spokes_round, wagon_hub,
   whole_town_square,
 }
 
@@ -237,12 +237,12 @@ fn has_badge(
   y: F64,
   is_its_tint: fn(TestColor) -> Bool,
 ) -> Bool {
-  scale = tab.bounding_box(css("#town")).width / 800.0
+  town = Canvas(tab, css("#town"))
   (across, down) = framing.locate(x, y, 0.0)
   colors = List.filled_by(49, i => {
     step = 0.05 * framing.zoom
     (right, below) = (F64(i % 7 - 3) * step, F64(i / 7 - 3) * step)
-    tab.color_at(css("#town"), (across + right) * scale, (down + below) * scale)
+    town.color_at(across + right, down + below)
   })
 
   colors.all(is_its_tint) and 8 <= colors.count(is_dark) <= 30
@@ -263,12 +263,12 @@ test "the letter of a mark can be read though another wagon stands on it" {
 
 // Whether any of a mark's letter is on the ground, in the half of it that's away from the badge.
 fn has_ground_letter(tab: BrowserTab, x: F64, y: F64) -> Bool {
-  scale = tab.bounding_box(css("#town")).width / 800.0
+  town = Canvas(tab, css("#town"))
   (across, down) = whole_town_square.locate(x, y, 0.0)
   step = 0.04 * whole_town_square.zoom
-  List.filled_by(15, i => (F64(-(i % 5)) * step, F64(-(i / 5)) * step)).any(((right, below)) => {
-    is_dark(tab.color_at(css("#town"), (across + right) * scale, (down + below) * scale))
-  })
+  List
+    .filled_by(15, i => (F64(-(i % 5)) * step, F64(-(i / 5)) * step))
+    .any(((right, below)) => { is_dark(town.color_at(across + right, down + below)) })
 }
 
 test "a mark that has a badge has no letter on the ground, and the others keep theirs" {

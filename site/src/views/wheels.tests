@@ -1,5 +1,5 @@
 import test_tabs { BrowserTab, css, open_tab, wait }
-import ../helpers/pixels { is_red, spoke_steps }
+import ../helpers/pixels { Canvas, is_red, spoke_steps }
 
 with test_tabs
 
@@ -44,11 +44,10 @@ test "the wheel on film is drawn at its true angle in each frame" {
 
 // The steps that have spokes, on the wheel that's on film in this row.
 fn spokes_on_film(tab: BrowserTab, row: Int) -> List<Int> {
-  wheel = css(".wheel:nth-child({row + 2}) canvas")
-  scale = tab.bounding_box(wheel).width / 200.0
+  wheel = Canvas(tab, css(".wheel:nth-child({row + 2}) canvas"), width: 200.0)
   spoke_steps(angle => {
     (x, y) = (150.0 + 28.0 * angle.sin(), 50.0 - 28.0 * angle.cos())
-    tab.color_at(wheel, x * scale, y * scale).a > 128
+    wheel.color_at(x, y).a > 128
   })
 }
 
@@ -69,11 +68,10 @@ test "the painted spoke goes forward by the true turn, while the arrow on film p
   // At gap 7, Ada's wheel turns by 42 degrees. The picture is 200 wide, with hubs at 50 and 150.
   tab = open_tab("/")
   tab.click("Gap 7")
-  wheel = css(".close-ups")
-  scale = tab.bounding_box(wheel).width / 200.0
-  expect is_red(tab.color_at(wheel, 66.7 * scale, 31.4 * scale))
-  expect is_red(tab.color_at(wheel, 127.0 * scale, 10.3 * scale))
-  expect tab.color_at(wheel, 173.0 * scale, 10.3 * scale).a == 0
+  wheel = Canvas(tab, css(".close-ups"), width: 200.0)
+  expect is_red(wheel.color_at(66.7, 31.4))
+  expect is_red(wheel.color_at(127.0, 10.3))
+  expect wheel.color_at(173.0, 10.3).a == 0
 }
 
 test "a wagon that can't move at all is told why" {

@@ -3,7 +3,7 @@ import ../helpers/models { homemade_code }
 import ../helpers/page {
   has_dialog, heading, needs, nudge, open_workshop, ruling, shoot, status, strip,
 }
-import ../helpers/pixels { color_over, is_blue, is_red, whole_crossroads }
+import ../helpers/pixels { Canvas, color_over, is_blue, is_red, whole_crossroads }
 
 with test_tabs
 
@@ -97,10 +97,8 @@ test "Back closes the workshop, and each scene's draft lasts until a reload" {
 
 // Touches a point of the crossroads' map.
 fn touch(tab: BrowserTab, x: F64, y: F64) {
-  scale = tab.bounding_box(css("#lot")).width / 800.0
   (across, down) = whole_crossroads.locate(x, y, 0.0)
-  tab.finger_down(css("#lot"), across * scale, down * scale)
-  tab.finger_up()
+  Canvas(tab, css("#lot")).touch(across, down)
 }
 
 test "on a phone, a tap places the chosen wagon's mark or start, on its own street" {
