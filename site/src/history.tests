@@ -1,6 +1,7 @@
 // What the browser's Back and Forward do.
 import random
 import test_tabs { BrowserTab, css, open_tab, wait }
+import ./helpers/models { gaps_of, replay }
 import ./helpers/page { has_dialog, heading, needs, shoot, status, strip }
 import ./rules/design { Design }
 import ./rules/film { Film }
@@ -183,7 +184,7 @@ fn Trail.go_on_to_scene(edit self, slate: Slate) {
 
 fn Trail.take_new_title(edit self) {
   slate = copy @here().renamed else return
-  film = Film.replay(slate.scene(), @here().film.gaps()) else panic("the film didn't fit")
+  film = replay(slate.scene(), gaps_of(@here().film)) else panic("the film didn't fit")
   @places[@at] = Place { slate, film }
 }
 
@@ -344,7 +345,7 @@ fn Trail.expect_shown(self, tab: BrowserTab) {
   expect dialog_name(tab) == @dialog
   expect heading(tab) == "{@here().slate.label()} {@here().film.scene.title}"
   expect strip(tab).filter(still => still.starts_with("gap"))
-    == @here().film.gaps().map(gap => "gap {gap}")
+    == gaps_of(@here().film).map(gap => "gap {gap}")
 }
 
 test "after any moves, Back and Forward lead where the model says" {

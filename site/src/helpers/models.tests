@@ -3,8 +3,26 @@ import codec
 import random
 import ../rules/film { Film }
 import ../rules/layout { Layout, TownMap }
-import ../rules/scene { Wagon }
-import ../rules/wheel { Spokes, Wheel, all_gaps }
+import ../rules/scene { Scene, Wagon }
+import ../rules/scenes { scenes }
+import ../rules/wheel { Gap, Spokes, Wheel, all_gaps }
+
+// Returns none if there are more gaps than can be shot.
+pub fn replay(scene: Scene, gaps: [Gap]) -> Film? {
+  var film = Film(scene)
+  for gap in gaps {
+    if not film.shoot(gap) { return none }
+  }
+
+  film
+}
+
+// A film of the written scene that has this number.
+pub fn shot(number: Int, gaps: [Gap]) -> Film {
+  replay(scenes[number - 1], gaps) else panic("the film ran out")
+}
+
+pub fn gaps_of(film: Film) -> List<Gap> { film.frames.map(frame => frame.gap) }
 
 // Tries every film of up to this many more frames, without the solver.
 pub fn can_finish_within(film: Film, frames: Int) -> Bool {

@@ -1,3 +1,4 @@
+import ../helpers/models { gaps_of }
 import ./solver
 import ./wheel { Gap }
 
@@ -25,7 +26,7 @@ test "a film of another scene doesn't push out a scene's best" {
   var archive = Archive()
   archive.offer(1, read_film(scenes[0], "421"))
   archive.offer(1, read_film(scenes[1], "8"))
-  expect archive.best(1)?.gaps() == [4, 2, 1]
+  expect archive.best(1).map(film => gaps_of(film)) == [4, 2, 1]
 }
 
 test "any archive's films come back from the names of its reels alone" (

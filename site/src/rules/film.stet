@@ -18,16 +18,6 @@ pub type Film { pub readonly scene: Scene, pub readonly frames: List<Frame> }
 
 pub fn Film.new(take scene: Scene) -> Film { Film { scene, frames: [] } }
 
-// Returns none if there are more gaps than can be shot.
-pub fn Film.replay(scene: Scene, gaps: [Gap]) -> Film? {
-  var film = Film(scene)
-  for gap in gaps {
-    if not film.shoot(gap) { return none }
-  }
-
-  film
-}
-
 // Where the wagons are now.
 pub fn Film.town(self) -> read Town {
   claim if @frames.last() is some(frame) {
@@ -38,8 +28,6 @@ pub fn Film.town(self) -> read Town {
 
   if @frames.is_empty() { @scene.opening } else { @frames[@frames.size - 1].roll.end() }
 }
-
-pub fn Film.gaps(self) -> List<Gap> { @frames.map(frame => frame.gap) }
 
 pub fn Film.frames_left(self) -> Int { @scene.frames() - @frames.size }
 

@@ -1,3 +1,4 @@
+import ../helpers/models { gaps_of, replay }
 import ./scene { Wagon }
 import ./town { Street }
 import ./wheel { Wheel }
@@ -9,7 +10,7 @@ fn new_film() -> Film {
   Film(Scene("A test", "", 2, [wagon]))
 }
 
-fn after(gaps: [Gap]) -> Film? { Film.replay(new_film().scene, gaps) }
+fn after(gaps: [Gap]) -> Film? { replay(new_film().scene, gaps) }
 
 expect after([4, 8])?.town().places() == [3]
 expect after([4, 3])?.is_finished() == true
@@ -28,7 +29,7 @@ test "nothing more is shot once the scene is finished, or the film has run out" 
 test "a cut gives back the frames, and puts the wagons where they were" {
   var film = after([1, 2, 3]) else panic("three frames fit")
   film.cut_to(1)
-  expect film.gaps() == [1] and film.frames_left() == 2 and film.town().places() == [2]
+  expect gaps_of(film) == [1] and film.frames_left() == 2 and film.town().places() == [2]
   film.cut_to(0)
   expect film == new_film()
 }

@@ -1,4 +1,4 @@
-import ../helpers/models { can_finish_within }
+import ../helpers/models { can_finish_within, shot }
 import ./film { Film }
 import ./solver
 import ./traffic { Obstacle }
@@ -19,10 +19,6 @@ const answers: List<List<Gap>> = [
   [1, 6, 8],
   [1, 5, 8, 3],
 ]
-
-fn shot(number: Int, gaps: [Gap]) -> Film {
-  Film.replay(scenes[number - 1], gaps) else panic("the film ran out")
-}
 
 test "every scene can be finished at par, and in no fewer frames" {
   expect answers.size == scenes.size

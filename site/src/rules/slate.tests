@@ -1,4 +1,4 @@
-import ../helpers/models { can_finish_within, random_layout }
+import ../helpers/models { can_finish_within, gaps_of, random_layout }
 import ./verdict
 
 expect Slate.parse("12") == :numbered(12)
@@ -33,10 +33,10 @@ test "a homemade scene opens just if it's playable, and then takes its par and n
   }
 }
 
-expect read_film(scenes[0], "12x3").gaps() == [1, 2]
-expect read_film(scenes[0], "10").gaps() == [1]
-expect read_film(scenes[0], "11111").gaps() == [1, 1, 1]
-expect read_film(scenes[0], "431").gaps() == [4, 3]
+expect gaps_of(read_film(scenes[0], "12x3")) == [1, 2]
+expect gaps_of(read_film(scenes[0], "10")) == [1]
+expect gaps_of(read_film(scenes[0], "11111")) == [1, 1, 1]
+expect gaps_of(read_film(scenes[0], "431")) == [4, 3]
 
 test "any film reads back from its code" (number: SceneNumber, gaps: List<Gap>) {
   var film = Film(scenes[number - 1])

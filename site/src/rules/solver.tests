@@ -1,8 +1,4 @@
-import ./scenes { scenes }
-
-fn shot(number: Int, gaps: [Gap]) -> Film {
-  Film.replay(scenes[number - 1], gaps) else panic("the film ran out")
-}
+import ../helpers/models { shot }
 
 // In the first scene Ada has seven squares to go, in three frames of at most four.
 expect hint(shot(1, [4])) == :try_gap(3)
