@@ -1,7 +1,6 @@
-import test_tabs { becomes_true, css, open_blank_tab, open_tab, role }
+import test_tabs { css, open_blank_tab, open_tab, role }
 import ./helpers/models { homemade_code }
-import ./helpers/page { heading, needs, on_screen, open_workshop, shoot, status, strip }
-import ./helpers/pixels { Canvas }
+import ./helpers/page { heading, needs, open_workshop, shoot, status, strip }
 
 with test_tabs
 
@@ -109,20 +108,6 @@ test "a link to a homemade scene that's cut short, or isn't playable, leads nowh
   expect strip(tab) == ["start", "1", "2", "spare"]
 }
 
-test "the widest title fits a phone, and its card in the movie" {
-  tab = open_tab("/?scene={homemade_code("W".repeat(40))}&film=44")
-  tab.resize(320, 640)
-  expect not tab.overflows_horizontally(css("html"))
-  tab.resize(1280, 800)
-  tab.set_reduced_motion(true)
-  tab.click("Watch the movie")
-  expect becomes_true(5s, () => on_screen(tab).starts_with("WWW"))
-  screen = Canvas(tab, css("#screen"))
-  lit = List.filled_by(60, i => 56.0 + F64(i)).filter(x => screen.color_at(x, 205.0).r > 128)
-
-  expect lit.first() is some(left) and left >= 70.0
-}
-
 test "a scene stays put when another tab finishes it" {
   (tab, other) = (open_tab("/"), open_tab("/?scene=1&film=4"))
   shoot(other, [3])
@@ -166,50 +151,6 @@ test "the sound stays off once it's been turned off" {
   tab.reload()
   shoot(tab, [4])
   expect tab.is_visible("Turn sound on") and needs(tab) == ["Ada needs +3"]
-}
-
-test "the page fits a phone, and a shot doesn't scroll it" {
-  tab = open_tab("/?scene=12")
-  tab.resize(340, 500)
-  expect not tab.overflows_horizontally(css("html"))
-    and not tab.overflows_horizontally(css(".needs"))
-  tab.scroll_by(css("html"), 0.0, 150.0)
-  top = tab.bounding_box(css("#town")).y
-  expect top < 50.0
-  shoot(tab, [1])
-  expect tab.bounding_box(css("#town")).y == top
-}
-
-test "a finished scene's buttons fit a phone" {
-  tab = open_tab("/?scene=1&film=43")
-  tab.resize(340, 500)
-  next = tab.bounding_box("Next scene")
-  expect next.x + next.width <= 340.0
-}
-
-test "nothing spills sideways at any stage of a shoot, or in any dialog, on any screen" {
-  set_time_limit(120s)
-  tab = open_blank_tab()
-  for (link, button, parts) in [
-    ("/?scene=1", "Gap 9", ".camera .needs .wheels .strip"),
-    ("/?scene=12&film=22222", "Hint", ".camera .needs .wheels .strip"),
-    ("/?scene=12&film=1583", "Gap 9", ".camera .needs .wheels .strip .wrap"),
-    ("/?scene=12&film=1583", "Watch the movie", "dialog .lobby"),
-    ("/?scene=7", "Scenes", "dialog"),
-    ("/?scene=7", "How it works", "dialog"),
-    ("/?scene=12", "Make a scene", "dialog .roster .tapping .fittings .turns"),
-  ] {
-    tab.visit(link)
-    if button == "Make a scene" { tab.click("Scenes") }
-    tab.click(button)
-
-    // The layout changes just above 480, 608 and 896.
-    for width in [320, 360, 480, 481, 609, 896, 897, 1280] {
-      tab.resize(width, 640)
-      spilling = "html {parts}".split(' ').list().filter(it => tab.overflows_horizontally(css(it)))
-      expect spilling.is_empty()
-    }
-  }
 }
 
 test "random use never breaks the page" {

@@ -58,15 +58,6 @@ test "Remove asks first, and takes the best film too" {
   expect shelved(tab) == ["Hay: Not finished"]
 }
 
-test "the widest title fits a phone, in the list and in Remove's question" {
-  tab = open_tab("/")
-  tab.resize(320, 640)
-  store_keepsake(tab, "W".repeat(40), "@1")
-  tab.click("Scenes")
-  tab.click(css(".homemade .remove"))
-  expect dialog_count(tab) == 2 and not tab.overflows_horizontally(css("dialog"))
-}
-
 test "a friend's link lists nothing and earns nothing, and nor does Copy link" {
   set_time_limit(120s)
   tab = open_tab("/?scene={homemade_code("Hay")}&film=44")

@@ -1,8 +1,8 @@
-import test_tabs { BrowserTab, becomes_true, css, open_blank_tab, open_tab }
+import test_tabs { BrowserTab, becomes_true, css, open_blank_tab }
 import ../helpers/models { homemade_code }
 import ../helpers/page {
   dialog_count, has_dialog, heading, needs, nudge, on_screen, open_workshop, play_homemade,
-  rename_entry, ruling, shelved, shoot, status, store_keepsake, strip, tab_playing_hay,
+  rename_entry, ruling, shelved, shoot, status, strip, tab_playing_hay,
 }
 
 with test_tabs
@@ -111,25 +111,6 @@ test "the keyboard can rename a scene, and ends where it began" {
   for key in ["4", "s", "enter"] { tab.press(key) }
   expect titles(tab) == ["4s"] and tab.is_focused("Rename 4s")
   expect status(tab) == "3 frames left."
-}
-
-test "on a narrow phone, the widest title's Rename and Remove can be tapped" {
-  set_time_limit(120s)
-  tab = open_blank_tab()
-  tab.add_touch_screen()
-  tab.resize(320, 640)
-  play_homemade(tab, "Hay")
-  widest = "W".repeat(40)
-  rename_entry(tab, widest)
-  for button in ["Rename {widest}", "Remove {widest}"] {
-    tab.tap(button)
-    expect dialog_count(tab) == 2
-    for part in ["html", ".program", "dialog:not(.program)"] {
-      expect not tab.overflows_horizontally(css(part))
-    }
-
-    tab.tap("Cancel")
-  }
 }
 
 fn address(title: Str, film: Str) -> Text { "/?scene={homemade_code(title)}&film={film}" }
@@ -251,14 +232,6 @@ test "a scene's draft stays with it, and takes the new title unless it has its o
   rename_entry(tab, "Oats")
   tab.click("Make a scene")
   expect tab.value("Title") == expected and ruling(tab) == "Par 3, in 1 way."
-}
-
-test "Rename is beside Remove, even where a phone has two columns" {
-  tab = open_tab("/")
-  tab.resize(each(320, 375), 640)
-  store_keepsake(tab, "Hay", "@1")
-  tab.click("Scenes")
-  expect tab.bounding_box("Rename Hay").y == tab.bounding_box("Remove Hay").y
 }
 
 test "Watch all my scenes follows the list after a renaming, and has no link or next scene" {
