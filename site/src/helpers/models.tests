@@ -2,7 +2,8 @@
 import codec
 import random
 import ../rules/film { Film }
-import ../rules/layout { Layout, TownMap }
+import ../rules/layout { Layout }
+import ../rules/maps { TownMap }
 import ../rules/scene { Scene, Wagon }
 import ../rules/scenes { scenes }
 import ../rules/wheel { Gap, Spokes, Wheel, all_gaps }

@@ -38,7 +38,7 @@ fn paved_squares(streets: [Street]) -> Set<Square> {
 // A scene always gets the same props.
 pub fn props_for(scene: Scene) -> List<Placed> {
   seed = scene.wagons.sum(wagon => wagon.wheel.spokes * 97 + wagon.start * 13 + wagon.mark)
-  props_round(scene.streets, seed)
+  props_round(scene.map.streets, seed)
 }
 
 // They're listed from the farthest to the nearest.

@@ -5,7 +5,7 @@ test "every scene has buildings, and nothing stands in a street" {
   for scene in scenes {
     props = props_for(scene)
     expect props.any(placed => placed.prop is :building(_))
-    for square in paved_squares(scene.streets) {
+    for square in paved_squares(scene.map.streets) {
       expect props.all(placed => {
         max((placed.stance.x - F64(square.x)).abs(), (placed.stance.y - F64(square.y)).abs()) > 0.8
       })
@@ -27,7 +27,7 @@ fn corners(stance: Stance) -> List<Point> {
 // Between them, the written scenes have all five maps.
 test "the picture shows every building whole" {
   for scene in scenes {
-    camera = Lens.fitting(scene.streets)
+    camera = Lens.fitting(scene.map.streets)
     for placed in props_for(scene).filter(it => it.prop is :building(_)) {
       for corner in corners(placed.stance) {
         expect (corner.x - camera.center.x).abs() * camera.zoom < picture_width / 2.0

@@ -1,4 +1,4 @@
-import ../rules/layout { TownMap }
+import ../rules/maps { TownMap }
 
 test "a tap anywhere on a square is for that square, and one beside the street is for none" {
   streets = TownMap.all[each(0..5)].streets

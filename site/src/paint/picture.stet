@@ -26,14 +26,14 @@ pub fn draw_scene(
   has_props: Bool = true,
 ) {
   pen.save()
-  draw_ground(pen, scene.streets, camera else Lens.fitting(scene.streets))
+  draw_ground(pen, scene.map.streets, camera else Lens.fitting(scene.map.streets))
 
   // Props are kept clear of the streets, so they can all be painted before the wagons.
   if has_props {
     for placed in props_for(scene) { draw_prop(pen, placed) }
   }
 
-  draw_cast(pen, scene.streets, scene.wagons, poses, next)
+  draw_cast(pen, scene.map.streets, scene.wagons, poses, next)
   pen.restore()
 }
 

@@ -5,7 +5,7 @@ import ../rules/wheel { all_gaps }
 import ./poses { still_poses }
 
 fn figures_of(film: Film, next: Roll?) -> List<(Stance, Figure)> {
-  figures(film.scene.streets, film.scene.wagons, still_poses(film.scene, film.town()), next)
+  figures(film.scene.map.streets, film.scene.wagons, still_poses(film.scene, film.town()), next)
 }
 
 // Each wagon's number and where it's drawn.

@@ -48,8 +48,9 @@ test "from one frame of film to the next, any wheel's spokes show the turn that 
   gap: Gap,
   start: u8,
 ) {
+  // It's longer than any on a map, so that no fence gets in the way.
   street = Street { heading: :east, line: 0, first: -10, last: 300 }
-  scene = Scene("An open road", "", 1, [Wagon { wheel, street, start, mark: 0 }])
+  scene = Scene("An open road", "", 1, :crossroads, [Wagon { wheel, street, start, mark: 0 }])
   roll = scene.roll(scene.opening, gap)
   (before, after) = (still_poses(scene, roll.start())[0], still_poses(scene, roll.end())[0])
   expect turn_by_eye(wheel.spokes, before, after) == F64(wheel.apparent_turn(gap))

@@ -1,7 +1,8 @@
 // All that someone chooses when they make a scene, and how that's written in a link.
 import codec
 import unicode
-import ./layout { Layout, TownMap }
+import ./layout { Layout }
+import ./maps { TownMap }
 import ./scene { Wagon }
 import ./wheel { Speed, Spokes, Wheel }
 

@@ -34,7 +34,7 @@ pub fn Film.frames_left(self) -> Int { @scene.frames() - @frames.size }
 pub fn Film.is_finished(self) -> Bool {
   claim result == @scene.is_parked(@town())
 
-  @town().places() == @scene.marks()
+  @town().places() == @scene.marked_places()
 }
 
 pub fn Film.is_at_par(self) -> Bool { @is_finished() and @frames.size == @scene.par }

@@ -1,13 +1,13 @@
 import ../helpers/models { gaps_of, replay }
+import ./maps { TownMap }
 import ./scene { Wagon }
-import ./town { Street }
 import ./wheel { Wheel }
 
 // Gaps 1 to 9 roll this wagon by 1, 2, 3, 4, 0, -4, -3, -2 and -1.
 fn new_film() -> Film {
-  street = Street { heading: :east, line: 0, first: 0, last: 10 }
+  street = TownMap.crossroads.streets[0]
   wagon = Wagon { wheel: Wheel { spokes: 6, speed: 1 }, street, start: 1, mark: 8 }
-  Film(Scene("A test", "", 2, [wagon]))
+  Film(Scene("A test", "", 2, :crossroads, [wagon]))
 }
 
 fn after(gaps: [Gap]) -> Film? { replay(new_film().scene, gaps) }

@@ -38,8 +38,8 @@ pub fn Homemade.scene(self) -> Scene {
     @design.title,
     "Somebody made this scene by hand. It can be finished in {@par.with_noun("frame", "frames")}.",
     @par,
+    @design.layout.map,
     @design.layout.wagons,
-    empty_streets: @design.layout.map.streets,
   )
 }
 

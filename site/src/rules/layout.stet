@@ -1,17 +1,8 @@
 // A map and the wagons on it, as they're set out in the workshop. It may not make a puzzle yet.
-import ./scene { Scene, Wagon }
-import ./scenes { crossroads, high_street, narrows, town_square, two_trails }
+import ./maps { TownMap }
+import ./scene { Scene, Wagon, starting_spots }
 import ./town { Spot, Street }
 import ./wheel { Wheel }
-
-// Links give a map, and a street of it, by its position here. Each street is listed once.
-pub table TownMap | title: Str    | streets: [Street] {
-  crossroads      | "Crossroads"  | crossroads
-  high_street     | "High Street" | high_street
-  two_trails      | "Two Trails"  | two_trails
-  narrows         | "The Narrows" | narrows[1..]
-  town_square     | "Town Square" | town_square
-}
 
 pub const most_wagons = 4
 
@@ -31,15 +22,12 @@ pub fn Layout.checked(map: TownMap, take wagons: List<Wagon>) -> Layout? {
 }
 
 pub fn Layout.copying(scene: Scene) -> Layout {
-  map = TownMap.all.first_where(it => it.streets == scene.streets) else panic("no such map")
-  Layout.checked(map, scene.wagons) else panic("a wagon is off its scene's map")
+  Layout.checked(scene.map, scene.wagons) else panic("a wagon is off its scene's map")
 }
 
 pub fn Layout.wheels(self) -> List<Wheel> { @wagons.map(wagon => wagon.wheel) }
 
-pub fn Layout.starts(self) -> List<Spot> {
-  @wagons.map(wagon => Spot { street: wagon.street, place: wagon.start })
-}
+pub fn Layout.starts(self) -> List<Spot> { starting_spots(@wagons) }
 
 pub fn Layout.marks(self) -> List<Spot> {
   @wagons.map(wagon => Spot { street: wagon.street, place: wagon.mark })

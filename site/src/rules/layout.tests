@@ -1,10 +1,10 @@
 import ./improvise { improvise }
 import ./scenes { scenes }
 
-test "every written or improvised scene can be copied, with its own streets" {
+test "every written or improvised scene can be copied, with its own map" {
   for scene in scenes[..] + List.filled_by(30, i => improvise(i + 1)) {
     layout = Layout.copying(scene)
-    expect layout.map.streets == scene.streets and layout.wagons == scene.wagons
+    expect layout.map == scene.map and layout.wagons == scene.wagons
   }
 
   expect [0, 6, 8, 10, 11].map(i => Layout.copying(scenes[i]).map)

@@ -3,7 +3,7 @@
 // tests, it has broken people's links: give the new scenes new codes, and leave these as they are.
 import codec
 import sha256 { sha256 }
-import ./layout { TownMap }
+import ./maps { TownMap }
 import ./slate { Slate }
 
 // The title and par, then each wagon's spokes and speed, street, start and mark.

@@ -1,4 +1,5 @@
 // A puzzle: some wagons, their marks, and a few frames in which to park them.
+import ./maps { TownMap }
 import ./town { Spot, Street, Town }
 import ./traffic { Roll }
 import ./wheel { Gap, Wheel }
@@ -15,6 +16,10 @@ pub fn role_of(wagon: Int) -> Role { Role.all[wagon] }
 
 pub data Wagon { wheel: Wheel, street: Street, start: Int, mark: Int }
 
+pub fn starting_spots(wagons: [Wagon]) -> List<Spot> {
+  wagons.map(wagon => Spot { street: wagon.street, place: wagon.start })
+}
+
 // The fewest frames in which a scene can be finished.
 pub type Par = Int where 1 <= it <= highest_par
 
@@ -24,8 +29,8 @@ pub type Scene {
   pub readonly title: Text,
   pub readonly tip: Text,
   pub readonly par: Par,
+  pub readonly map: TownMap,
   pub readonly wagons: List<Wagon>,
-  pub readonly streets: List<Street>,
   pub readonly opening: Town,
 }
   claim @opening.spots.size == @wagons.size
@@ -33,28 +38,16 @@ pub type Scene {
     @opening.spots[i].street == wagon.street and @opening.spots[i].place == wagon.start
   }
 
-// `empty_streets` are only scenery.
-pub fn Scene.new(
-  title: Str,
-  tip: Str,
-  par: Par,
-  wagons: [Wagon],
-  empty_streets: [Street] = [],
-) -> Scene {
-  spots = wagons.map(wagon => Spot { street: wagon.street, place: wagon.start })
-  opening = Town.checked(spots) else panic("a wagon starts off its street, or on another")
-  var streets: List<Street> = empty_streets
-  for wagon in wagons {
-    if not streets.has(wagon.street) { streets.push(wagon.street) }
-  }
-
-  Scene { title, tip, par, wagons, streets, opening }
+pub fn Scene.new(title: Str, tip: Str, par: Par, map: TownMap, wagons: [Wagon]) -> Scene {
+  opening =
+    Town.checked(starting_spots(wagons)) else panic("a wagon starts off its street, or on another")
+  Scene { title, tip, par, map, wagons, opening }
 }
 
 // The camera is loaded with one frame to spare.
 pub fn Scene.frames(self) -> Int { @par + 1 }
 
-pub fn Scene.marks(self) -> List<Int> { @wagons.map(wagon => wagon.mark) }
+pub fn Scene.marked_places(self) -> List<Int> { @wagons.map(wagon => wagon.mark) }
 
 pub fn Scene.wheels(self) -> List<Wheel> { @wagons.map(wagon => wagon.wheel) }
 

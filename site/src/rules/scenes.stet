@@ -1,102 +1,102 @@
 // The scenes of the picture, in order. Each of the early ones teaches one rule.
-import ./scene { Scene, Wagon }
-import ./town { Street }
+import ./maps { TownMap }
+import ./scene { Par, Scene, Wagon }
 import ./wheel { Speed, Spokes, Wheel }
 
-fn east(line: Int, first: Int, last: Int) -> Street { Street { heading: :east, line, first, last } }
+// A wagon's street, by its position on the map, and then its spokes, speed, start and mark.
+type Part = (Int, Spokes, Speed, Int, Int)
 
-fn north(line: Int, first: Int, last: Int) -> Street {
-  Street { heading: :north, line, first, last }
-}
-
-// The maps have a street for each wagon, and one that's listed twice is shared.
-pub const crossroads: List<Street> = [east(5, 0, 10), north(5, 0, 10)]
-pub const high_street: List<Street> = [east(5, 0, 11), north(3, 1, 9), north(8, 1, 9)]
-pub const two_trails: List<Street> = [east(3, 0, 10), east(7, 0, 10), north(5, 0, 10)]
-pub const town_square: List<Street> = [east(3, 0, 9), east(6, 0, 9), north(3, 0, 9), north(6, 0, 9)]
-pub const narrows: List<Street> = [east(5, 0, 11), east(5, 0, 11), north(6, 0, 10)]
-const busy_street: List<Street> = [east(5, 0, 11), east(5, 0, 11), north(3, 1, 9), north(8, 1, 9)]
-
-// Each part is a wagon's spokes, speed, start and mark.
-fn cast(streets: [Street], parts: [(Spokes, Speed, Int, Int)]) -> List<Wagon> {
-  List.filled_by(parts.size, i => {
-    (spokes, speed, start, mark) = parts[i]
-    Wagon { wheel: Wheel { spokes, speed }, street: streets[i], start, mark }
+fn written(title: Str, tip: Str, par: Par, map: TownMap, parts: [Part]) -> Scene {
+  wagons = parts.map(((street, spokes, speed, start, mark)) => {
+    Wagon { wheel: Wheel { spokes, speed }, street: map.streets[street], start, mark }
   })
+
+  Scene(title, tip, par, map, wagons)
 }
 
 pub const scenes: List<Scene> = [
-  Scene(
+  written(
     "A Stranger Rolls In",
     "Ada rolls as far as her wheels seem to turn on film. Try some gaps, watch her ghost, and shoot frames to park her on A.",
     2,
-    cast(crossroads, [(6, 1, 1, 8)]),
-    empty_streets: crossroads,
+    :crossroads,
+    [(0, 6, 1, 1, 8)],
   ),
-  Scene(
+  written(
     "The Wrong Way",
     "One camera films everyone. Find the gap at which Ada seems to roll forward and Bess seems to roll back.",
     1,
-    cast(crossroads, [(6, 3, 3, 7), (4, 3, 8, 2)]),
+    :crossroads,
+    [(0, 6, 3, 3, 7), (1, 4, 3, 8, 2)],
   ),
-  Scene(
+  written(
     "Of Two Minds",
     "When the spokes land exactly halfway, it's a tie and the wagon stays still. Use one to move Bess alone.",
     2,
-    cast(crossroads, [(6, 3, 3, 7), (4, 2, 6, 2)]),
+    :crossroads,
+    [(0, 6, 3, 3, 7), (1, 4, 2, 6, 2)],
   ),
-  Scene(
+  written(
     "End of the Road",
     "A wagon stops at the fence, however far its wheels seem to turn. That can be just what you need.",
     2,
-    cast(crossroads, [(6, 1, 8, 3), (4, 1, 0, 6)]),
+    :crossroads,
+    [(0, 6, 1, 8, 3), (1, 4, 1, 0, 6)],
   ),
-  Scene(
+  written(
     "Ladies First",
     "Wagons stop before they collide. The same two gaps can work in one order and jam the crossing in the other.",
     2,
-    cast(crossroads, [(6, 3, 8, 3), (5, 1, 3, 8)]),
+    :crossroads,
+    [(0, 6, 3, 8, 3), (1, 5, 1, 3, 8)],
   ),
-  Scene(
+  written(
     "Three's Company",
     "Clem is in town. Look for gaps whose rolls add up to what each wagon needs.",
     2,
-    cast(high_street, [(10, 7, 7, 9), (4, 6, 2, 8), (6, 7, 7, 4)]),
+    :high_street,
+    [(0, 10, 7, 7, 9), (1, 4, 6, 2, 8), (2, 6, 7, 7, 4)],
   ),
-  Scene(
+  written(
     "Not Wide Enough for Two",
     "Ada and Bess share a street, and neither can pass. One wagon makes a fine brake for another.",
     2,
-    cast(narrows, [(4, 2, 7, 10), (5, 5, 1, 9), (6, 6, 10, 4)]),
+    :narrows,
+    [(0, 4, 2, 7, 10), (0, 5, 5, 1, 9), (1, 6, 6, 10, 4)],
   ),
-  Scene(
+  written(
     "The Standoff",
     "Two wagons that reach a square at the same moment both stay out of it. Arrange such a meeting.",
     3,
-    cast(crossroads, [(4, 4, 3, 7), (6, 4, 7, 4)]),
+    :crossroads,
+    [(0, 4, 4, 3, 7), (1, 6, 4, 7, 4)],
   ),
-  Scene(
+  written(
     "Twice-Told Trails",
     "Nothing says that you can't shoot the same gap twice.",
     3,
-    cast(two_trails, [(6, 4, 7, 1), (10, 7, 3, 7), (4, 2, 6, 8)]),
+    :two_trails,
+    [(0, 6, 4, 7, 1), (1, 10, 7, 3, 7), (2, 4, 2, 6, 8)],
   ),
-  Scene(
+  written(
     "Square Dance",
     "Dot makes four. It only takes two frames, but mind who goes first.",
     2,
-    cast(town_square, [(12, 3, 0, 2), (6, 3, 5, 7), (5, 5, 4, 1), (10, 7, 7, 4)]),
+    :town_square,
+    [(0, 12, 3, 0, 2), (1, 6, 3, 5, 7), (2, 5, 5, 4, 1), (3, 10, 7, 7, 4)],
   ),
-  Scene(
+  written(
     "Market Day",
     "The sums won't come out by themselves. Somebody has to get in somebody's way.",
     3,
-    cast(busy_street, [(10, 7, 2, 4), (6, 7, 7, 5), (5, 5, 2, 8), (12, 3, 9, 4)]),
+    :high_street,
+    [(0, 10, 7, 2, 4), (0, 6, 7, 7, 5), (1, 5, 5, 2, 8), (2, 12, 3, 9, 4)],
   ),
-  Scene(
+  written(
     "High Noon",
     "Four wagons, four crossings, and the last of the film. Make it count.",
     4,
-    cast(town_square, [(10, 1, 5, 7), (6, 7, 8, 2), (5, 1, 0, 5), (12, 4, 5, 8)]),
+    :town_square,
+    [(0, 10, 1, 5, 7), (1, 6, 7, 8, 2), (2, 5, 1, 0, 5), (3, 12, 4, 5, 8)],
   ),
 ]

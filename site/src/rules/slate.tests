@@ -27,7 +27,7 @@ test "a homemade scene opens just if it's playable, and then takes its par and n
     opened = Slate.parse(design.code())
     expect (opened is not none) == (verdict.judge(design.layout) is :playable(_, _))
     scene = opened?.scene() else continue
-    expect scene.wagons == design.layout.wagons and scene.streets == design.layout.map.streets
+    expect scene.wagons == design.layout.wagons and scene.map == design.layout.map
     expect can_finish_within(Film(scene), scene.par)
     expect not can_finish_within(Film(scene), scene.par - 1)
   }

@@ -28,9 +28,9 @@ pub fn routes(scene: Scene, from: Town, frames: Int) -> List<Route> {
 
 // The fewest gaps that finish the scene from here, or none if the film would run out first.
 pub fn solve(film: Film) -> List<Gap>? {
-  marks = film.scene.marks()
+  goal = film.scene.marked_places()
   found = routes(film.scene, film.town(), film.frames_left())
-  found.first_where(route => route.town.places() == marks)?.gaps
+  found.first_where(route => route.town.places() == goal)?.gaps
 }
 
 // The next gap to try, or else the most frames that can be kept.

@@ -41,7 +41,7 @@ test "a copy of each written scene has that scene's par" {
 
 // Where each film of this many frames leaves the wagons, with nothing shared between films.
 fn every_ending(layout: Layout, frames: Int) -> List<Town> {
-  scene = Scene("", "", 4, layout.wagons)
+  scene = Scene("", "", 4, layout.map, layout.wagons)
   if frames == 0 { return [scene.opening] }
   every_ending(layout, frames - 1)
     .flat_map(town => { all_gaps().map(gap => copy scene.roll(town, gap).end()) })

@@ -1,6 +1,6 @@
 // What the page says about the wagons.
 import ./film { Film }
-import ./layout { TownMap }
+import ./maps { TownMap }
 import ./scene { Scene, highest_par, role_of }
 import ./solver { Hint }
 import ./traffic { Obstacle, Roll }

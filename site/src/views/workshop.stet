@@ -8,7 +8,8 @@ import ../draft
 import ../overlay
 import ../paint/lens { Lens, Point, picture_width, place_tapped }
 import ../paint/picture
-import ../rules/layout { Layout, Piece, TownMap }
+import ../rules/layout { Layout, Piece }
+import ../rules/maps { TownMap }
 import ../rules/scene { role_of }
 import ../rules/verdict { Verdict, fix_marks, judge }
 import ../rules/wheel { all_gaps }
