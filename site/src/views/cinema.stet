@@ -2,7 +2,6 @@
 import browser
 import icons { Icon }
 import widgets/dialog
-import widgets/toasts
 import ../address
 import ../movie/screen { draw_clip, picture_milliseconds }
 import ../movie/script { Clip, clip_at, script_for }
@@ -12,6 +11,7 @@ import ../rules/film { Film }
 import ../rules/slate { film_code }
 import ../sound
 import ../studio
+import ./clipboard { copy_link }
 import ./easel { easel }
 import ./sound_switch { SoundSwitch }
 
@@ -73,7 +73,7 @@ pub view Cinema(films: List<Film>) {
       </button>
       <button class="ghost" on.click={overlay.close()}><Icon name={icons.x}/> "Close"</button>
       if films == [address.film] {
-        <button class="ghost" on.click={await copy_link()}>
+        <button class="ghost" on.click={await share()}>
           <Icon name={icons.link}/> "Copy link"
         </button>
         <button class="primary" autofocus on.click={studio.open_next()}>
@@ -84,12 +84,12 @@ pub view Cinema(films: List<Film>) {
   </dialog.Dialog>
 }
 
-fn copy_link() {
-  if await Clipboard.write(address.link(address.slate, film_code(address.film))) {
-    toasts.show("Copied. Whoever opens the link can watch this movie.", kind: :success)
-  } else {
-    toasts.show("This browser wouldn't copy it. The page's own address is the link.", kind: :error)
-  }
+fn share() {
+  await copy_link(
+    address.link(address.slate, film_code(address.film)),
+    if_copied: "Whoever opens the link can watch this movie.",
+    if_refused: "The page's own address is the link.",
+  )
 }
 
 // Waits until the next picture is due, and returns that time. If the screen falls behind, the movie

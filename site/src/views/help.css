@@ -3,12 +3,6 @@
   max-width: none;
 }
 
-header {
-  display: flex;
-  align-items: center;
-  justify-content: space-between;
-}
-
 .demo {
   display: grid;
   grid-template-columns: repeat(auto-fit, minmax(15rem, 1fr));

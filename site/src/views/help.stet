@@ -1,11 +1,11 @@
 // The rules, with a wheel to try them on.
-import icons { Icon }
 import widgets/dialog
 import widgets/shortcuts
 import ../keys
 import ../overlay
 import ../rules/wheel { Gap, Wheel, longest_gap }
 import ../rules/words
+import ./dialog_header { DialogHeader }
 import ./wheels { CloseUps }
 
 const sample = Wheel { spokes: 6, speed: 1 }
@@ -14,12 +14,7 @@ pub view Help() {
   var gap: Gap = 9
 
   <dialog.Dialog class="help" aria-label="How it works" on.close={overlay.close()}>
-    <header>
-      <h2>"How it works"</h2>
-      <button class="ghost icon" aria-label="Close" on.click={overlay.close()}>
-        <Icon name={icons.x}/>
-      </button>
-    </header>
+    <DialogHeader><h2>"How it works"</h2></DialogHeader>
     <p>
       "In old films a wheel can seem to spin backward, because each spoke nearly reaches the next "
       "one's place between frames. These wagons believe the camera."

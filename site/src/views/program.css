@@ -3,10 +3,9 @@
   max-width: none;
 }
 
-header {
-  display: flex;
+/* Its heading has two lines, and Close stays level with the first. */
+.program > .top {
   align-items: start;
-  justify-content: space-between;
 }
 
 ol {

@@ -13,6 +13,7 @@ import ../rules/scenes { scenes }
 import ../rules/slate { Slate }
 import ../shelf
 import ../studio
+import ./dialog_header { DialogHeader }
 import ./rename { Rename }
 
 pub view Program() {
@@ -22,17 +23,14 @@ pub view Program() {
   live all_films = @finished + @homemade.filter_map(entry => entry.best)
 
   <dialog.Dialog class="program" aria-label="Scenes" on.close={overlay.close()}>
-    <header>
+    <DialogHeader class="top">
       <hgroup>
         <h2>"Scenes"</h2>
         <p class="tally">
           "{@finished.size} of {scenes.size} finished, {@at_par} in the fewest frames"
         </p>
       </hgroup>
-      <button class="ghost icon" aria-label="Close" on.click={overlay.close()}>
-        <Icon name={icons.x}/>
-      </button>
-    </header>
+    </DialogHeader>
     <ol>
       for number in scene_numbers() {
         <li>

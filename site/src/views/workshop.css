@@ -8,10 +8,7 @@
   background: var(--panel);
 }
 
-header {
-  display: flex;
-  align-items: center;
-  justify-content: space-between;
+.top {
   margin: 0.6rem 0;
 }
 

@@ -2,7 +2,6 @@
 import browser
 import icons { Icon }
 import widgets/dialog
-import widgets/toasts
 import ../address
 import ../draft
 import ../overlay
@@ -16,25 +15,22 @@ import ../rules/wheel { all_gaps }
 import ../rules/words
 import ../shelf
 import ../studio
+import ./clipboard { copy_link }
+import ./dialog_header { DialogHeader }
 import ./easel { easel }
 import ./wagon_bench { WagonBench }
 
 pub view Workshop() {
   var chosen = 0
-  var piece = Piece.mark
+  var tapped = Piece.mark
   live verdict = judge(draft.layout)
   live is_playable = @verdict is :playable(_, _)
 
   <dialog.Dialog class="workshop" aria-label="Workshop" on.close={overlay.close()}>
-    <header>
-      <h2>"Make a scene"</h2>
-      <button class="ghost icon" aria-label="Close" on.click={overlay.close()}>
-        <Icon name={icons.x}/>
-      </button>
-    </header>
+    <DialogHeader class="top"><h2>"Make a scene"</h2></DialogHeader>
     <div class="benches">
       <div class="lot">
-        <Town chosen={@chosen} piece={@piece}/>
+        <TownPlan chosen={@chosen} tapped={@tapped}/>
         <Ruling verdict={@verdict}/>
       </div>
       <div class="controls">
@@ -50,10 +46,10 @@ pub view Workshop() {
             </select>
           </label>
         </div>
-        <WagonBench chosen={edit @chosen} tapped={edit @piece}/>
+        <WagonBench chosen={edit @chosen} tapped={edit @tapped}/>
         <Turns/>
         <div class="finish">
-          <button disabled={not @is_playable} on.click={await copy_link()}>
+          <button disabled={not @is_playable} on.click={await share()}>
             <Icon name={icons.link}/> "Copy link"
           </button>
           <button class="primary" disabled={not @is_playable} on.click={play()}>
@@ -71,16 +67,13 @@ fn play() {
   studio.start(:homemade(made))
 }
 
-fn copy_link() {
+fn share() {
   made = draft.finished() else return
-  if await Clipboard.write(address.link(:homemade(made), "")) {
-    toasts.show("Copied. Whoever opens the link can play this scene.", kind: :success)
-  } else {
-    toasts.show(
-      "This browser wouldn't copy it. Play it, and its address is the link.",
-      kind: :error,
-    )
-  }
+  await copy_link(
+    address.link(:homemade(made), ""),
+    if_copied: "Whoever opens the link can play this scene.",
+    if_refused: "Play it, and its address is the link.",
+  )
 }
 
 view Ruling(verdict: Verdict) {
@@ -108,8 +101,8 @@ view Ruling(verdict: Verdict) {
   </div>
 }
 
-// A tap puts the chosen wagon's piece on a square of its street.
-view Town(chosen: Int, piece: Piece) {
+// A tap puts the chosen wagon's start or mark, whichever `tapped` is, on a square of its street.
+view TownPlan(chosen: Int, tapped: Piece) {
   live canvas = easel()
 
   task paint {
@@ -125,7 +118,7 @@ view Town(chosen: Int, piece: Piece) {
     camera = Lens.fitting(draft.layout.map.streets)
     ground = camera.ground_at(Point { x: event.x * scale, y: event.y * scale })
     place = place_tapped(draft.layout.wagons[chosen].street, ground) else return
-    draft.change(it => it.place(chosen, piece, place))
+    draft.change(it => it.place(chosen, tapped, place))
   }
 
   // The keyboard has sliders for this.
