@@ -139,7 +139,10 @@ main {
   }
 }
 
-/* On a small screen on its side, the town and the camera are level, so both can be in sight. */
+/* On a phone on its side, the town and the camera are level, so both can be in sight.
+   - 41.5rem is the least width for a town of 300 pixels beside a camera of 20rem.
+   - Up to 56rem wide, the page would otherwise have one column.
+   - Up to 28rem high, even a wider screen has no room for the heading beside the camera. */
 @media (orientation: landscape) and (41.5rem <= width) and ((width <= 56rem) or (height <= 28rem)) {
   main {
     grid-template-areas:
@@ -161,10 +164,14 @@ main {
   .camera { grid-area: camera }
   .strip { grid-area: strip }
   .wheels { grid-area: wheels }
-}
 
-@media (orientation: landscape) and (41.5rem <= width <= 56rem) {
-  main {
-    grid-template-columns: minmax(0, 1fr) max(20rem, 45%);
+  /* There's no room for the camera's usual 28rem, so its dial is as on an upright phone. */
+  @media (width <= 56rem) {
+    main {
+      --needs-width: 5.7rem;
+      --dial-font-size: 0.75rem;
+
+      grid-template-columns: minmax(0, 1fr) max(20rem, 45%);
+    }
   }
 }

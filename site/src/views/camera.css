@@ -8,11 +8,12 @@ h2 {
   margin: 0;
 }
 
+/* style.css sets these two variables for a phone on its side. */
 .dial {
   display: grid;
-  grid-template-columns: 6.9rem repeat(9, minmax(0, 1fr));
+  grid-template-columns: var(--needs-width, 6.9rem) repeat(9, minmax(0, 1fr));
   gap: 2px;
-  font-size: 0.875rem;
+  font-size: var(--dial-font-size, 0.875rem);
   font-variant-numeric: tabular-nums;
 }
 
@@ -129,11 +130,11 @@ button {
   font-size: 1.05rem;
 }
 
-/* The camera is narrow on a phone, whichever way up it is. */
-@media (max-width: 30rem), (orientation: landscape) and (41.5rem <= width <= 56rem) {
+/* The camera is narrow on an upright phone. */
+@media (max-width: 30rem) {
   .dial {
-    grid-template-columns: 5.7rem repeat(9, minmax(0, 1fr));
-    font-size: 0.75rem;
+    --needs-width: 5.7rem;
+    --dial-font-size: 0.75rem;
   }
 }
 
