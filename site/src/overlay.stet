@@ -1,7 +1,6 @@
 // What's open over the scene. It has a step of its own in the browser's history, whose address is
 // the scene's with `#dialog` added, so Back closes it and does nothing else. If the browser comes
 // to such a step when there's nothing to show, empty_step.stet moves it on.
-import browser
 import router
 import ./rules/film { Film }
 

@@ -1,5 +1,4 @@
 // Plays out the roll of a frame that has just been shot, and says where the wagons are meanwhile.
-import browser
 import ./address
 import ./paint/poses { rolling_milliseconds, rolling_poses, still_poses }
 import ./rules/film { Film }

@@ -1,10 +1,10 @@
 // What the next frame would do: an arrow to where each wagon would really stop, and a sign if
 // that's short of its goal.
 import browser
-import ../rules/scene { Role, role_of }
+import ../rules/scene { role_of }
 import ../rules/traffic { Roll }
-import ./lens { Pen, Point, Stance, stance_on }
-import ./shapes { cream, ink, line, oval, paint_of, patch, polygon, stroke, trace_path }
+import ./lens { Pen, Point, stance_on }
+import ./shapes { cream, ink, line, oval, paint_of, polygon }
 
 pub fn draw_arrow(pen: Pen, roll: Roll, wagon: Int) {
   distance = F64(roll.distance(wagon))

@@ -2,7 +2,7 @@
 import browser
 import ./backlot { Placed, Shop }
 import ./lens { Pen, Point, Stance }
-import ./shapes { Paint, block, cream, ink, lettering, line, oval, patch, polygon, shadow, timber }
+import ./shapes { Paint, block, ink, lettering, line, oval, patch, polygon, shadow, timber }
 
 // The buildings are drab, so that only the wagons and their marks stand out.
 table paint_for(shop: Shop) -> Paint {

@@ -3,9 +3,7 @@ import browser
 import ../rules/scene { Role }
 import ../rules/town { Street }
 import ./lens { Pen, Point, Stance, picture_height, picture_width, stance_on }
-import ./shapes {
-  cream, ink, lettering, line, oval, paint_of, patch, polygon, stroke, timber, trace_path,
-}
+import ./shapes { ink, lettering, line, oval, paint_of, patch, polygon, stroke, timber, trace_path }
 import ./wagon { on_rim }
 
 pub fn draw_desert(pen: Pen) {

@@ -3,7 +3,7 @@ import browser
 import ../rules/scene { Role }
 import ../rules/wheel { Gap, Wheel }
 import ./lens { Pen, Point, start_picture }
-import ./shapes { Paint, cream, line, oval, paint_of, polygon, stroke, trace_path }
+import ./shapes { Paint, line, oval, paint_of, polygon }
 import ./wagon { draw_rim, draw_spokes, on_rim }
 
 const radius = 37.0

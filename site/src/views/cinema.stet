@@ -4,7 +4,7 @@ import icons { Icon }
 import widgets/dialog
 import ../address
 import ../movie/screen { draw_clip, picture_milliseconds }
-import ../movie/script { Clip, clip_at, script_for }
+import ../movie/script { clip_at, script_for }
 import ../movie/tune
 import ../overlay
 import ../rules/film { Film }

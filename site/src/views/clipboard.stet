@@ -1,5 +1,4 @@
 // What Copy link does, in the movie and in the workshop.
-import browser
 import widgets/toasts
 
 // The player is told `if_copied` or `if_refused`, after a word on which it was.
