@@ -47,7 +47,7 @@ pub fn rename(from: Homemade, to: Homemade) {
 pub action remove(code: Text) {
   overlap if running
 
-  // This comes before any wait, during which another save could write them.
+  // This comes before any wait, during which another save could write its unsaved files.
   @ledger.drop_unsaved(code)
 
   // Another tab may have saved a film of it that this one has yet to hear of.
